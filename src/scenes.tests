@@ -1,4 +1,5 @@
 // Helpers for the tests that run the real server on a simulated network, disk and clock.
+import json
 import server/scenarios { TestClient, anonymous, as_user }
 import ./main
 
@@ -13,4 +14,19 @@ pub fn sign_up(name: Str) -> TestClient {
 pub fn log_in(name: Str) -> TestClient {
   as_user(name)
     .with_login(anonymous().post("/login", "name={name}&password={name}+password", :form))
+}
+
+pub data TestTeam { path: Text, owner: TestClient }
+
+pub fn new_team(name: Str) -> TestTeam {
+  (path, owner) = ("/teams/{name}", sign_up("{name}-owner"))
+  expect log_in("root").put(path, json.object().put("owner", owner.name).finish()).status() == 204
+  TestTeam { path, owner }
+}
+
+pub fn add_member(team: TestTeam, name: Str, role: Str) -> TestClient {
+  member = sign_up(name)
+  body = json.object().put("role", role).finish()
+  expect team.owner.put("{team.path}/members/{name}", body).status() == 204
+  member
 }

@@ -11,7 +11,13 @@ pub type TeamName = Text
 // Teams are numbered from 1, in the order that they were created.
 pub data Team { number: Int }
 
-pub type State { pub teams: store.Table<Text, Team> = store.Table() }  // by name
+pub type Role = owner | reviewer
+
+pub type State {
+  pub teams: store.Table<Text, Team> = store.Table(),          // by name
+  pub seats: store.Table<(Text, Text), Role> = store.Table(),  // by team and account id
+}
+
 pub State is store.Tables
 
 pub const database = saved_state.Database<State>.new()
@@ -28,7 +34,7 @@ pub State is saved_state.Stored {
   keeps_members = true
 
   fn rules(before: State, after: State, edit tx: Tx) {
-    State { teams } = after  // A new table won't compile until it's listed here.
+    State { teams, seats: _ } = after  // A new table won't compile until it's listed here.
 
     tx.guard_rule(
       "a team is never changed or removed",

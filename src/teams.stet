@@ -1,17 +1,80 @@
-// The routes that set up teams.
-import server/http { Request, Response, Staff }
+// The routes that set up teams, and say who is in them.
+import error
+import json { Json }
+import server/http { Request, Response, SignedIn, Staff }
+import server/saved_state { Tx }
 import server/verbs { Verbs }
-import ./state { Team, TeamName, database }
+import ./access
+import ./state { Role, Team, TeamName, database }
 
-pub fn add_routes(edit router: http.Router<Text>) { router.write("PUT /teams/:team", set_up_team) }
+pub fn add_routes(edit router: http.Router<Text>) {
+  router.write("PUT /teams/:team", set_up_team)
+  router.read("GET /teams/:team/members", list_members)
+  router.write("PUT /teams/:team/members/:name", set_role)
+  router.write("DELETE /teams/:team/members/:name", remove_member)
+}
 
-// Only an admin creates teams, because each one gets its own share of the workers and the disk.
-fn set_up_team(admin: Staff<Text>, request: Request, team: TeamName) -> Response {
-  database.write(request, admin, (state, _) => {
+fn account_id(tx: Tx, name: Str) -> Text {
+  account = tx.members.by_name(name) else fail error.not_found("nobody has that name")
+  account.id
+}
+
+data NewTeam is Json { owner: Text }
+
+// Only an admin creates teams, because each one gets its own share of the workers and the disk. For
+// a team that exists, this adds an owner, in case it has lost its last one.
+fn set_up_team(admin: Staff<Text>, request: Request, team: TeamName, new: NewTeam) -> Response {
+  database.write(request, admin, (state, tx) => {
     if not state.teams.has(team) {
       state.teams.insert(team, Team { number: state.teams.size() + 1 })
     }
 
+    state.seats.put((team, account_id(tx, new.owner)), :owner)
+    http.empty(204)
+  })
+}
+
+data MemberView { name: Text, role: Role }
+data MemberList is Json { members: List<MemberView> }
+
+fn list_members(caller: SignedIn<Text>, request: Request, team: TeamName) -> MemberList {
+  accounts = database.members()
+  database.read(request, state => {
+    pass = access.admit(state, caller, team, :manage)
+    var members = List<MemberView>()
+    for seat in state.seats.all().under(pass.team) {
+      // Accounts are never removed, so this only skips one that's newer than `accounts`.
+      account = accounts.get(seat.key().1) else continue
+      members.push(MemberView { name: account.name, role: seat.value() })
+    }
+
+    MemberList { members }
+  })
+}
+
+data NewRole is Json { role: Role }
+
+fn set_role(
+  caller: SignedIn<Text>,
+  request: Request,
+  team: TeamName,
+  name: Str,
+  new: NewRole,
+) -> Response {
+  database.write(request, caller, (state, tx) => {
+    pass = access.admit(state, caller, team, :manage)
+    state.seats.put((pass.team, account_id(tx, name)), new.role)
+    http.empty(204)
+  })
+}
+
+fn remove_member(caller: SignedIn<Text>, request: Request, team: TeamName, name: Str) -> Response {
+  database.write(request, caller, (state, tx) => {
+    pass = access.admit(state, caller, team, :manage)
+    id = account_id(tx, name)
+    if not state.seats.has((pass.team, id)) { fail error.not_found("they aren't in this team") }
+    state.seats.remove((pass.team, id))
+    tx.withhold_stored_responses(id)
     http.empty(204)
   })
 }

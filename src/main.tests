@@ -1,0 +1,31 @@
+// These tests find every route by themselves, and try it as every kind of caller.
+import server/access_test { Customer }
+import server/request_search
+import server/scenarios
+import ./scenes { add_member, log_in, new_team, with_server }
+
+fn set_up_customer(name: Str) -> Customer {
+  team = new_team(name)
+  reviewer = add_member(team, "{name}-reviewer", "reviewer")
+  spare = add_member(team, "{name}-spare", "owner")
+  Customer {
+    people: [team.owner, reviewer],
+    staff: [log_in("root")],
+    staff_only: ["PUT /teams/:team"],
+    refused: [(reviewer, "/teams/:team/members/*")],
+    leavers: [(spare, team.owner.new_request("DELETE", "{team.path}/members/{name}-spare", ""))],
+  }
+}
+
+test "each route keeps teams apart" with scenarios {
+  set_time_limit(5m)
+
+  // Accounts don't belong to teams, so an owner may add someone who is also in another one.
+  access_test.run(with_server, set_up_customer, [
+    :shared_input("PUT /teams/:team/members/:name", "name"),
+  ])
+}
+
+test "no sequence of requests breaks a rule" (seed: request_search.Seed) with scenarios {
+  request_search.run(with_server, seed, set_up_customer)
+}
