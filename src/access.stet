@@ -1,14 +1,30 @@
 // Who may do what in a team. Handlers don't test the caller themselves.
 import error
+import server/api_keys
 import server/http { SignedIn }
+import server/members { Members }
 import ./state { Role, State }
+
+// A route takes only people's sessions, unless it's added under one of these.
+pub const people_and_keys = http.Options { caller_kinds: ["_", "team_key"] }
+
+// What a caller is to a team.
+pub type Standing = person(Role) | ci_key
 
 pub type Action = see_runs | manage
 
-table may(role: Role, action: Action) -> Bool {
-  :owner    | _         => true
-  :reviewer | :see_runs => true
-  :reviewer | :manage   => false
+table may(standing: Standing, action: Action) -> Bool {
+  _               | :see_runs => true
+  :person(:owner) | :manage   => true
+  _               | _         => false
+}
+
+fn standing_in(state: State, accounts: Members, caller: SignedIn<Text>, team: Str) -> Standing? {
+  if api_keys.team_of(accounts, caller) is some(key_team) {
+    return if key_team == team { :ci_key } else { none }
+  }
+
+  :person(try state.seats.get((team, caller.id)))
 }
 
 // Shows that whoever is asking may act in this team. It can't be saved, so each read or change
@@ -16,11 +32,20 @@ table may(role: Role, action: Action) -> Bool {
 pub check Pass { pub readonly team: Text }
 
 // Someone who isn't in the team gets 404, as if it didn't exist.
-pub fn admit(state: State, caller: SignedIn<Text>, team: Str, action: Action) -> Pass {
-  claim succeeds == (state.seats.row((team, caller.id)) is some(role) and may(role, action))
+pub fn admit(
+  state: State,
+  accounts: Members,
+  caller: SignedIn<Text>,
+  team: Str,
+  action: Action,
+) -> Pass {
   claim if succeeds { result.team == team }
+  claim if succeeds {
+    state.seats.row((team, caller.id)) is not none
+      or api_keys.team_of(accounts, caller) == some(team)
+  }
 
-  role = error.found(state.seats.get((team, caller.id)))
-  if not may(role, action) { fail error.forbidden(code: "not_allowed") }
+  standing = error.found(standing_in(state, accounts, caller, team))
+  if not may(standing, action) { fail error.forbidden(code: "not_allowed") }
   Pass { team }
 }

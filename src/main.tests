@@ -9,10 +9,15 @@ fn set_up_customer(name: Str) -> Customer {
   reviewer = add_member(team, "{name}-reviewer", "reviewer")
   spare = add_member(team, "{name}-spare", "owner")
   Customer {
-    people: [team.owner, reviewer],
+    people: [team.owner, reviewer, team.ci],
     staff: [log_in("root")],
     staff_only: ["PUT /teams/:team"],
-    refused: [(reviewer, "/teams/:team/members/*")],
+    refused: [
+      (reviewer, "/teams/:team/members/*"),
+      (reviewer, "/teams/:team/keys/*"),
+      (team.ci, "/teams/:team/members/*"),
+      (team.ci, "/teams/:team/keys/*"),
+    ],
     leavers: [(spare, team.owner.new_request("DELETE", "{team.path}/members/{name}-spare", ""))],
   }
 }

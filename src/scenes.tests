@@ -16,12 +16,13 @@ pub fn log_in(name: Str) -> TestClient {
     .with_login(anonymous().post("/login", "name={name}&password={name}+password", :form))
 }
 
-pub data TestTeam { path: Text, owner: TestClient }
+pub data TestTeam { path: Text, owner: TestClient, ci: TestClient }
 
 pub fn new_team(name: Str) -> TestTeam {
   (path, owner) = ("/teams/{name}", sign_up("{name}-owner"))
   expect log_in("root").put(path, json.object().put("owner", owner.name).finish()).status() == 204
-  TestTeam { path, owner }
+  key = owner.post("{path}/keys", "label={name}-ci", :form).text_at("key")
+  TestTeam { path, owner, ci: as_user("{name}-ci").with_header("authorization", "Bearer {key}") }
 }
 
 pub fn add_member(team: TestTeam, name: Str, role: Str) -> TestClient {

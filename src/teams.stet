@@ -9,6 +9,7 @@ import ./state { Role, Team, TeamName, database }
 
 pub fn add_routes(edit router: http.Router<Text>) {
   router.write("PUT /teams/:team", set_up_team)
+  router.with(access.people_and_keys, group => group.read("GET /teams/:team", show_team))
   router.read("GET /teams/:team/members", list_members)
   router.write("PUT /teams/:team/members/:name", set_role)
   router.write("DELETE /teams/:team/members/:name", remove_member)
@@ -34,13 +35,23 @@ fn set_up_team(admin: Staff<Text>, request: Request, team: TeamName, new: NewTea
   })
 }
 
+data TeamView is Json { name: Text }
+
+fn show_team(caller: SignedIn<Text>, request: Request, team: TeamName) -> TeamView {
+  accounts = database.members()
+  database.read(request, state => {
+    pass = access.admit(state, accounts, caller, team, :see_runs)
+    TeamView { name: pass.team }
+  })
+}
+
 data MemberView { name: Text, role: Role }
 data MemberList is Json { members: List<MemberView> }
 
 fn list_members(caller: SignedIn<Text>, request: Request, team: TeamName) -> MemberList {
   accounts = database.members()
   database.read(request, state => {
-    pass = access.admit(state, caller, team, :manage)
+    pass = access.admit(state, accounts, caller, team, :manage)
     var members = List<MemberView>()
     for seat in state.seats.all().under(pass.team) {
       // Accounts are never removed, so this only skips one that's newer than `accounts`.
@@ -62,7 +73,7 @@ fn set_role(
   new: NewRole,
 ) -> Response {
   database.write(request, caller, (state, tx) => {
-    pass = access.admit(state, caller, team, :manage)
+    pass = access.admit(state, tx.members, caller, team, :manage)
     state.seats.put((pass.team, account_id(tx, name)), new.role)
     http.empty(204)
   })
@@ -70,7 +81,7 @@ fn set_role(
 
 fn remove_member(caller: SignedIn<Text>, request: Request, team: TeamName, name: Str) -> Response {
   database.write(request, caller, (state, tx) => {
-    pass = access.admit(state, caller, team, :manage)
+    pass = access.admit(state, tx.members, caller, team, :manage)
     id = account_id(tx, name)
     if not state.seats.has((pass.team, id)) { fail error.not_found("they aren't in this team") }
     state.seats.remove((pass.team, id))

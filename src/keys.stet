@@ -1,0 +1,51 @@
+// The routes for the keys that a team's CI machines sign in with.
+import json { Json }
+import server/account
+import server/api_keys
+import server/http { Request, Response, SignedIn }
+import server/members
+import server/verbs { Verbs }
+import ./access
+import ./state { TeamName, database }
+
+pub fn add_routes(edit router: http.Router<Text>) {
+  router.with(members.slow, group => group.write("POST /teams/:team/keys", create))
+  router.read("GET /teams/:team/keys", list)
+  router.write("DELETE /teams/:team/keys/:id", revoke)
+}
+
+// A key outlasts a session, so ten minutes after logging in, this needs the owner's password.
+fn create(caller: SignedIn<Text>, request: Request, team: TeamName) -> Response {
+  (password, label) = (account.password_if_sent(request), account.text_in(request, "label"))
+  api_keys.create(
+    request,
+    caller,
+    password,
+    label,
+    database,
+    password_grace: 10m,
+    (state, tx, key) => {
+      _ = access.admit(state, tx.members, caller, team, :manage)
+      http.json_of(201, key)
+    },
+    rights: :team(team),
+  )
+}
+
+data KeyList is Json { keys: List<api_keys.Key> }
+
+fn list(caller: SignedIn<Text>, request: Request, team: TeamName) -> KeyList {
+  accounts = database.members()
+  database.read(request, state => {
+    pass = access.admit(state, accounts, caller, team, :manage)
+    KeyList { keys: api_keys.list(accounts, :team(pass.team)) }
+  })
+}
+
+fn revoke(caller: SignedIn<Text>, request: Request, team: TeamName, id: Str) -> Response {
+  database.write(request, caller, (state, tx) => {
+    pass = access.admit(state, tx.members, caller, team, :manage)
+    api_keys.revoke(edit tx, :team(pass.team), id)
+    http.empty(204)
+  })
+}
