@@ -7,14 +7,16 @@ import ./state { Role, State }
 
 // A route takes only people's sessions, unless it's added under one of these.
 pub const people_and_keys = http.Options { caller_kinds: ["_", "team_key"] }
+pub const keys_only = http.Options { caller_kinds: ["team_key"] }
 
 // What a caller is to a team.
 pub type Standing = person(Role) | ci_key
 
-pub type Action = see_runs | manage
+pub type Action = see_runs | upload | manage
 
 table may(standing: Standing, action: Action) -> Bool {
   _               | :see_runs => true
+  :ci_key         | :upload   => true
   :person(:owner) | :manage   => true
   _               | _         => false
 }

@@ -2,12 +2,13 @@
 import server/access_test { Customer }
 import server/request_search
 import server/scenarios
-import ./scenes { add_member, log_in, new_team, with_server }
+import ./scenes { add_member, log_in, new_team, send_history, with_server }
 
 fn set_up_customer(name: Str) -> Customer {
   team = new_team(name)
   reviewer = add_member(team, "{name}-reviewer", "reviewer")
   spare = add_member(team, "{name}-spare", "owner")
+  expect send_history(team, "{name}-2 {name}-1").status() == 204
   Customer {
     people: [team.owner, reviewer, team.ci],
     staff: [log_in("root")],

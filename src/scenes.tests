@@ -1,6 +1,6 @@
 // Helpers for the tests that run the real server on a simulated network, disk and clock.
 import json
-import server/scenarios { TestClient, anonymous, as_user }
+import server/scenarios { Reply, TestClient, anonymous, as_user }
 import ./main
 
 pub fn with_server(scene: fn()) {
@@ -30,4 +30,9 @@ pub fn add_member(team: TestTeam, name: Str, role: Str) -> TestClient {
   body = json.object().put("role", role).finish()
   expect team.owner.put("{team.path}/members/{name}", body).status() == 204
   member
+}
+
+// `commits` are newest first.
+pub fn send_history(team: TestTeam, commits: Str) -> Reply {
+  team.ci.post("{team.path}/main-line", commits, :text)
 }

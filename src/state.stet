@@ -2,6 +2,7 @@
 import server/members
 import server/saved_state { Tx }
 import server/store
+import ./main_line { MainLines }
 
 const team_name_letters = ascii_set("abcdefghijklmnopqrstuvwxyz0123456789-_")
 
@@ -16,6 +17,7 @@ pub type Role = owner | reviewer
 pub type State {
   pub teams: store.Table<Text, Team> = store.Table(),          // by name
   pub seats: store.Table<(Text, Text), Role> = store.Table(),  // by team and account id
+  pub main_lines: MainLines = MainLines.new(),
 }
 
 pub State is store.Tables
@@ -34,7 +36,8 @@ pub State is saved_state.Stored {
   keeps_members = true
 
   fn rules(before: State, after: State, edit tx: Tx) {
-    State { teams, seats: _ } = after  // A new table won't compile until it's listed here.
+    // A new table won't compile until it's listed here.
+    State { teams, seats: _, main_lines: _ } = after
 
     tx.guard_rule(
       "a team is never changed or removed",
