@@ -3,6 +3,7 @@ import error
 import server/api_keys
 import server/http { SignedIn }
 import server/members { Members }
+import server/private_rows { Private, Reader }
 import ./state { Role, State }
 
 // A route takes only people's sessions, unless it's added under one of these.
@@ -31,7 +32,14 @@ fn standing_in(state: State, accounts: Members, caller: SignedIn<Text>, team: St
 
 // Shows that whoever is asking may act in this team. It can't be saved, so each read or change
 // looks them up again.
-pub check Pass { pub readonly team: Text }
+pub check Pass { reader: Reader }
+
+pub fn Pass.team(self) -> Str { @reader.owner }
+
+// Looks inside a row that was found under the pass's team.
+pub fn Pass.open<T>(self, stored: Private<T>) -> read T {
+  stored.read(@reader) else panic("a row is stored under its own team")
+}
 
 // Someone who isn't in the team gets 404, as if it didn't exist.
 pub fn admit(
@@ -41,7 +49,7 @@ pub fn admit(
   team: Str,
   action: Action,
 ) -> Pass {
-  claim if succeeds { result.team == team }
+  claim if succeeds { result.reader.owner == team }
   claim if succeeds {
     state.seats.row((team, caller.id)) is not none
       or api_keys.team_of(accounts, caller) == some(team)
@@ -49,5 +57,5 @@ pub fn admit(
 
   standing = error.found(standing_in(state, accounts, caller, team))
   if not may(standing, action) { fail error.forbidden(code: "not_allowed") }
-  Pass { team }
+  Pass { reader: private_rows.read_as(team) }
 }

@@ -49,7 +49,7 @@ fn record(caller: SignedIn<Text>, request: Request, team: TeamName, body: http.B
   history = parse_history(body.bytes)
   database.write(request, caller, (state, tx) => {
     pass = access.admit(state, tx.members, caller, team, :upload)
-    state.main_lines.record(pass.team, history) catch refusal { fail explain(refusal) }
+    state.main_lines.record(pass.team(), history) catch refusal { fail explain(refusal) }
     http.empty(204)
   })
 }
@@ -58,7 +58,7 @@ fn record(caller: SignedIn<Text>, request: Request, team: TeamName, body: http.B
 fn forget(caller: SignedIn<Text>, request: Request, team: TeamName) -> Response {
   database.write(request, caller, (state, tx) => {
     pass = access.admit(state, tx.members, caller, team, :manage)
-    state.main_lines.forget_history(pass.team)
+    state.main_lines.forget_history(pass.team())
     http.empty(204)
   })
 }

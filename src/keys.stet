@@ -38,14 +38,14 @@ fn list(caller: SignedIn<Text>, request: Request, team: TeamName) -> KeyList {
   accounts = database.members()
   database.read(request, state => {
     pass = access.admit(state, accounts, caller, team, :manage)
-    KeyList { keys: api_keys.list(accounts, :team(pass.team)) }
+    KeyList { keys: api_keys.list(accounts, :team(pass.team())) }
   })
 }
 
 fn revoke(caller: SignedIn<Text>, request: Request, team: TeamName, id: Str) -> Response {
   database.write(request, caller, (state, tx) => {
     pass = access.admit(state, tx.members, caller, team, :manage)
-    api_keys.revoke(edit tx, :team(pass.team), id)
+    api_keys.revoke(edit tx, :team(pass.team()), id)
     http.empty(204)
   })
 }

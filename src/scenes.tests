@@ -1,5 +1,6 @@
 // Helpers for the tests that run the real server on a simulated network, disk and clock.
 import json
+import multipart
 import server/scenarios { Reply, TestClient, anonymous, as_user }
 import ./main
 
@@ -35,4 +36,20 @@ pub fn add_member(team: TestTeam, name: Str, role: Str) -> TestClient {
 // `commits` are newest first.
 pub fn send_history(team: TestTeam, commits: Str) -> Reply {
   team.ci.post("{team.path}/main-line", commits, :text)
+}
+
+// `files` has each snapshot's name and contents.
+pub fn send_run(team: TestTeam, commit: Str, merge_base: Str, files: [(Text, Text)]) -> Reply {
+  var parts: List<multipart.Part> = [:field("commit", commit), :field("merge_base", merge_base)]
+  for (name, contents) in files { parts.push(:file(name, "file", "", contents)) }
+  form = multipart.encode(parts) catch _ { panic("a test's form can be encoded") }
+  team.ci.with_header("content-type", form.content_type)
+    .call_with_bytes("POST", "{team.path}/runs", form.body)
+}
+
+// Returns the new run's path.
+pub fn upload(team: TestTeam, commit: Str, merge_base: Str, files: [(Text, Text)]) -> Text {
+  reply = send_run(team, commit, merge_base, files)
+  expect reply.status() == 201
+  "{team.path}/runs/{reply.text_at("id")}"
 }

@@ -1,8 +1,11 @@
 // The stored data, and the rules that every change to it has to follow.
+import server/attachments
 import server/members
+import server/private_rows { Private }
 import server/saved_state { Tx }
 import server/store
-import ./main_line { MainLines }
+import ./main_line { CommitId, MainLines }
+import ./upload_form { Format }
 
 const team_name_letters = ascii_set("abcdefghijklmnopqrstuvwxyz0123456789-_")
 
@@ -14,19 +17,49 @@ pub data Team { number: Int }
 
 pub type Role = owner | reviewer
 
+pub data Run { commit: CommitId, merge_base: CommitId, fingerprint: Text, uploaded_at: Moment }
+
+// A commit on the main line is its own merge base.
+pub fn Run.is_main_line(self) -> Bool { @commit == @merge_base }
+
+pub data RunIndexes { fingerprint: store.Index<(Text, Text)> }
+
+pub RunIndexes is store.Indexes<(Text, Text), Private<Run>> {
+  fn add_keys(edit self, key: (Text, Text), stored: Private<Run>) {
+    @fingerprint.add_unique((key.0, stored.read_for_index(@fingerprint).fingerprint))
+  }
+}
+
+pub data Snapshot { file: attachments.File, format: Format }
+
+pub data SnapshotIndexes { content: store.Index<(Text, Text)> }  // by team and hash
+
+pub SnapshotIndexes is store.Indexes<(Text, Text, Text), Private<Snapshot>> {
+  fn add_keys(edit self, key: (Text, Text, Text), stored: Private<Snapshot>) {
+    @content.add((key.0, stored.read_for_index(@content).file.sha256))
+  }
+}
+
 pub type State {
   pub teams: store.Table<Text, Team> = store.Table(),          // by name
   pub seats: store.Table<(Text, Text), Role> = store.Table(),  // by team and account id
   pub main_lines: MainLines = MainLines.new(),
+
+  // By team and run id.
+  pub runs: store.Table<(Text, Text), Private<Run>, store.OnDisk, RunIndexes> = store.Table(),
+
+  // By team, run id and name.
+  pub snapshots: store.Table<(Text, Text, Text), Private<Snapshot>, store.OnDisk, SnapshotIndexes> =
+    store.Table(),
 }
 
 pub State is store.Tables
 
 pub const database = saved_state.Database<State>.new()
 
-// Sessions are cookies, since reviewers open reports in a browser.
 pub const store_options = saved_state.Options {
-  members: members.Options { token_transport: :cookie },
+  members: members.Options { token_transport: :cookie },  // Reviewers open reports in a browser.
+  files: attachments.Options { max_bytes_per_owner: 100 << 30, max_files_per_owner: 1_000_000 },
 }
 
 // The role of the accounts that run the service, as opposed to a role within a team.
@@ -34,10 +67,11 @@ pub const admin_role = 1
 
 pub State is saved_state.Stored {
   keeps_members = true
+  keeps_files = true
 
   fn rules(before: State, after: State, edit tx: Tx) {
     // A new table won't compile until it's listed here.
-    State { teams, seats: _, main_lines: _ } = after
+    State { teams, seats: _, main_lines: _, runs: _, snapshots: _ } = after
 
     tx.guard_rule(
       "a team is never changed or removed",

@@ -41,7 +41,7 @@ fn show_team(caller: SignedIn<Text>, request: Request, team: TeamName) -> TeamVi
   accounts = database.members()
   database.read(request, state => {
     pass = access.admit(state, accounts, caller, team, :see_runs)
-    TeamView { name: pass.team }
+    TeamView { name: pass.team() }
   })
 }
 
@@ -53,7 +53,7 @@ fn list_members(caller: SignedIn<Text>, request: Request, team: TeamName) -> Mem
   database.read(request, state => {
     pass = access.admit(state, accounts, caller, team, :manage)
     var members = List<MemberView>()
-    for seat in state.seats.all().under(pass.team) {
+    for seat in state.seats.all().under(pass.team()) {
       // Accounts are never removed, so this only skips one that's newer than `accounts`.
       account = accounts.get(seat.key().1) else continue
       members.push(MemberView { name: account.name, role: seat.value() })
@@ -74,7 +74,7 @@ fn set_role(
 ) -> Response {
   database.write(request, caller, (state, tx) => {
     pass = access.admit(state, tx.members, caller, team, :manage)
-    state.seats.put((pass.team, account_id(tx, name)), new.role)
+    state.seats.put((pass.team(), account_id(tx, name)), new.role)
     http.empty(204)
   })
 }
@@ -83,8 +83,8 @@ fn remove_member(caller: SignedIn<Text>, request: Request, team: TeamName, name:
   database.write(request, caller, (state, tx) => {
     pass = access.admit(state, tx.members, caller, team, :manage)
     id = account_id(tx, name)
-    if not state.seats.has((pass.team, id)) { fail error.not_found("they aren't in this team") }
-    state.seats.remove((pass.team, id))
+    if not state.seats.has((pass.team(), id)) { fail error.not_found("they aren't in this team") }
+    state.seats.remove((pass.team(), id))
     tx.withhold_stored_responses(id)
     http.empty(204)
   })

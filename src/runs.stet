@@ -1,0 +1,85 @@
+// The routes that show a team's runs and their snapshots.
+import error
+import json { Json }
+import server/attachments
+import server/http { Request, SignedIn }
+import server/verbs { Verbs }
+import ./access { Pass }
+import ./state { Run, Snapshot, State, TeamName, database }
+
+pub fn add_routes(edit router: http.Router<Text>) {
+  router.with(access.people_and_keys, group => {
+    group.read("GET /teams/:team/runs", list)
+    group.stream("GET /teams/:team/runs/:id/snapshot", download)
+  })
+}
+
+pub fn find(state: State, pass: Pass, id: Str) -> Run {
+  pass.open(error.found(state.runs.get((pass.team(), id))))
+}
+
+pub fn find_snapshot(state: State, pass: Pass, run_id: Str, name: Str) -> Snapshot? {
+  pass.open(try state.snapshots.get((pass.team(), run_id, name)))
+}
+
+pub data RunView {
+  id: Text,
+  commit: Text,
+  merge_base: Text,
+  is_main_line: Bool,
+  uploaded_at: Moment,
+}
+
+pub RunView is Json { writes_null = true }
+
+pub fn view(id: Str, run: Run) -> RunView {
+  RunView {
+    id,
+    commit: run.commit,
+    merge_base: run.merge_base,
+    is_main_line: run.is_main_line(),
+    uploaded_at: run.uploaded_at,
+  }
+}
+
+type PageSize = Int where 1 <= it <= 200
+data Paging is http.Query { from: Text = "", limit: PageSize = 50 }
+
+data RunList { runs: List<RunView>, next: Text? }
+RunList is Json { writes_null = true }
+
+fn list(caller: SignedIn<Text>, request: Request, team: TeamName, paging: Paging) -> RunList {
+  accounts = database.members()
+  database.read(request, state => {
+    pass = access.admit(state, accounts, caller, team, :see_runs)
+    newest_first = state.runs.all().under(pass.team()).reversed()
+    page = newest_first.page(paging.from, paging.limit, ((_, id), run) => view(id, pass.open(run)))
+    RunList { runs: page.items, next: page.next }
+  })
+}
+
+// The name goes in the query, since a path can't hold one like "a/../b".
+data Named is http.Query { name: Text }
+
+fn download(
+  caller: SignedIn<Text>,
+  edit out: http.Stream,
+  request: Request,
+  team: TeamName,
+  id: Str,
+  named: Named,
+) {
+  accounts = database.members()
+  snapshot = database.read(request, state => {
+    pass = access.admit(state, accounts, caller, team, :see_runs)
+    error.found(find_snapshot(state, pass, id, named.name))
+  })
+
+  attachments.show(
+    request,
+    database.upload_folder(),
+    snapshot.file,
+    snapshot.format.media_type,
+    edit out,
+  )
+}

@@ -1,0 +1,121 @@
+// The route by which CI uploads a run.
+import codec
+import error
+import json
+import sha256
+import server/attachments { File }
+import server/http { Request, Response, SignedIn }
+import server/private_rows { Private }
+import server/rules
+import server/saved_state { Tx }
+import server/verbs { Verbs }
+import ./access { Pass }
+import ./runs
+import ./state { Run, Snapshot, State, TeamName, database }
+import ./upload_form { Upload, max_upload_bytes }
+
+pub fn add_routes(edit router: http.Router<Text>) {
+  options = http.Options {
+    ..access.keys_only,
+    max_body: max_upload_bytes,
+    memory: 4 * max_upload_bytes,
+    cpu: 5s,
+    time_limit: 10m,
+  }
+
+  router.with(options, group => group.write("POST /teams/:team/runs", receive))
+}
+
+fn receive(caller: SignedIn<Text>, request: Request, team: TeamName, body: http.Body) -> Response {
+  content_type = request.header("content-type")
+  sent = request.compute(() => Frozen.of(upload_form.parse(content_type, body.bytes)))
+
+  accounts = database.members()
+  plan = database.read(request, state => {
+    plan_upload(state, access.admit(state, accounts, caller, team, :upload), sent)
+  })
+
+  attachments.create_many(
+    rules.caller(caller),
+    team,
+    database.upload_folder(),
+    plan.outputs_to_store.map(at => sent.outputs[at].bytes[..]),
+    database,
+    (state, tx, new_files) => {
+      pass = access.admit(state, tx.members, caller, team, :upload)
+
+      // A client that got no reply sends the same upload again.
+      if state.runs.find(it => it.fingerprint, (team, plan.fingerprint))
+          is some(((_, id), earlier)) {
+        return http.json_of(200, runs.view(id, pass.open(earlier)))
+      }
+
+      id = tx.new_id()
+      run = save_run(edit state, edit tx, pass, id, sent, plan, new_files)
+      http.json_of(201, runs.view(id, run))
+    },
+  )
+}
+
+// What's worked out before the change begins, since all other writers wait for that.
+//
+// Most snapshots are the same from run to run, so a team stores each content once. `stored_files`
+// has those that it has already, by hash, and `outputs_to_store` has the position of one output for
+// each of the rest.
+data Plan { fingerprint: Text, stored_files: Map<Text, File>, outputs_to_store: List<Int> }
+
+fn plan_upload(state: State, pass: Pass, upload: Upload) -> Plan {
+  if not state.main_lines.knows(pass.team(), upload.merge_base) {
+    fail error.conflict("send the main line's history first", code: "unknown_merge_base")
+  }
+
+  var stored_files = Map<Text, File>(), outputs_to_store = List<Int>(), seen = Set<Text>()
+  for at, output in upload.outputs {
+    if seen.has(output.sha256) { continue }
+    seen.add(output.sha256)
+
+    alike = state.snapshots.all_with_key(it => it.content, (pass.team(), output.sha256))
+    match alike.limit(1).values().first() {
+      some(snapshot) => stored_files[output.sha256] = pass.open(snapshot).file
+      none => outputs_to_store.push(at)
+    }
+  }
+
+  Plan { fingerprint: fingerprint_of(upload), stored_files, outputs_to_store }
+}
+
+// Two uploads have the same fingerprint if they would get the same report.
+fn fingerprint_of(upload: Upload) -> Text {
+  var parts: List<Text> = [upload.commit, upload.merge_base]
+  for output in upload.outputs { parts.extend([output.name, output.sha256]) }
+  codec.hex(sha256.sha256(json.encode(parts)))
+}
+
+fn save_run(
+  edit state: State,
+  edit tx: Tx,
+  pass: Pass,
+  id: Str,
+  upload: Upload,
+  plan: Plan,
+  new_files: [File],
+) -> Run {
+  team = pass.team()
+  var files = copy plan.stored_files
+  for file in new_files { files[file.sha256] = file }
+  for output in upload.outputs {
+    file = files.get(output.sha256) else panic("each content was stored, now or earlier")
+    snapshot = Snapshot { file, format: output.format }
+    state.snapshots.put((team, id, output.name), Private(team, snapshot))
+  }
+
+  run = Run {
+    commit: upload.commit,
+    merge_base: upload.merge_base,
+    fingerprint: plan.fingerprint,
+    uploaded_at: tx.now,
+  }
+
+  state.runs.insert((team, id), Private(team, run))
+  run
+}

@@ -1,0 +1,68 @@
+import tasks
+import server/scenarios { count_files_containing, power_loss, start }
+import ./scenes { new_team, send_history, send_run, upload, with_server }
+
+with scenarios
+
+test "an uploaded run outlasts a power loss" {
+  with_server(() => {
+    web = new_team("web")
+    _ = send_history(web, "m1")
+    run = upload(web, "b1", "m1", [("a/../b", "one"), ("empty", "")])
+    _ = upload(web, "m1", "m1", [])
+    power_loss()
+    start([])
+
+    expect web.owner.get("{run}/snapshot?name=a/../b").body == "one"
+    expect web.ci.get("{run}/snapshot?name=empty").body == ""
+    expect web.ci.get("{run}/snapshot?name=b").status() == 404
+
+    newest = web.owner.get("/teams/web/runs?limit=1")
+    expect newest.json_at("runs.0.is_main_line") == "true"
+    older = web.owner.get("/teams/web/runs?from={newest.text_at("next")}")
+    expect older.text_at("runs.0.commit") == "b1" and older.json_at("next") == "null"
+  })
+}
+
+test "a run is refused until its merge base is in the team's history" {
+  with_server(() => {
+    (web, app) = (new_team("web"), new_team("app"))
+    _ = send_history(app, "m1")
+    expect send_run(web, "b1", "m1", [("a", "1")]).text_at("error") == "unknown_merge_base"
+    expect web.owner.get("/teams/web/runs").int_at("runs.size") == 0
+  })
+}
+
+test "an upload that's sent twice at once makes one run" {
+  with_server(() => {
+    web = new_team("web")
+    _ = send_history(web, "m1")
+    replies =
+      simulate(only: [], () => tasks.map_index(2, _ => send_run(web, "b1", "m1", [("a", "1")])))
+    expect replies.map(reply => reply.status()).sorted() == [200, 201]
+    expect replies[0].text_at("id") == replies[1].text_at("id")
+    expect send_run(web, "b1", "m1", [("a", "2")]).status() == 201
+  })
+}
+
+test "a team stores each content once" {
+  with_server(() => {
+    web = new_team("web")
+    _ = send_history(web, "m1")
+    _ = upload(web, "b1", "m1", [("a", "the same bytes"), ("b", "the same bytes")])
+    run = upload(web, "b2", "m1", [("c", "the same bytes")])
+    expect web.ci.get("{run}/snapshot?name=c").body == "the same bytes"
+    expect count_files_containing("the same bytes") == 1
+  })
+}
+
+test "a snapshot can't run as one of the service's pages" {
+  with_server(() => {
+    web = new_team("web")
+    _ = send_history(web, "m1")
+    run = upload(web, "b1", "m1", [("a.html", "<script>alert(1)</script>")])
+    expect web.owner.get("{run}/snapshot?name=a.html")
+      .header("content-type")
+      .starts_with("text/plain")
+  })
+}
