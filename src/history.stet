@@ -13,7 +13,10 @@ pub fn add_routes(edit router: http.Router<Text>) {
     group.write("POST /teams/:team/main-line", record)
   })
 
-  router.write("DELETE /teams/:team/main-line", forget)
+  router.with(
+    http.Options { cpu: 5s },
+    group => group.write("DELETE /teams/:team/main-line", forget),
+  )
 }
 
 // The body is what `git rev-list --first-parent` prints.

@@ -40,10 +40,20 @@ pub SnapshotIndexes is store.Indexes<(Text, Text, Text), Private<Snapshot>> {
   }
 }
 
+// Files of an upload that's under way.
+pub data Batch { files: List<attachments.File>, abandoned_at: Moment }
+
+pub data BatchIndexes { abandoned: store.Due }
+
+pub BatchIndexes is store.Indexes<Text, Batch> {
+  fn add_keys(edit self, _id: Text, batch: Batch) { @abandoned.add(batch.abandoned_at) }
+}
+
 pub type State {
   pub teams: store.Table<Text, Team> = store.Table(),          // by name
   pub seats: store.Table<(Text, Text), Role> = store.Table(),  // by team and account id
   pub main_lines: MainLines = MainLines.new(),
+  pub staged: store.Table<Text, Batch, store.InMemory, BatchIndexes> = store.Table(),
 
   // By team and run id.
   pub runs: store.Table<(Text, Text), Private<Run>, store.OnDisk, RunIndexes> = store.Table(),
@@ -71,7 +81,7 @@ pub State is saved_state.Stored {
 
   fn rules(before: State, after: State, edit tx: Tx) {
     // A new table won't compile until it's listed here.
-    State { teams, seats: _, main_lines: _, runs: _, snapshots: _ } = after
+    State { teams, seats: _, main_lines: _, staged: _, runs: _, snapshots: _ } = after
 
     tx.guard_rule(
       "a team is never changed or removed",

@@ -5,14 +5,20 @@ import json
 import sha256
 import server/attachments { File }
 import server/http { Request, Response, SignedIn }
+import server/jobs
 import server/private_rows { Private }
 import server/rules
 import server/saved_state { Tx }
 import server/verbs { Verbs }
 import ./access { Pass }
 import ./runs
-import ./state { Run, Snapshot, State, TeamName, database }
+import ./state { Batch, Run, Snapshot, State, TeamName, database }
 import ./upload_form { Upload, max_upload_bytes }
+
+const upload_time_limit = 10m
+
+// The files of one batch are all open at once, and a process may only have so many open.
+const files_per_batch = 32
 
 pub fn add_routes(edit router: http.Router<Text>) {
   options = http.Options {
@@ -20,10 +26,13 @@ pub fn add_routes(edit router: http.Router<Text>) {
     max_body: max_upload_bytes,
     memory: 4 * max_upload_bytes,
     cpu: 5s,
-    time_limit: 10m,
+    time_limit: upload_time_limit,
   }
 
   router.with(options, group => group.write("POST /teams/:team/runs", receive))
+  router.background(
+    () => jobs.when_due(database, state => state.staged.times(it => it.abandoned), discard_batch)
+  )
 }
 
 fn receive(caller: SignedIn<Text>, request: Request, team: TeamName, body: http.Body) -> Response {
@@ -35,27 +44,47 @@ fn receive(caller: SignedIn<Text>, request: Request, team: TeamName, body: http.
     plan_upload(state, access.admit(state, accounts, caller, team, :upload), sent)
   })
 
+  var files = copy plan.stored_files, batch_ids = List<Text>()
+  for batch in plan.outputs_to_store.chunks(files_per_batch) {
+    (batch_id, new_files) = stage(caller, team, batch.map(at => sent.outputs[at].bytes[..]))
+    batch_ids.push(batch_id)
+    for file in new_files { files[file.sha256] = file }
+  }
+
+  database.write(request, caller, (state, tx) => {
+    pass = access.admit(state, tx.members, caller, team, :upload)
+    for batch_id in batch_ids { state.staged.remove(batch_id) }
+
+    // A client that got no reply sends the same upload again.
+    if state.runs.find(it => it.fingerprint, (team, plan.fingerprint)) is some(((_, id), earlier)) {
+      return http.json_of(200, runs.view(id, pass.open(earlier)))
+    }
+
+    id = tx.new_id()
+    run = save_run(edit state, edit tx, pass, id, sent, plan, files)
+    http.json_of(201, runs.view(id, run))
+  })
+}
+
+// Stores some files, and returns them with the id of a row that keeps them until their run is
+// saved.
+fn stage(caller: SignedIn<Text>, team: Str, contents: [[u8]]) -> (Text, List<File>) {
+  folder = database.upload_folder()
   attachments.create_many(
     rules.caller(caller),
     team,
-    database.upload_folder(),
-    plan.outputs_to_store.map(at => sent.outputs[at].bytes[..]),
+    folder,
+    contents,
     database,
-    (state, tx, new_files) => {
-      pass = access.admit(state, tx.members, caller, team, :upload)
-
-      // A client that got no reply sends the same upload again.
-      if state.runs.find(it => it.fingerprint, (team, plan.fingerprint))
-          is some(((_, id), earlier)) {
-        return http.json_of(200, runs.view(id, pass.open(earlier)))
-      }
-
+    (state, tx, files) => {
       id = tx.new_id()
-      run = save_run(edit state, edit tx, pass, id, sent, plan, new_files)
-      http.json_of(201, runs.view(id, run))
+      state.staged.insert(id, Batch { files, abandoned_at: tx.now + upload_time_limit * 2 })
+      (id, copy files)
     },
   )
 }
+
+fn discard_batch(edit state: State, edit _tx: Tx, id: Str) { state.staged.remove(id) }
 
 // What's worked out before the change begins, since all other writers wait for that.
 //
@@ -98,11 +127,9 @@ fn save_run(
   id: Str,
   upload: Upload,
   plan: Plan,
-  new_files: [File],
+  files: Map<Text, File>,
 ) -> Run {
   team = pass.team()
-  var files = copy plan.stored_files
-  for file in new_files { files[file.sha256] = file }
   for output in upload.outputs {
     file = files.get(output.sha256) else panic("each content was stored, now or earlier")
     snapshot = Snapshot { file, format: output.format }

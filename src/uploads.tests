@@ -1,5 +1,8 @@
 import tasks
-import server/scenarios { count_files_containing, power_loss, start }
+import server/scenarios {
+  becomes_true, count_files_containing, kill, power_loss, set_disk_fault, start, wait,
+}
+import server/scenarios_disk { disk_store_rows }
 import ./scenes { new_team, send_history, send_run, upload, with_server }
 
 with scenarios
@@ -64,5 +67,44 @@ test "a snapshot can't run as one of the service's pages" {
     expect web.owner.get("{run}/snapshot?name=a.html")
       .header("content-type")
       .starts_with("text/plain")
+  })
+}
+
+fn many_files() -> List<(Text, Text)> {
+  List.filled_by(100, number => ("{number}", "content {number}."))
+}
+
+test "a run's files are stored in batches" {
+  with_server(() => {
+    web = new_team("web")
+    _ = send_history(web, "m1")
+    run = upload(web, "b1", "m1", many_files())
+    expect disk_store_rows("staged").is_empty()
+    wait(1h)
+    for (name, contents) in many_files() {
+      expect web.ci.get("{run}/snapshot?name={name}").body == contents
+    }
+  })
+}
+
+test "an upload that's cut off leaves no run, and its files are freed" {
+  with_server(() => {
+    web = new_team("web")
+    _ = send_history(web, "m1")
+    set_disk_fault(:slow(100ms))
+    _ = tasks.all(
+      () => send_run(web, "b1", "m1", many_files()),
+      () => {
+        expect becomes_true(1m, () => not disk_store_rows("staged").is_empty())
+        kill()
+      },
+    )
+
+    set_disk_fault(:ok)
+    start([])
+    expect web.ci.get("/teams/web/runs").int_at("runs.size") == 0
+    expect count_files_containing("content 0.") == 1
+    wait(1h)
+    expect count_files_containing("content 0.") == 0
   })
 }
