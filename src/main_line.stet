@@ -15,7 +15,11 @@ data Link { parent: CommitId? }
 
 // A team's links form one tree, with no gaps and no cycles. It only forks if the main line was
 // rewritten, or a branch began at a commit that came in by a merge.
-pub type MainLines { links: store.Table<(Text, Text), Link> = store.Table() }  // by team and commit
+pub type MainLines {
+  links: store.Table<(Text, Text), Link> = store.Table(),                   // by team and commit
+  pub readonly baselines: store.Table<(Text, Text), Text> = store.Table(),  // a run's id, likewise
+}
+
 pub MainLines is store.Tables
 
 pub fn MainLines.new() -> MainLines { MainLines {} }
@@ -61,4 +65,68 @@ pub fn MainLines.record(edit self, team: Str, history: [CommitId]) {
   }
 }
 
+// Baselines are kept, and are found again once their commits are known.
 pub fn MainLines.forget_history(edit self, team: Str) { _ = @links.remove_range(:under(team)) }
+
+pub fn MainLines.set_baseline(edit self, team: Str, commit: Str, run_id: Str) {
+  @baselines.put((team, commit), run_id)
+}
+
+// The baseline that a run is compared with. `commits_behind` is 0 if it's at the merge base.
+pub data Baseline { commit: CommitId, run_id: Text, commits_behind: Size }
+
+pub fn MainLines.baseline_for(self, team: Str, merge_base: CommitId) -> Baseline? {
+  // It's the run that was approved at the commit that it names, which is the merge base or earlier.
+  claim if result is some(found) {
+    @baselines.row((team, found.commit)) == some(found.run_id)
+      and @ancestor(team, merge_base, found.commits_behind) == some(found.commit)
+  }
+
+  // No nearer commit has one, and it's only none if no commit at all has one.
+  claim if result is some(found) {
+    every steps in 0..found.commits_behind { not @has_baseline_behind(team, merge_base, steps) }
+  }
+
+  claim if result is none {
+    every steps: Int { not @has_baseline_behind(team, merge_base, steps) }
+  }
+
+  var commit: CommitId = merge_base, commits_behind: Size = 0
+  loop {
+    invariant @ancestor(team, merge_base, commits_behind) == some(commit)
+    invariant every steps in 0..commits_behind { not @has_baseline_behind(team, merge_base, steps) }
+
+    if @baselines.get((team, commit)) is some(run_id) {
+      return Baseline { commit, run_id, commits_behind }
+    }
+
+    commit = @links.get((team, commit))?.parent else {
+      prove every steps: Int { not @has_baseline_behind(team, merge_base, steps) } by {
+        @history_ends(team, merge_base, commits_behind + 1, steps)
+      }
+
+      return none
+    }
+
+    commits_behind += 1
+  }
+}
+
+// The commit that's `steps` parents before `start`, if one is known.
+spec fn MainLines.ancestor(self, team: Str, start: CommitId, steps: Int) -> CommitId? {
+  if steps <= 0 { return start }
+  child = try @ancestor(team, start, steps - 1)
+  link = try @links.row((team, child))
+  link.parent
+}
+
+spec fn MainLines.has_baseline_behind(self, team: Str, start: CommitId, steps: Int) -> Bool {
+  @ancestor(team, start, steps) is some(commit) and @baselines.row((team, commit)) is not none
+}
+
+proof fn MainLines.history_ends(self, team: Str, start: CommitId, end: Int, steps: Int) {
+  require @ancestor(team, start, end) is none
+  claim if steps >= end { @ancestor(team, start, steps) is none }
+
+  if steps > end { @history_ends(team, start, end, steps - 1) }
+}

@@ -60,3 +60,30 @@ test "every accepted history stays true, and none makes a cycle or a gap" (
     expect traces[at].bytes.last() == traces[0].bytes.last()
   }
 }
+
+type Position = Int where 0 <= it < 12
+
+// The model numbers the commits, and knows nothing of parents. Ids don't sort as positions do.
+test "a run gets the latest baseline that isn't after its merge base" (
+  approved: List<Position>,
+  merge_base: Position,
+) {
+  var lines = MainLines {}
+  lines.record("web", List.filled_by(12, behind => CommitId("c{11 - behind}")))
+  lines.set_baseline("app", "c{merge_base}", "another team's")
+  for position in approved { lines.set_baseline("web", "c{position}", "run {position}") }
+
+  latest = approved.filter(position => position <= merge_base).max()
+  expect lines.baseline_for("web", "c{merge_base}") == latest.map(position => Baseline {
+    commit: "c{position}",
+    run_id: "run {position}",
+    commits_behind: merge_base - position,
+  })
+}
+
+test "a baseline on another fork isn't used" {
+  var lines = MainLines {}
+  for history in ["cba", "yxa"] { lines.learn(history) }
+  for commit in ["a", "b"] { lines.set_baseline("web", commit, "run") }
+  expect lines.baseline_for("web", "y")?.commit == "a"
+}
