@@ -13,11 +13,12 @@ pub const keys_only = http.Options { caller_kinds: ["team_key"] }
 // What a caller is to a team.
 pub type Standing = person(Role) | ci_key
 
-pub type Action = see_runs | upload | manage
+pub type Action = see_runs | upload | review | manage
 
 table may(standing: Standing, action: Action) -> Bool {
   _               | :see_runs => true
   :ci_key         | :upload   => true
+  :person(_)      | :review   => true
   :person(:owner) | :manage   => true
   _               | _         => false
 }
@@ -53,6 +54,11 @@ pub fn admit(
   claim if succeeds {
     state.seats.row((team, caller.id)) is not none
       or api_keys.team_of(accounts, caller) == some(team)
+  }
+
+  // A key never acts as one of the team's people.
+  claim if succeeds and action is :review | :manage {
+    state.seats.row((team, caller.id)) is not none
   }
 
   standing = error.found(standing_in(state, accounts, caller, team))

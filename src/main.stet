@@ -15,13 +15,14 @@ import ./access
 import ./accounts
 import ./history
 import ./keys
+import ./reviews
 import ./runs
 import ./state { admin_role, database, store_options }
 import ./teams
 import ./uploads
 
 // A run or a snapshot can only be read with a pass for its team.
-claim never uses private_rows.read_as except [access.admit]
+claim never uses private_rows.read_as except [access.admit, state.State.rules]
 
 fn add_routes(edit router: http.Router<Text>) {
   accounts.add_routes(edit router)
@@ -30,6 +31,7 @@ fn add_routes(edit router: http.Router<Text>) {
   history.add_routes(edit router)
   uploads.add_routes(edit router)
   runs.add_routes(edit router)
+  reviews.add_routes(edit router)
   router.health("/healthz", () => true)
 }
 

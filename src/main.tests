@@ -2,14 +2,14 @@
 import server/access_test { Customer }
 import server/request_search
 import server/scenarios
-import ./scenes { add_member, log_in, new_team, send_history, upload, with_server }
+import ./scenes { add_baseline, add_member, log_in, new_team, send_history, with_server }
 
 fn set_up_customer(name: Str) -> Customer {
   team = new_team(name)
   reviewer = add_member(team, "{name}-reviewer", "reviewer")
   spare = add_member(team, "{name}-spare", "owner")
   expect send_history(team, "{name}-2 {name}-1").status() == 204
-  run = upload(team, "{name}-2", "{name}-2", [("{name}.txt", "{name} on main")])
+  run = add_baseline(team, "{name}-1", [("{name}.txt", "{name} on main")])
   expect team.owner.get("{run}/snapshot?name={name}.txt").status() == 200
   Customer {
     people: [team.owner, reviewer, team.ci],

@@ -27,7 +27,9 @@ pub data RunView {
   commit: Text,
   merge_base: Text,
   is_main_line: Bool,
+  baseline_commit: Text?,
   uploaded_at: Moment,
+  approved_by: Text?,
 }
 
 pub RunView is Json { writes_null = true }
@@ -38,7 +40,9 @@ pub fn view(id: Str, run: Run) -> RunView {
     commit: run.commit,
     merge_base: run.merge_base,
     is_main_line: run.is_main_line(),
+    baseline_commit: run.baseline?.commit,
     uploaded_at: run.uploaded_at,
+    approved_by: run.approved_by,
   }
 }
 

@@ -53,3 +53,10 @@ pub fn upload(team: TestTeam, commit: Str, merge_base: Str, files: [(Text, Text)
   expect reply.status() == 201
   "{team.path}/runs/{reply.text_at("id")}"
 }
+
+// Uploads a main-line run and approves it. Returns its path.
+pub fn add_baseline(team: TestTeam, commit: Str, files: [(Text, Text)]) -> Text {
+  run = upload(team, commit, commit, files)
+  expect team.owner.post("{run}/approve", "").status() == 204
+  run
+}

@@ -4,7 +4,7 @@ import server/members
 import server/private_rows { Private }
 import server/saved_state { Tx }
 import server/store
-import ./main_line { CommitId, MainLines }
+import ./main_line { Baseline, CommitId, MainLines }
 import ./upload_form { Format }
 
 const team_name_letters = ascii_set("abcdefghijklmnopqrstuvwxyz0123456789-_")
@@ -17,7 +17,14 @@ pub data Team { number: Int }
 
 pub type Role = owner | reviewer
 
-pub data Run { commit: CommitId, merge_base: CommitId, fingerprint: Text, uploaded_at: Moment }
+pub data Run {
+  commit: CommitId,
+  merge_base: CommitId,
+  baseline: Baseline?,
+  fingerprint: Text,
+  uploaded_at: Moment,
+  approved_by: Text? = none,
+}
 
 // A commit on the main line is its own merge base.
 pub fn Run.is_main_line(self) -> Bool { @commit == @merge_base }
@@ -81,11 +88,35 @@ pub State is saved_state.Stored {
 
   fn rules(before: State, after: State, edit tx: Tx) {
     // A new table won't compile until it's listed here.
-    State { teams, seats: _, main_lines: _, staged: _, runs: _, snapshots: _ } = after
+    // A new table won't compile until it's listed here.
+    State { teams, seats: _, main_lines, staged: _, runs, snapshots: _ } = after
 
-    tx.guard_rule(
-      "a team is never changed or removed",
-      teams.all_old_rows(before.teams, _ => false),
-    )
+    teams_are_fixed = teams.all_old_rows(before.teams, _ => false)
+    tx.guard_rule("a team is never changed or removed", teams_are_fixed)
+
+    old_baselines = before.main_lines.baselines
+    set_by_team = main_lines.baselines.all_changes(old_baselines, ((team, _), _, _) => {
+      before.seats.has((team, tx.user_id))
+    })
+
+    tx.guard_rule("only a team's people set its baselines", set_by_team)
+
+    is_approved = main_lines.baselines.all_changes(old_baselines, ((team, commit), _, run_id) => {
+      stored = runs.get((team, run_id else return false)) else return false
+      run = stored.read(private_rows.read_as(team)) else return false
+      run.is_main_line() and run.commit == commit and run.approved_by is not none
+    })
+
+    tx.guard_rule("a baseline is an approved main-line run, at its own commit", is_approved)
+
+    runs_are_fixed = runs.all_changes(before.runs, ((team, _), old_row, new_row) => {
+      reader = private_rows.read_as(team)
+      match (old_row?.read(reader), new_row?.read(reader)) {
+        (some(was), some(run)) => run == Run { ..was, approved_by: run.approved_by }
+        else => true
+      }
+    })
+
+    tx.guard_rule("a run keeps its commits and its baseline", runs_are_fixed)
   }
 }

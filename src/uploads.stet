@@ -11,6 +11,7 @@ import server/rules
 import server/saved_state { Tx }
 import server/verbs { Verbs }
 import ./access { Pass }
+import ./main_line { Baseline }
 import ./runs
 import ./state { Batch, Run, Snapshot, State, TeamName, database }
 import ./upload_form { Upload, max_upload_bytes }
@@ -91,7 +92,12 @@ fn discard_batch(edit state: State, edit _tx: Tx, id: Str) { state.staged.remove
 // Most snapshots are the same from run to run, so a team stores each content once. `stored_files`
 // has those that it has already, by hash, and `outputs_to_store` has the position of one output for
 // each of the rest.
-data Plan { fingerprint: Text, stored_files: Map<Text, File>, outputs_to_store: List<Int> }
+data Plan {
+  baseline: Baseline?,
+  fingerprint: Text,
+  stored_files: Map<Text, File>,
+  outputs_to_store: List<Int>,
+}
 
 fn plan_upload(state: State, pass: Pass, upload: Upload) -> Plan {
   if not state.main_lines.knows(pass.team(), upload.merge_base) {
@@ -110,12 +116,13 @@ fn plan_upload(state: State, pass: Pass, upload: Upload) -> Plan {
     }
   }
 
-  Plan { fingerprint: fingerprint_of(upload), stored_files, outputs_to_store }
+  baseline = state.main_lines.baseline_for(pass.team(), upload.merge_base)
+  Plan { baseline, fingerprint: fingerprint_of(upload, baseline), stored_files, outputs_to_store }
 }
 
 // Two uploads have the same fingerprint if they would get the same report.
-fn fingerprint_of(upload: Upload) -> Text {
-  var parts: List<Text> = [upload.commit, upload.merge_base]
+fn fingerprint_of(upload: Upload, baseline: Baseline?) -> Text {
+  var parts: List<Text> = [upload.commit, upload.merge_base, baseline?.run_id else ""]
   for output in upload.outputs { parts.extend([output.name, output.sha256]) }
   codec.hex(sha256.sha256(json.encode(parts)))
 }
@@ -139,6 +146,7 @@ fn save_run(
   run = Run {
     commit: upload.commit,
     merge_base: upload.merge_base,
+    baseline: plan.baseline,
     fingerprint: plan.fingerprint,
     uploaded_at: tx.now,
   }
