@@ -65,3 +65,6 @@ pub fn admit(
   if not may(standing, action) { fail error.forbidden(code: "not_allowed") }
   Pass { reader: private_rows.read_as(team) }
 }
+
+// A background job has no caller. package.stet says which module may use this.
+pub fn admit_job(team: Str) -> Pass { Pass { reader: private_rows.read_as(team) } }

@@ -13,8 +13,10 @@ import server/saved_state
 import server/saved_state_disk
 import ./access
 import ./accounts
+import ./comparing
 import ./history
 import ./keys
+import ./reports
 import ./reviews
 import ./runs
 import ./state { admin_role, database, store_options }
@@ -22,7 +24,7 @@ import ./teams
 import ./uploads
 
 // A run or a snapshot can only be read with a pass for its team.
-claim never uses private_rows.read_as except [access.admit, state.State.rules]
+claim never uses private_rows.read_as except [access.admit, access.admit_job, state.State.rules]
 
 fn add_routes(edit router: http.Router<Text>) {
   accounts.add_routes(edit router)
@@ -32,6 +34,8 @@ fn add_routes(edit router: http.Router<Text>) {
   uploads.add_routes(edit router)
   runs.add_routes(edit router)
   reviews.add_routes(edit router)
+  reports.add_routes(edit router)
+  comparing.add_background_work(edit router)
   router.health("/healthz", () => true)
 }
 
@@ -51,7 +55,8 @@ fn main() {
 
   // Check the settings first, since opening the data may upgrade it, and that can't be undone.
   http_config.validate(host)
-  with saved_state.Store = saved_state_disk.open(database, store_options) {
+  with saved_state.Store = saved_state_disk.open(database, store_options),
+      comparing.Workers = comparing.new_queue() {
     members.add_admin_from_env("ADMIN_NAME", "ADMIN_PASSWORD", database, role: admin_role)
     cores.each(config.core_count(port), _ => {
       http.serve(

@@ -29,6 +29,7 @@ pub data RunView {
   is_main_line: Bool,
   baseline_commit: Text?,
   uploaded_at: Moment,
+  compared_at: Moment?,
   approved_by: Text?,
 }
 
@@ -42,6 +43,7 @@ pub fn view(id: Str, run: Run) -> RunView {
     is_main_line: run.is_main_line(),
     baseline_commit: run.baseline?.commit,
     uploaded_at: run.uploaded_at,
+    compared_at: run.compared_at,
     approved_by: run.approved_by,
   }
 }
@@ -63,6 +65,10 @@ fn list(caller: SignedIn<Text>, request: Request, team: TeamName, paging: Paging
 }
 
 // The name goes in the query, since a path can't hold one like "a/../b".
+pub fn snapshot_path(team: Str, run_id: Str, name: Str) -> Text {
+  "/teams/{team}/runs/{run_id}/snapshot?name={name.percent_encode()}"
+}
+
 data Named is http.Query { name: Text }
 
 fn download(

@@ -1,7 +1,7 @@
 // Helpers for the tests that run the real server on a simulated network, disk and clock.
 import json
 import multipart
-import server/scenarios { Reply, TestClient, anonymous, as_user }
+import server/scenarios { Reply, TestClient, anonymous, as_user, becomes_true }
 import ./main
 
 pub fn with_server(scene: fn()) {
@@ -59,4 +59,10 @@ pub fn add_baseline(team: TestTeam, commit: Str, files: [(Text, Text)]) -> Text 
   run = upload(team, commit, commit, files)
   expect team.owner.post("{run}/approve", "").status() == 204
   run
+}
+
+// Waits until the run at this path has been compared.
+pub fn report_of(team: TestTeam, run: Str) -> Reply {
+  expect becomes_true(1m, () => team.ci.get(run).json_at("report") != "null")
+  team.ci.get(run)
 }

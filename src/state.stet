@@ -5,6 +5,7 @@ import server/private_rows { Private }
 import server/saved_state { Tx }
 import server/store
 import ./main_line { Baseline, CommitId, MainLines }
+import ./report { Report }
 import ./upload_form { Format }
 
 const team_name_letters = ascii_set("abcdefghijklmnopqrstuvwxyz0123456789-_")
@@ -23,6 +24,7 @@ pub data Run {
   baseline: Baseline?,
   fingerprint: Text,
   uploaded_at: Moment,
+  compared_at: Moment? = none,
   approved_by: Text? = none,
 }
 
@@ -64,6 +66,7 @@ pub type State {
 
   // By team and run id.
   pub runs: store.Table<(Text, Text), Private<Run>, store.OnDisk, RunIndexes> = store.Table(),
+  pub reports: store.Table<(Text, Text), Private<Report>, store.OnDisk> = store.Table(),
 
   // By team, run id and name.
   pub snapshots: store.Table<(Text, Text, Text), Private<Snapshot>, store.OnDisk, SnapshotIndexes> =
@@ -85,11 +88,12 @@ pub const admin_role = 1
 pub State is saved_state.Stored {
   keeps_members = true
   keeps_files = true
+  keeps_jobs = true
 
   fn rules(before: State, after: State, edit tx: Tx) {
     // A new table won't compile until it's listed here.
     // A new table won't compile until it's listed here.
-    State { teams, seats: _, main_lines, staged: _, runs, snapshots: _ } = after
+    State { teams, seats: _, main_lines, staged: _, runs, reports, snapshots: _ } = after
 
     teams_are_fixed = teams.all_old_rows(before.teams, _ => false)
     tx.guard_rule("a team is never changed or removed", teams_are_fixed)
@@ -112,11 +116,22 @@ pub State is saved_state.Stored {
     runs_are_fixed = runs.all_changes(before.runs, ((team, _), old_row, new_row) => {
       reader = private_rows.read_as(team)
       match (old_row?.read(reader), new_row?.read(reader)) {
-        (some(was), some(run)) => run == Run { ..was, approved_by: run.approved_by }
+        (some(was), some(run)) =>
+          (run.commit, run.merge_base, run.baseline) == (was.commit, was.merge_base, was.baseline)
         else => true
       }
     })
 
     tx.guard_rule("a run keeps its commits and its baseline", runs_are_fixed)
+
+    reports_are_fixed = reports.all_changes(before.reports, ((team, _), old_row, new_row) => {
+      reader = private_rows.read_as(team)
+      match (old_row?.read(reader), new_row?.read(reader)) {
+        (some(was), some(report)) => report.diff == was.diff
+        else => true
+      }
+    })
+
+    tx.guard_rule("a report keeps its categories", reports_are_fixed)
   }
 }

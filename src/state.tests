@@ -1,5 +1,6 @@
 // These tests break each rule in `State.rules` on purpose. The routes never do, so nothing else
 // would notice if a rule were weakened or removed.
+import ./diff { Diff }
 
 // Returns whether the rules let `user_id` make this edit. Ann is in the team web, which has an
 // approved run "main" that's the baseline at m1, and the unapproved runs "next" and "branch".
@@ -10,6 +11,7 @@ fn is_allowed(user_id: Str, make_edit: fn(edit State)) -> Bool {
   put_run(edit before, "main", Run { ..run_of("m1", "m1"), approved_by: "ann" })
   put_run(edit before, "next", run_of("m2", "m2"))
   put_run(edit before, "branch", run_of("b1", "m1"))
+  before.reports.put(("web", "branch"), Private("web", Report { diff: Diff { changed: ["a"] } }))
   before.main_lines.set_baseline("web", "m1", "main")
 
   var after = copy before, tx = saved_state.fake_tx(user_id, Moment.epoch())
@@ -59,4 +61,9 @@ test "a run keeps its commits and its baseline" {
   baseline = Baseline { commit: "m1", run_id: "main", commits_behind: 0 }
   changed = each(run_of("b2", "m1"), run_of("b1", "m2"), Run { ..run_of("b1", "m1"), baseline })
   expect not is_allowed("ann", state => put_run(edit state, "branch", changed))
+}
+
+test "a report keeps its categories" {
+  rewritten = Private("web", Report { diff: Diff { unchanged: ["a"] } })
+  expect not is_allowed("ann", state => state.reports.put(("web", "branch"), rewritten))
 }

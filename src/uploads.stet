@@ -11,6 +11,7 @@ import server/rules
 import server/saved_state { Tx }
 import server/verbs { Verbs }
 import ./access { Pass }
+import ./comparing
 import ./main_line { Baseline }
 import ./runs
 import ./state { Batch, Run, Snapshot, State, TeamName, database }
@@ -152,5 +153,6 @@ fn save_run(
   }
 
   state.runs.insert((team, id), Private(team, run))
+  comparing.schedule(state, edit tx, pass, id)
   run
 }

@@ -1,0 +1,99 @@
+// The background work that makes each run's report.
+//
+// A job is saved in the same change as its run, so it outlasts a crash, and is retried until its
+// report is saved. The saved jobs then wait in memory for a worker, where teams take turns.
+import json { Json }
+import runtime
+import tasks
+import server/http
+import server/jobs
+import server/private_rows { Private }
+import server/saved_state { Tx }
+import server/store
+import server/work_queue
+import ./access { Pass }
+import ./diff { Diff, Digest, Outputs }
+import ./report { Report }
+import ./runs
+import ./state { State, database }
+
+const worker_count = 4
+
+// How many saved jobs may be with the workers, or waiting in memory for one. A team's limit is
+// small, so that backlogs don't fill the places that other teams need.
+const max_in_memory = 512
+const max_in_memory_per_team = worker_count
+
+pub data Comparison { team: Text, team_number: Int, run_id: Text }
+pub Comparison is Json { is_saved = true }
+
+data SavedJobs {}
+
+SavedJobs is jobs.Queue {
+  name = "comparisons"
+  Value = Comparison
+}
+
+pub locked port Workers = work_queue.Queue<Comparison, Diff>
+
+// It has twice the room that's needed, since a queue keeps its last places in reserve.
+pub fn new_queue() -> work_queue.Queue<Comparison, Diff> { work_queue.new(2 * max_in_memory) }
+
+pub fn add_background_work(edit router: http.Router<Text>) {
+  options = jobs.Options {
+    give_up: :not_ever,
+    max_concurrent: max_in_memory,
+    max_concurrent_per_owner: max_in_memory_per_team,
+    try_timeout: 10m,
+  }
+
+  router.background(
+    () => SavedJobs {}.run(database, :exact, job => take_turn(job.value), save, options)
+  )
+  router.background(() => tasks.each_index(worker_count, _ => work_queue.worker(Workers, compare)))
+}
+
+// Call this in the change that saves the run.
+pub fn schedule(state: State, edit tx: Tx, pass: Pass, run_id: Str) {
+  team = state.teams.get(pass.team()) else panic("a team is never removed")
+  SavedJobs {}.add(edit tx, pass.team(), Comparison {
+    team: pass.team(),
+    team_number: team.number,
+    run_id,
+  })
+}
+
+// A free worker goes to the tenant that has the fewest jobs running.
+fn take_turn(job: Comparison) -> Diff {
+  runtime.set_tenant(job.team_number)
+  work_queue.call(Workers, job)
+}
+
+fn compare(job: Comparison) -> Diff {
+  store.read_state(database.state(), state => {
+    pass = access.admit_job(job.team)
+    baseline = match runs.find(state, pass, job.run_id).baseline {
+      some(chosen) => outputs_of(state, pass, chosen.run_id)
+      none => Outputs()
+    }
+
+    diff.compare(outputs_of(state, pass, job.run_id), baseline)
+  })
+}
+
+fn outputs_of(state: State, pass: Pass, run_id: Str) -> Outputs {
+  var outputs = Outputs()
+  for row in state.snapshots.all().under((pass.team(), run_id)) {
+    file = pass.open(row.value()).file
+    outputs[row.key().2] = Digest { size: file.blob.size, sha256: file.sha256 }
+  }
+
+  outputs
+}
+
+fn save(edit state: State, edit tx: Tx, job: Comparison, found: Diff) {
+  var run = runs.find(state, access.admit_job(job.team), job.run_id)
+  run.compared_at = tx.now
+  state.runs.put((job.team, job.run_id), Private(job.team, run))
+  state.reports.insert((job.team, job.run_id), Private(job.team, Report { diff: found }))
+}

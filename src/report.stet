@@ -1,0 +1,4 @@
+// A run's report.
+import ./diff { Diff }
+
+pub data Report { diff: Diff }

@@ -1,0 +1,63 @@
+// The route that shows a run with its report.
+import json { Json }
+import server/http { Request, SignedIn }
+import server/verbs { Verbs }
+import ./access { Pass }
+import ./report { Report }
+import ./runs { RunView }
+import ./state { Run, State, TeamName, database }
+
+pub fn add_routes(edit router: http.Router<Text>) {
+  router.with(access.people_and_keys, group => group.read("GET /teams/:team/runs/:id", show))
+}
+
+// Returns none while the run is waiting to be compared.
+pub fn find(state: State, pass: Pass, id: Str) -> Report? {
+  pass.open(try state.reports.get((pass.team(), id)))
+}
+
+// `before` and `after` are where to download the baseline's version and the run's.
+pub data Change { name: Text, before: Text?, after: Text? }
+pub Change is Json { writes_null = true }
+
+pub data ReportView {
+  unchanged: List<Text>,
+  changed: List<Change>,
+  added: List<Change>,
+  removed: List<Change>,
+}
+
+pub data RunReport { run: RunView, report: ReportView? }
+pub RunReport is Json { writes_null = true }
+
+pub fn run_report(state: State, pass: Pass, id: Str) -> RunReport {
+  run = runs.find(state, pass, id)
+  report = find(state, pass, id).map(found => view(pass.team(), id, run, found))
+  RunReport { run: runs.view(id, run), report }
+}
+
+fn view(team: Str, id: Str, run: Run, report: Report) -> ReportView {
+  baseline_id = run.baseline?.run_id
+  ReportView {
+    unchanged: report.diff.unchanged,
+    changed: changes(team, report.diff.changed, before: baseline_id, after: id),
+    added: changes(team, report.diff.added, before: none, after: id),
+    removed: changes(team, report.diff.removed, before: baseline_id, after: none),
+  }
+}
+
+// `before` and `after` are the ids of the runs that have these snapshots.
+fn changes(team: Str, names: [Text], before: Str?, after: Str?) -> List<Change> {
+  names.map(name => Change {
+    name,
+    before: before.map(id => runs.snapshot_path(team, id, name)),
+    after: after.map(id => runs.snapshot_path(team, id, name)),
+  })
+}
+
+fn show(caller: SignedIn<Text>, request: Request, team: TeamName, id: Str) -> RunReport {
+  accounts = database.members()
+  database.read(request, state => {
+    run_report(state, access.admit(state, accounts, caller, team, :see_runs), id)
+  })
+}
