@@ -7,7 +7,6 @@ import runtime
 import tasks
 import server/http
 import server/jobs
-import server/private_rows { Private }
 import server/saved_state { Tx }
 import server/store
 import server/work_queue
@@ -94,6 +93,5 @@ fn outputs_of(state: State, pass: Pass, run_id: Str) -> Outputs {
 fn save(edit state: State, edit tx: Tx, job: Comparison, found: Diff) {
   var run = runs.find(state, access.admit_job(job.team), job.run_id)
   run.compared_at = tx.now
-  state.runs.put((job.team, job.run_id), Private(job.team, run))
-  state.reports.insert((job.team, job.run_id), Private(job.team, Report { diff: found }))
+  state.put_report(job.team, job.run_id, run, Report { diff: found })
 }

@@ -2,7 +2,9 @@
 import server/access_test { Customer }
 import server/request_search
 import server/scenarios
-import ./scenes { add_baseline, add_member, log_in, new_team, send_history, with_server }
+import ./scenes {
+  add_baseline, add_member, log_in, new_team, report_of, send_history, upload, with_server,
+}
 
 fn set_up_customer(name: Str) -> Customer {
   team = new_team(name)
@@ -11,6 +13,9 @@ fn set_up_customer(name: Str) -> Customer {
   expect send_history(team, "{name}-2 {name}-1").status() == 204
   run = add_baseline(team, "{name}-1", [("{name}.txt", "{name} on main")])
   expect team.owner.get("{run}/snapshot?name={name}.txt").status() == 200
+  branch = upload(team, "{name}-b", "{name}-2", [("{name}.txt", "{name} on a branch")])
+  _ = report_of(team, branch)
+  expect reviewer.post("{branch}/accept", "\{\"names\":[\"{name}.txt\"]\}").status() == 200
   Customer {
     people: [team.owner, reviewer, team.ci],
     staff: [log_in("root")],

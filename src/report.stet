@@ -1,4 +1,54 @@
-// A run's report.
+// A run's report, and which of its changes have been accepted.
+import json { Json }
 import ./diff { Diff }
 
-pub data Report { diff: Diff }
+// `accepted_by` has a reviewer's name for each change that's been accepted.
+pub data Report { diff: Diff, accepted_by: Map<Text, Text> = Map() }
+
+// The names that a reviewer has to accept.
+pub fn Report.changes(self) -> List<Text> { @diff.changed + @diff.added + @diff.removed }
+
+spec fn Report.is_change(self, name: Text) -> Bool {
+  @diff.changed.has(name) or @diff.added.has(name) or @diff.removed.has(name)
+}
+
+// Returns false, and accepts nothing, if one of the names isn't a change. A change that's already
+// accepted keeps its first reviewer.
+pub fn Report.accept(edit self, names: [Text], reviewer: Str) -> Bool {
+  claim result == every name in names { (old self).is_change(name) }
+  claim @diff == old @diff
+  claim every name: Text {
+    @accepted_by.has(name) == ((old @accepted_by).has(name) or (result and names.has(name)))
+  }
+
+  changes = Set.of(@changes())
+  if not names.all(name => changes.has(name)) { return false }
+  for name in names {
+    if not @accepted_by.has(name) { @accepted_by[name] = reviewer }
+  }
+
+  true
+}
+
+// How many names are in each category, and how many changes nobody has accepted yet.
+pub data Counts is Json {
+  unchanged: Size,
+  changed: Size,
+  added: Size,
+  removed: Size,
+  unaccepted: Size,
+}
+
+pub fn Report.counts(self) -> Counts {
+  claim (result.unaccepted == 0) == every name: Text {
+    if @is_change(name) { @accepted_by.has(name) }
+  }
+
+  Counts {
+    unchanged: @diff.unchanged.size,
+    changed: @diff.changed.size,
+    added: @diff.added.size,
+    removed: @diff.removed.size,
+    unaccepted: @changes().count(name => not @accepted_by.has(name)),
+  }
+}

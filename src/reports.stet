@@ -17,7 +17,7 @@ pub fn find(state: State, pass: Pass, id: Str) -> Report? {
 }
 
 // `before` and `after` are where to download the baseline's version and the run's.
-pub data Change { name: Text, before: Text?, after: Text? }
+pub data Change { name: Text, before: Text?, after: Text?, accepted_by: Text? }
 pub Change is Json { writes_null = true }
 
 pub data ReportView {
@@ -40,18 +40,19 @@ fn view(team: Str, id: Str, run: Run, report: Report) -> ReportView {
   baseline_id = run.baseline?.run_id
   ReportView {
     unchanged: report.diff.unchanged,
-    changed: changes(team, report.diff.changed, before: baseline_id, after: id),
-    added: changes(team, report.diff.added, before: none, after: id),
-    removed: changes(team, report.diff.removed, before: baseline_id, after: none),
+    changed: changes(team, report, report.diff.changed, before: baseline_id, after: id),
+    added: changes(team, report, report.diff.added, before: none, after: id),
+    removed: changes(team, report, report.diff.removed, before: baseline_id, after: none),
   }
 }
 
 // `before` and `after` are the ids of the runs that have these snapshots.
-fn changes(team: Str, names: [Text], before: Str?, after: Str?) -> List<Change> {
+fn changes(team: Str, report: Report, names: [Text], before: Str?, after: Str?) -> List<Change> {
   names.map(name => Change {
     name,
     before: before.map(id => runs.snapshot_path(team, id, name)),
     after: after.map(id => runs.snapshot_path(team, id, name)),
+    accepted_by: report.accepted_by.get(name),
   })
 }
 

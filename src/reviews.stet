@@ -1,15 +1,19 @@
 // What reviewers decide.
 import error
+import json { Json }
 import server/http { Request, Response, SignedIn }
 import server/private_rows { Private }
 import server/saved_state { Tx }
 import server/verbs { Verbs }
 import ./access
-import ./runs
+import ./reports
+import ./runs { RunView }
 import ./state { State, TeamName, database }
 
 pub fn add_routes(edit router: http.Router<Text>) {
   router.write("POST /teams/:team/runs/:id/approve", approve_route)
+  router.write("POST /teams/:team/runs/:id/accept", accept_some)
+  router.write("POST /teams/:team/runs/:id/accept-all", accept_all)
 }
 
 fn approve_route(caller: SignedIn<Text>, request: Request, team: TeamName, id: Str) -> Response {
@@ -30,6 +34,53 @@ pub fn approve(edit state: State, tx: Tx, caller: SignedIn<Text>, team: Str, id:
   run.approved_by = reviewer_name(tx)
   state.main_lines.set_baseline(team, run.commit, id)
   state.runs.put((team, id), Private(team, run))
+}
+
+data Accepting is Json { names: List<Text> }
+
+fn accept_some(
+  caller: SignedIn<Text>,
+  request: Request,
+  team: TeamName,
+  id: Str,
+  accepting: Accepting,
+) -> Response {
+  database.write(request, caller, (state, tx) => {
+    http.json_of(200, accept(edit state, tx, caller, team, id, :named(accepting.names)))
+  })
+}
+
+fn accept_all(caller: SignedIn<Text>, request: Request, team: TeamName, id: Str) -> Response {
+  database.write(request, caller, (state, tx) => {
+    http.json_of(200, accept(edit state, tx, caller, team, id, :all))
+  })
+}
+
+pub type Selection = all | named(List<Text>)
+
+// Marks changes as accepted in this run's report, and returns the run as it then is.
+pub fn accept(
+  edit state: State,
+  tx: Tx,
+  caller: SignedIn<Text>,
+  team: Str,
+  id: Str,
+  selection: Selection,
+) -> RunView {
+  pass = access.admit(state, tx.members, caller, team, :review)
+  run = runs.find(state, pass, id)
+  var report = reports.find(state, pass, id) else fail runs.still_queued()
+  names = match selection {
+    :all => report.changes()
+    :named(named) => named
+  }
+
+  if not report.accept(names, reviewer_name(tx)) {
+    fail error.bad_request("one of the names isn't changed, added or removed", code: "not_a_change")
+  }
+
+  state.put_report(team, id, run, report)
+  runs.view(id, runs.find(state, pass, id))
 }
 
 fn reviewer_name(tx: Tx) -> Text {

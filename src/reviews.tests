@@ -1,6 +1,8 @@
+import tasks
 import server/scenarios
 import ./scenes {
-  TestTeam, add_member, add_baseline, new_team, send_history, send_run, upload, with_server,
+  TestTeam, add_member, add_baseline, new_team, report_of, send_history, send_run, upload,
+  with_server,
 }
 
 with scenarios
@@ -62,5 +64,58 @@ test "only the team's people approve, and only main-line runs" {
     expect app.owner.post("{on_main}/approve", "").status() == 404
     expect add_member(web, "bo", "reviewer").post("{on_main}/approve", "").status() == 204
     expect web.ci.get("/teams/web/runs").text_at("runs.0.approved_by") == "bo"
+  })
+}
+
+// Returns the path of a compared run in which "edited" is changed, "new" added and "gone" removed.
+fn run_with_changes(team: TestTeam) -> Text {
+  _ = send_history(team, "m1")
+  _ = add_baseline(team, "m1", [("same", "1"), ("edited", "1"), ("gone", "1")])
+  run = upload(team, "b1", "m1", [("same", "1"), ("edited", "2"), ("new", "1")])
+  expect report_of(team, run).text_at("run.status") == "needs_review"
+  run
+}
+
+test "a run passes once each of its changes is accepted, and the baseline stays as it was" {
+  with_server(() => {
+    web = new_team("web")
+    (run, bo) = (run_with_changes(web), add_member(web, "bo", "reviewer"))
+    partly = bo.post("{run}/accept", `{"names":["edited","new","new"]}`)
+    expect partly.text_at("status") == "needs_review" and partly.int_at("counts.unaccepted") == 1
+    expect web.owner.post("{run}/accept-all", "").text_at("status") == "passed"
+
+    reply = report_of(web, run)
+    expect reply.text_at("report.changed.0.accepted_by") == "bo"
+    expect reply.text_at("report.removed.0.accepted_by") == "web-owner"
+
+    again = upload(web, "b2", "m1", [("same", "1"), ("edited", "2"), ("new", "1")])
+    expect report_of(web, again).int_at("run.counts.unaccepted") == 3
+  })
+}
+
+test "only a change can be accepted, and only by the team's people" {
+  with_server(() => {
+    (web, app) = (new_team("web"), new_team("app"))
+    run = run_with_changes(web)
+    for names in [`{"names":["edited","same"]}`, `{"names":["edited","unheard of"]}`] {
+      expect web.owner.post("{run}/accept", names).text_at("error") == "not_a_change"
+    }
+
+    expect web.ci.post("{run}/accept-all", "").status() == 401
+    expect app.owner.post("{run}/accept-all", "").status() == 404
+    expect report_of(web, run).int_at("run.counts.unaccepted") == 3
+  })
+}
+
+test "reviewers who accept at the same time don't undo each other" {
+  with_server(() => {
+    web = new_team("web")
+    run = run_with_changes(web)
+    bodies = [`{"names":["edited"]}`, `{"names":["new"]}`, `{"names":["gone"]}`]
+    simulate(only: [], () => tasks.each_index(3, at => {
+      _ = web.owner.post("{run}/accept", bodies[at])
+    }))
+
+    expect report_of(web, run).text_at("run.status") == "passed"
   })
 }

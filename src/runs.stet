@@ -5,7 +5,8 @@ import server/attachments
 import server/http { Request, SignedIn }
 import server/verbs { Verbs }
 import ./access { Pass }
-import ./state { Run, Snapshot, State, TeamName, database }
+import ./report { Counts }
+import ./state { Run, Snapshot, State, Status, TeamName, database }
 
 pub fn add_routes(edit router: http.Router<Text>) {
   router.with(access.people_and_keys, group => {
@@ -18,18 +19,24 @@ pub fn find(state: State, pass: Pass, id: Str) -> Run {
   pass.open(error.found(state.runs.get((pass.team(), id))))
 }
 
+pub fn still_queued() -> error.Error {
+  error.conflict("the run hasn't been compared yet", code: "still_queued")
+}
+
 pub fn find_snapshot(state: State, pass: Pass, run_id: Str, name: Str) -> Snapshot? {
   pass.open(try state.snapshots.get((pass.team(), run_id, name)))
 }
 
 pub data RunView {
   id: Text,
+  status: Status,
   commit: Text,
   merge_base: Text,
   is_main_line: Bool,
   baseline_commit: Text?,
   uploaded_at: Moment,
   compared_at: Moment?,
+  counts: Counts?,
   approved_by: Text?,
 }
 
@@ -38,12 +45,14 @@ pub RunView is Json { writes_null = true }
 pub fn view(id: Str, run: Run) -> RunView {
   RunView {
     id,
+    status: run.status(),
     commit: run.commit,
     merge_base: run.merge_base,
     is_main_line: run.is_main_line(),
     baseline_commit: run.baseline?.commit,
     uploaded_at: run.uploaded_at,
     compared_at: run.compared_at,
+    counts: run.counts,
     approved_by: run.approved_by,
   }
 }

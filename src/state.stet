@@ -5,7 +5,7 @@ import server/private_rows { Private }
 import server/saved_state { Tx }
 import server/store
 import ./main_line { Baseline, CommitId, MainLines }
-import ./report { Report }
+import ./report { Counts, Report }
 import ./upload_form { Format }
 
 const team_name_letters = ascii_set("abcdefghijklmnopqrstuvwxyz0123456789-_")
@@ -25,11 +25,21 @@ pub data Run {
   fingerprint: Text,
   uploaded_at: Moment,
   compared_at: Moment? = none,
+  counts: Counts? = none,  // from its report, so that a list needn't read that
   approved_by: Text? = none,
 }
 
 // A commit on the main line is its own merge base.
 pub fn Run.is_main_line(self) -> Bool { @commit == @merge_base }
+
+// A run has passed if it has no changes, or all of them have been accepted.
+pub type Status = queued | needs_review | passed | approved
+
+pub fn Run.status(self) -> Status {
+  counts = @counts else return :queued
+  if @approved_by is not none { return :approved }
+  if counts.unaccepted > 0 { :needs_review } else { :passed }
+}
 
 pub data RunIndexes { fingerprint: store.Index<(Text, Text)> }
 
@@ -74,6 +84,13 @@ pub type State {
 }
 
 pub State is store.Tables
+
+// Saves a report, and brings its run's counts up to date.
+pub fn State.put_report(edit self, team: Str, id: Str, take run: Run, take report: Report) {
+  counts = report.counts()
+  @runs.put((team, id), Private(team, Run { ..run, counts }))
+  @reports.put((team, id), Private(team, report))
+}
 
 pub const database = saved_state.Database<State>.new()
 
