@@ -1,7 +1,7 @@
 // Who may do what in a team. Handlers don't test the caller themselves.
 import error
 import server/api_keys
-import server/http { SignedIn }
+import server/http { MaybeStaff, SignedIn }
 import server/members { Members }
 import server/private_rows { Private, Reader }
 import ./state { Role, State }
@@ -68,3 +68,10 @@ pub fn admit(
 
 // A background job has no caller. package.stet says which module may use this.
 pub fn admit_job(team: Str) -> Pass { Pass { reader: private_rows.read_as(team) } }
+
+// The teams whose counts someone may see. An admin sees every team's, but not its runs.
+pub fn teams_counted_for(state: State, asker: MaybeStaff<Text>) -> List<Text> {
+  teams = state.teams.all().keys()
+  if asker.staff is not none { return teams }
+  teams.filter(team => state.seats.has((team, asker.caller.id)))
+}

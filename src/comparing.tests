@@ -37,12 +37,9 @@ test "a small team's run doesn't wait for a large team's backlog" with scenarios
     set_disk_fault(:slow(1s))
     _ = tasks.map_index(100, number => upload(large, "b{number}", "m1", []))
     _ = report_of(small, upload(small, "b1", "m1", []))
-    expect large.ci.get("/teams/large/runs?limit=100").body.count(`"compared_at":null`) >= 60
+    expect large.ci.get("/teams/large").int_at("runs.queued") >= 60
 
-    expect becomes_true(
-      10m,
-      () => not large.ci.get("/teams/large/runs?limit=100").contains(`"compared_at":null`),
-    )
+    expect becomes_true(10m, () => large.ci.get("/teams/large").int_at("runs.passed") == 100)
   })
 }
 

@@ -21,6 +21,7 @@ import ./reviews
 import ./runs
 import ./state { admin_role, database, store_options }
 import ./teams
+import ./totals
 import ./uploads
 
 // A run or a snapshot can only be read with a pass for its team.
@@ -35,6 +36,7 @@ fn add_routes(edit router: http.Router<Text>) {
   runs.add_routes(edit router)
   reviews.add_routes(edit router)
   reports.add_routes(edit router)
+  totals.add_routes(edit router)
   comparing.add_background_work(edit router)
   router.health("/healthz", () => true)
 }

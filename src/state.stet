@@ -41,11 +41,32 @@ pub fn Run.status(self) -> Status {
   if counts.unaccepted > 0 { :needs_review } else { :passed }
 }
 
-pub data RunIndexes { fingerprint: store.Index<(Text, Text)> }
+// Each key is a team, or begins with one. Those that are named for a count keep the team's total.
+pub data RunIndexes {
+  fingerprint: store.Index<(Text, Text)>,
+  status: store.Index<(Text, Text)>,
+  unchanged: store.Index<Text>,
+  changed: store.Index<Text>,
+  added: store.Index<Text>,
+  removed: store.Index<Text>,
+  unaccepted: store.Index<Text>,
+}
 
 pub RunIndexes is store.Indexes<(Text, Text), Private<Run>> {
   fn add_keys(edit self, key: (Text, Text), stored: Private<Run>) {
-    @fingerprint.add_unique((key.0, stored.read_for_index(@fingerprint).fingerprint))
+    team = key.0
+    run = stored.read_for_index(@fingerprint)
+    @fingerprint.add_unique((team, run.fingerprint))
+    @status.add((team, run.status().name))
+
+    counts = run.counts else return
+    @unchanged.add_amount(team, counts.unchanged)
+    @changed.add_amount(team, counts.changed)
+    @added.add_amount(team, counts.added)
+    @removed.add_amount(team, counts.removed)
+
+    // Approving a run leaves nothing in it to review.
+    if run.status() is :needs_review { @unaccepted.add_amount(team, counts.unaccepted) }
   }
 }
 

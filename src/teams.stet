@@ -9,7 +9,6 @@ import ./state { Role, Team, TeamName, database }
 
 pub fn add_routes(edit router: http.Router<Text>) {
   router.write("PUT /teams/:team", set_up_team)
-  router.with(access.people_and_keys, group => group.read("GET /teams/:team", show_team))
   router.read("GET /teams/:team/members", list_members)
   router.write("PUT /teams/:team/members/:name", set_role)
   router.write("DELETE /teams/:team/members/:name", remove_member)
@@ -32,16 +31,6 @@ fn set_up_team(admin: Staff<Text>, request: Request, team: TeamName, new: NewTea
 
     state.seats.put((team, account_id(tx, new.owner)), :owner)
     http.empty(204)
-  })
-}
-
-data TeamView is Json { name: Text }
-
-fn show_team(caller: SignedIn<Text>, request: Request, team: TeamName) -> TeamView {
-  accounts = database.members()
-  database.read(request, state => {
-    pass = access.admit(state, accounts, caller, team, :see_runs)
-    TeamView { name: pass.team() }
   })
 }
 
