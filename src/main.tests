@@ -23,6 +23,8 @@ fn set_up_customer(name: Str) -> Customer {
     refused: [
       (reviewer, "/teams/:team/members/*"),
       (reviewer, "/teams/:team/keys/*"),
+      (reviewer, "DELETE /teams/:team/*"),
+      (team.ci, "DELETE /teams/:team/*"),
       (team.ci, "/teams/:team/members/*"),
       (team.ci, "/teams/:team/keys/*"),
     ],

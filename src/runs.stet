@@ -1,8 +1,8 @@
-// The routes that show a team's runs and their snapshots.
+// The routes that list and delete a team's runs, and download their snapshots.
 import error
 import json { Json }
 import server/attachments
-import server/http { Request, SignedIn }
+import server/http { Request, Response, SignedIn }
 import server/verbs { Verbs }
 import ./access { Pass }
 import ./report { Counts }
@@ -13,6 +13,11 @@ pub fn add_routes(edit router: http.Router<Text>) {
     group.read("GET /teams/:team/runs", list)
     group.stream("GET /teams/:team/runs/:id/snapshot", download)
   })
+
+  router.with(
+    http.Options { cpu: 5s },
+    group => group.write("DELETE /teams/:team/runs/:id", delete),
+  )
 }
 
 pub fn find(state: State, pass: Pass, id: Str) -> Run {
@@ -101,4 +106,21 @@ fn download(
     snapshot.format.media_type,
     edit out,
   )
+}
+
+// This is how a team gets back under its quotas. A file is freed once no run has its content.
+fn delete(caller: SignedIn<Text>, request: Request, team: TeamName, id: Str) -> Response {
+  database.write(request, caller, (state, tx) => {
+    pass = access.admit(state, tx.members, caller, team, :manage)
+    match find(state, pass, id).status() {
+      :queued => fail still_queued()
+      :approved => fail error.conflict("reports depend on an approved run", code: "approved")
+      :needs_review | :passed => {}
+    }
+
+    state.runs.remove((team, id))
+    state.reports.remove((team, id))
+    _ = state.snapshots.remove_range(:under((team, id)))
+    http.empty(204)
+  })
 }

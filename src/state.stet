@@ -115,6 +115,14 @@ pub fn State.put_report(edit self, team: Str, id: Str, take run: Run, take repor
 
 pub const database = saved_state.Database<State>.new()
 
+// The files' quota doesn't limit these, since runs share their files.
+const max_runs_per_team = 1_000_000
+const max_snapshots_per_team = 100_000_000
+
+pub fn is_within_quota(runs: Int, snapshots: Int) -> Bool {
+  runs <= max_runs_per_team and snapshots <= max_snapshots_per_team
+}
+
 pub const store_options = saved_state.Options {
   members: members.Options { token_transport: :cookie },  // Reviewers open reports in a browser.
   files: attachments.Options { max_bytes_per_owner: 100 << 30, max_files_per_owner: 1_000_000 },
@@ -131,7 +139,7 @@ pub State is saved_state.Stored {
   fn rules(before: State, after: State, edit tx: Tx) {
     // A new table won't compile until it's listed here.
     // A new table won't compile until it's listed here.
-    State { teams, seats: _, main_lines, staged: _, runs, reports, snapshots: _ } = after
+    State { teams, seats: _, main_lines, staged: _, runs, reports, snapshots } = after
 
     teams_are_fixed = teams.all_old_rows(before.teams, _ => false)
     tx.guard_rule("a team is never changed or removed", teams_are_fixed)
@@ -171,5 +179,22 @@ pub State is saved_state.Stored {
     })
 
     tx.guard_rule("a report keeps its categories", reports_are_fixed)
+
+    needed_runs_stay = runs.all_changes(before.runs, ((team, _), old_row, new_row) => {
+      was = old_row?.read(private_rows.read_as(team)) else return true
+      new_row is not none or was.status() is :needs_review | :passed
+    })
+
+    tx.guard_rule("a run isn't deleted while it's queued, or once it's approved", needed_runs_stay)
+
+    snapshots_are_fixed = snapshots.all_changes(before.snapshots, ((team, run_id, _), was, now) => {
+      if was is none {
+        not before.runs.has((team, run_id))
+      } else {
+        now is none and not runs.has((team, run_id))
+      }
+    })
+
+    tx.guard_rule("snapshots only come and go with their run", snapshots_are_fixed)
   }
 }

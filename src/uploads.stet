@@ -14,7 +14,7 @@ import ./access { Pass }
 import ./comparing
 import ./main_line { Baseline }
 import ./runs
-import ./state { Batch, Run, Snapshot, State, TeamName, database }
+import ./state { Batch, Run, Snapshot, State, TeamName, database, is_within_quota }
 import ./upload_form { Upload, max_upload_bytes }
 
 const upload_time_limit = 10m
@@ -41,6 +41,14 @@ fn receive(caller: SignedIn<Text>, request: Request, team: TeamName, body: http.
   content_type = request.header("content-type")
   sent = request.compute(() => Frozen.of(upload_form.parse(content_type, body.bytes)))
 
+  // This only goes around again if a run that the plan shares files with is deleted meanwhile.
+  loop {
+    if try_saving(caller, request, team, sent) is some(response) { return response }
+  }
+}
+
+// Returns none if its plan went out of date.
+fn try_saving(caller: SignedIn<Text>, request: Request, team: Str, sent: Upload) -> Response? {
   accounts = database.members()
   plan = database.read(request, state => {
     plan_upload(state, access.admit(state, accounts, caller, team, :upload), sent)
@@ -53,18 +61,20 @@ fn receive(caller: SignedIn<Text>, request: Request, team: TeamName, body: http.
     for file in new_files { files[file.sha256] = file }
   }
 
-  database.write(request, caller, (state, tx) => {
+  database.change(rules.caller(caller), (state, tx) => {
     pass = access.admit(state, tx.members, caller, team, :upload)
     for batch_id in batch_ids { state.staged.remove(batch_id) }
 
     // A client that got no reply sends the same upload again.
     if state.runs.find(it => it.fingerprint, (team, plan.fingerprint)) is some(((_, id), earlier)) {
-      return http.json_of(200, runs.view(id, pass.open(earlier)))
+      return some(http.json_of(200, runs.view(id, pass.open(earlier))))
     }
+
+    if not plan.source_runs.all(id => state.runs.has((team, id))) { return none }
 
     id = tx.new_id()
     run = save_run(edit state, edit tx, pass, id, sent, plan, files)
-    http.json_of(201, runs.view(id, run))
+    some(http.json_of(201, runs.view(id, run)))
   })
 }
 
@@ -91,12 +101,13 @@ fn discard_batch(edit state: State, edit _tx: Tx, id: Str) { state.staged.remove
 // What's worked out before the change begins, since all other writers wait for that.
 //
 // Most snapshots are the same from run to run, so a team stores each content once. `stored_files`
-// has those that it has already, by hash, and `outputs_to_store` has the position of one output for
-// each of the rest.
+// has those that it has already, by hash, which were found in `source_runs`. `outputs_to_store` has
+// the position of one output for each of the rest.
 data Plan {
   baseline: Baseline?,
   fingerprint: Text,
   stored_files: Map<Text, File>,
+  source_runs: Set<Text>,
   outputs_to_store: List<Int>,
 }
 
@@ -105,20 +116,30 @@ fn plan_upload(state: State, pass: Pass, upload: Upload) -> Plan {
     fail error.conflict("send the main line's history first", code: "unknown_merge_base")
   }
 
-  var stored_files = Map<Text, File>(), outputs_to_store = List<Int>(), seen = Set<Text>()
+  var stored_files = Map<Text, File>(), source_runs = Set<Text>()
+  var outputs_to_store = List<Int>(), seen = Set<Text>()
   for at, output in upload.outputs {
     if seen.has(output.sha256) { continue }
     seen.add(output.sha256)
 
     alike = state.snapshots.all_with_key(it => it.content, (pass.team(), output.sha256))
-    match alike.limit(1).values().first() {
-      some(snapshot) => stored_files[output.sha256] = pass.open(snapshot).file
+    match alike.limit(1).to_list().first() {
+      some(((_, run_id, _), snapshot)) => {
+        stored_files[output.sha256] = pass.open(snapshot).file
+        source_runs.add(run_id)
+      }
       none => outputs_to_store.push(at)
     }
   }
 
   baseline = state.main_lines.baseline_for(pass.team(), upload.merge_base)
-  Plan { baseline, fingerprint: fingerprint_of(upload, baseline), stored_files, outputs_to_store }
+  Plan {
+    baseline,
+    fingerprint: fingerprint_of(upload, baseline),
+    stored_files,
+    source_runs,
+    outputs_to_store,
+  }
 }
 
 // Two uploads have the same fingerprint if they would get the same report.
@@ -153,6 +174,10 @@ fn save_run(
   }
 
   state.runs.insert((team, id), Private(team, run))
+  if not is_within_quota(state.runs.count_under(team), state.snapshots.count_under(team)) {
+    fail error.forbidden("delete some of the team's old runs", code: "over_quota")
+  }
+
   comparing.schedule(state, edit tx, pass, id)
   run
 }

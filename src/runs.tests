@@ -1,0 +1,58 @@
+import tasks
+import server/scenarios { count_files_containing, set_disk_fault, wait }
+import ./scenes { add_baseline, new_team, report_of, send_history, send_run, upload, with_server }
+
+with scenarios
+
+test "deleting a run frees only the files that no other run has" {
+  with_server(() => {
+    web = new_team("web")
+    _ = send_history(web, "m1")
+    on_main = add_baseline(web, "m1", [("a", "shared bytes")])
+    run = upload(web, "b1", "m1", [("a", "shared bytes"), ("b", "its own bytes")])
+    _ = report_of(web, run)
+
+    expect web.owner.delete(on_main).text_at("error") == "approved"
+    expect web.owner.delete(run).status() == 204
+    expect web.owner.get(run).status() == 404
+    expect web.owner.get("/teams/web").int_at("runs.needs_review") == 0
+
+    wait(1m)
+    expect count_files_containing("its own bytes") == 0
+    expect web.owner.get("{on_main}/snapshot?name=a").body == "shared bytes"
+  })
+}
+
+test "a run that's still queued can't be deleted or accepted" {
+  with_server(() => {
+    web = new_team("web")
+    _ = send_history(web, "m1")
+    set_disk_fault(:slow(1s))
+    _ = tasks.map_index(40, number => upload(web, "b{number}", "m1", []))
+    last = upload(web, "last", "m1", [])
+
+    expect web.owner.get(last).text_at("run.status") == "queued"
+    expect web.owner.delete(last).text_at("error") == "still_queued"
+    expect web.owner.post("{last}/accept-all", "").text_at("error") == "still_queued"
+  })
+}
+
+test "an upload keeps its files, though the run that it shares them with is being deleted" {
+  with_server(() => {
+    web = new_team("web")
+    _ = send_history(web, "m1")
+    first = upload(web, "b1", "m1", [("a", "shared")])
+    _ = report_of(web, first)
+
+    (reply, _) = simulate(only: [], () => {
+      tasks.all(
+        () => send_run(web, "b2", "m1", [("a", "shared"), ("b", "new")]),
+        () => web.owner.delete(first),
+      )
+    })
+
+    expect reply.status() == 201
+    wait(1m)
+    expect web.ci.get("/teams/web/runs/{reply.text_at("id")}/snapshot?name=a").body == "shared"
+  })
+}
