@@ -17,6 +17,7 @@ import ./comparing
 import ./history
 import ./keys
 import ./reports
+import ./review_page
 import ./reviews
 import ./runs
 import ./state { admin_role, database, store_options }
@@ -37,6 +38,7 @@ fn add_routes(edit router: http.Router<Text>) {
   reviews.add_routes(edit router)
   reports.add_routes(edit router)
   totals.add_routes(edit router)
+  review_page.add_routes(edit router)
   comparing.add_background_work(edit router)
   router.health("/healthz", () => true)
 }

@@ -14,7 +14,8 @@ fn set_up_customer(name: Str) -> Customer {
   run = add_baseline(team, "{name}-1", [("{name}.txt", "{name} on main")])
   expect team.owner.get("{run}/snapshot?name={name}.txt").status() == 200
   branch = upload(team, "{name}-b", "{name}-2", [("{name}.txt", "{name} on a branch")])
-  _ = report_of(team, branch)
+  page = report_of(team, branch).text_at("run.review_path")
+  expect reviewer.get(page).status() == 200
   expect reviewer.post("{branch}/accept", "\{\"names\":[\"{name}.txt\"]\}").status() == 200
   Customer {
     people: [team.owner, reviewer, team.ci],

@@ -33,7 +33,7 @@ pub RunReport is Json { writes_null = true }
 pub fn run_report(state: State, pass: Pass, id: Str) -> RunReport {
   run = runs.find(state, pass, id)
   report = find(state, pass, id).map(found => view(pass.team(), id, run, found))
-  RunReport { run: runs.view(id, run), report }
+  RunReport { run: runs.view(pass.team(), id, run), report }
 }
 
 fn view(team: Str, id: Str, run: Run, report: Report) -> ReportView {
@@ -50,8 +50,8 @@ fn view(team: Str, id: Str, run: Run, report: Report) -> ReportView {
 fn changes(team: Str, report: Report, names: [Text], before: Str?, after: Str?) -> List<Change> {
   names.map(name => Change {
     name,
-    before: before.map(id => runs.snapshot_path(team, id, name)),
-    after: after.map(id => runs.snapshot_path(team, id, name)),
+    before: before.map(id => runs.snapshot_path(team, id, name).text()),
+    after: after.map(id => runs.snapshot_path(team, id, name).text()),
     accepted_by: report.accepted_by.get(name),
   })
 }

@@ -80,7 +80,7 @@ pub fn accept(
   }
 
   state.put_report(team, id, run, report)
-  runs.view(id, runs.find(state, pass, id))
+  runs.view(team, id, runs.find(state, pass, id))
 }
 
 fn reviewer_name(tx: Tx) -> Text {

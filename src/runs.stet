@@ -43,11 +43,12 @@ pub data RunView {
   compared_at: Moment?,
   counts: Counts?,
   approved_by: Text?,
+  review_path: Text,
 }
 
 pub RunView is Json { writes_null = true }
 
-pub fn view(id: Str, run: Run) -> RunView {
+pub fn view(team: Str, id: Str, run: Run) -> RunView {
   RunView {
     id,
     status: run.status(),
@@ -59,6 +60,7 @@ pub fn view(id: Str, run: Run) -> RunView {
     compared_at: run.compared_at,
     counts: run.counts,
     approved_by: run.approved_by,
+    review_path: "/review/{team}/{id}",
   }
 }
 
@@ -73,14 +75,15 @@ fn list(caller: SignedIn<Text>, request: Request, team: TeamName, paging: Paging
   database.read(request, state => {
     pass = access.admit(state, accounts, caller, team, :see_runs)
     newest_first = state.runs.all().under(pass.team()).reversed()
-    page = newest_first.page(paging.from, paging.limit, ((_, id), run) => view(id, pass.open(run)))
+    page =
+      newest_first.page(paging.from, paging.limit, ((_, id), run) => view(team, id, pass.open(run)))
     RunList { runs: page.items, next: page.next }
   })
 }
 
 // The name goes in the query, since a path can't hold one like "a/../b".
-pub fn snapshot_path(team: Str, run_id: Str, name: Str) -> Text {
-  "/teams/{team}/runs/{run_id}/snapshot?name={name.percent_encode()}"
+pub fn snapshot_path(team: Str, run_id: Str, name: Str) -> Href {
+  "/teams/{team}/runs/{run_id}/snapshot?name={name}"
 }
 
 data Named is http.Query { name: Text }

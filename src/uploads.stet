@@ -67,14 +67,14 @@ fn try_saving(caller: SignedIn<Text>, request: Request, team: Str, sent: Upload)
 
     // A client that got no reply sends the same upload again.
     if state.runs.find(it => it.fingerprint, (team, plan.fingerprint)) is some(((_, id), earlier)) {
-      return some(http.json_of(200, runs.view(id, pass.open(earlier))))
+      return some(http.json_of(200, runs.view(team, id, pass.open(earlier))))
     }
 
     if not plan.source_runs.all(id => state.runs.has((team, id))) { return none }
 
     id = tx.new_id()
     run = save_run(edit state, edit tx, pass, id, sent, plan, files)
-    some(http.json_of(201, runs.view(id, run)))
+    some(http.json_of(201, runs.view(team, id, run)))
   })
 }
 

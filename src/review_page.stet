@@ -1,0 +1,122 @@
+// The page that a pull request links to. It has no scripts.
+import error
+import markup
+import server/http { Request, Response, SignedIn }
+import server/page
+import server/verbs { Verbs }
+import ./access { Pass }
+import ./report { Counts, Report }
+import ./reports
+import ./runs
+import ./state { Run, State, TeamName, database }
+
+const changes_per_page = 100
+const style: Html = embed "review_style.html"
+
+pub fn add_routes(edit router: http.Router<Text>) { router.read("GET /review/:team/:id", show) }
+
+pub fn path(team: Str, id: Str, from: Size = 0) -> Href { "/review/{team}/{id}?from={from}" }
+
+pub fn layout(title: Str, body: Html) -> Html {
+  """
+    <!doctype html><html lang="en"><meta charset="utf-8">
+    <meta name="viewport" content="width=device-width, initial-scale=1">
+    <title>{title}</title>{style}<h1>{title}</h1>{body}</html>
+    """
+}
+
+// `from` is how many of the report's changes are on earlier pages.
+data Position is http.Query { from: Size = 0 }
+
+fn show(
+  caller: SignedIn<Text>,
+  request: Request,
+  team: TeamName,
+  id: Str,
+  position: Position,
+) -> Response {
+  accounts = database.members()
+  html = database.read(request, state => {
+    pass = access.admit(state, accounts, caller, team, :see_runs)
+    run = runs.find(state, pass, id)
+    findings: Html = match reports.find(state, pass, id) {
+      some(report) => report_html(state, pass, id, run, report, position.from)
+      none => "<p>This run is waiting to be compared. Reload the page in a moment.</p>"
+    }
+
+    layout("{team}: run at {run.commit}", "{baseline_html(run)}{findings}")
+  })
+
+  page.html(200, html)
+}
+
+fn baseline_html(run: Run) -> Html {
+  baseline = run.baseline
+    else return "<p>There was no baseline at or before the merge base, <code>{run.merge_base}</code>.</p>"
+
+  place: Html = if baseline.commits_behind == 0 {
+    "the merge base"
+  } else {
+    "{baseline.commits_behind.with_noun("commit", "commits")} before the merge base, <code>{run.merge_base}</code>"
+  }
+
+  "<p>The baseline is at <code>{baseline.commit}</code>, {place}.</p>"
+}
+
+fn report_html(state: State, pass: Pass, id: Str, run: Run, report: Report, from: Size) -> Html {
+  changes = report.changes()
+  if from > changes.size { fail error.not_found() }
+  shown = changes[from..].first_items(changes_per_page)
+
+  var sections = List<Html>()
+  for name in shown {
+    before =
+      run.baseline.map(baseline => version_html(state, pass, baseline.run_id, name, "Baseline"))
+    after = version_html(state, pass, id, name, "This run")
+    sections.push(change_html(name, before else none, after))
+  }
+
+  next = from + shown.size
+  more: Html = if next < changes.size {
+    """
+      <p><a href="{path(pass.team(), id, next)}">More changes</a></p>
+      """
+  } else {
+    ""
+  }
+
+  "{counts_html(report.counts())}{sections}{more}"
+}
+
+fn counts_html(counts: Counts) -> Html {
+  """
+    <p>{counts.changed} changed, {counts.added} added, {counts.removed} removed and {counts.unchanged} unchanged.</p>
+    """
+}
+
+fn change_html(name: Str, before: Html?, after: Html?) -> Html {
+  category = if before is none { "Added" } else if after is none { "Removed" } else { "Changed" }
+  nothing: Html = ""
+  """
+    <section><h3>{category}: {name}</h3>
+    <div class="versions">{before else nothing}{after else nothing}</div></section>
+    """
+}
+
+// Returns none if that run has no such snapshot.
+fn version_html(state: State, pass: Pass, run_id: Str, name: Str, caption: Str) -> Html? {
+  snapshot = try runs.find_snapshot(state, pass, run_id, name)
+  source = runs.snapshot_path(pass.team(), run_id, name)
+  contents: Html = match snapshot.format {
+    :png | :jpeg | :gif | :webp => """
+      <img src="{source}" alt="{caption}" loading="lazy">
+      """
+    :text => markup.sandboxed_iframe(source.text(), caption)
+    :binary => ""
+  }
+
+  size = snapshot.file.blob.size.with_noun("byte", "bytes")
+  """
+    <figure><figcaption><a href="{source}">{caption}</a>, {size}</figcaption>{contents}</figure>
+    """
+}
