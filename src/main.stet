@@ -17,6 +17,7 @@ import ./comparing
 import ./history
 import ./keys
 import ./reports
+import ./review_forms
 import ./review_page
 import ./reviews
 import ./runs
@@ -39,6 +40,7 @@ fn add_routes(edit router: http.Router<Text>) {
   reports.add_routes(edit router)
   totals.add_routes(edit router)
   review_page.add_routes(edit router)
+  review_forms.add_routes(edit router)
   comparing.add_background_work(edit router)
   router.health("/healthz", () => true)
 }
@@ -68,7 +70,7 @@ fn main() {
         port,
         http_config,
         sign_in,
-        http.coded_errors,
+        review_forms.errors,
         add_routes,
         store: database.upkeep(),
       )

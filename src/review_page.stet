@@ -1,4 +1,5 @@
-// The page that a pull request links to. It has no scripts.
+// The page that a pull request links to. It has no scripts, and review_forms.stet handles its
+// buttons.
 import error
 import markup
 import server/http { Request, Response, SignedIn }
@@ -73,7 +74,16 @@ fn report_html(state: State, pass: Pass, id: Str, run: Run, report: Report, from
     before =
       run.baseline.map(baseline => version_html(state, pass, baseline.run_id, name, "Baseline"))
     after = version_html(state, pass, id, name, "This run")
-    sections.push(change_html(name, before else none, after))
+    decision: Html = match report.accepted_by.get(name) {
+      some(reviewer) => "<p>Accepted by {reviewer}</p>"
+      none => """
+        <form method="post" action="/review/{pass.team()}/{id}/accept">
+        <input type="hidden" name="name" value="{name}"><input type="hidden" name="from" value="{from}">
+        <button>Accept</button></form>
+        """
+    }
+
+    sections.push(change_html(name, before else none, after, decision))
   }
 
   next = from + shown.size
@@ -85,7 +95,30 @@ fn report_html(state: State, pass: Pass, id: Str, run: Run, report: Report, from
     ""
   }
 
-  "{counts_html(report.counts())}{sections}{more}"
+  counts = report.counts()
+  "{counts_html(counts)}{status_html(pass.team(), id, run, counts.unaccepted)}{sections}{more}"
+}
+
+fn status_html(team: Str, id: Str, run: Run, unaccepted: Size) -> Html {
+  if run.approved_by is some(reviewer) {
+    return "<p>{reviewer} approved this run as a baseline.</p>"
+  }
+
+  review: Html = if unaccepted == 0 {
+    "<p>Nothing is left to review.</p>"
+  } else {
+    button("/review/{team}/{id}/accept-all", "Accept all {unaccepted} that are left")
+  }
+
+  if not run.is_main_line() { return review }
+  approve = button("/review/{team}/{id}/approve", "Approve as the baseline at this commit")
+  "{review}{approve}"
+}
+
+fn button(action: Href, label: Str) -> Html {
+  """
+    <form method="post" action="{action}"><p><button>{label}</button></p></form>
+    """
 }
 
 fn counts_html(counts: Counts) -> Html {
@@ -94,12 +127,12 @@ fn counts_html(counts: Counts) -> Html {
     """
 }
 
-fn change_html(name: Str, before: Html?, after: Html?) -> Html {
+fn change_html(name: Str, before: Html?, after: Html?, decision: Html) -> Html {
   category = if before is none { "Added" } else if after is none { "Removed" } else { "Changed" }
   nothing: Html = ""
   """
     <section><h3>{category}: {name}</h3>
-    <div class="versions">{before else nothing}{after else nothing}</div></section>
+    <div class="versions">{before else nothing}{after else nothing}</div>{decision}</section>
     """
 }
 

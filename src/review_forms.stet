@@ -1,0 +1,94 @@
+// What a browser needs around the review page: logging in, its buttons, and errors as pages.
+import error
+import markup
+import server/account
+import server/http { Anyone, NoLimit, Request, Response, SignedIn }
+import server/members
+import server/page
+import server/verbs { Verbs }
+import ./review_page
+import ./reviews
+import ./state { TeamName, database }
+
+pub fn add_routes(edit router: http.Router<Text>) {
+  router.with(members.slow, group => group.write("POST /review/:team/:id/login", log_in))
+  router.write("POST /review/:team/:id/accept", accept)
+  router.write("POST /review/:team/:id/accept-all", accept_all)
+  router.write("POST /review/:team/:id/approve", approve)
+}
+
+// Makes the response for every failure, which is a page under /review and JSON elsewhere.
+pub fn errors(request: Request, failure: error.Error) -> Response {
+  ["", "review", team, id, ..] =
+    request.path.split('/').list() else return http.coded_errors(request, failure)
+
+  if failure.status != 401 {
+    return page.html(
+      failure.status,
+      review_page.layout("Sorry", "<p>{failure.public_message()}</p>"),
+    )
+  }
+
+  warning: Html = if request.path.ends_with("/login") {
+    "<p>That name or password is wrong.</p>"
+  } else {
+    ""
+  }
+
+  page.html(
+    401,
+    review_page.layout(
+      "Log in to see this report",
+      """
+        {warning}<form method="post" action="/review/{team}/{id}/login">
+        <label>Name <input name="name" autocomplete="username" required></label>
+        <label>Password <input name="password" type="password" autocomplete="current-password" required></label>
+        <button>Log in</button></form>
+        """,
+    ),
+  )
+}
+
+data LoginForm is http.Form { name: Text, password: account.Password }
+
+fn log_in(
+  _: Anyone<NoLimit>,
+  request: Request,
+  team: TeamName,
+  id: Str,
+  form: LoginForm,
+) -> Response {
+  members.log_in(request, members.Login(form.name, form.password), database, (_, _) => {
+    http.redirect(review_page.path(team, id))
+  })
+}
+
+// `from` is the page to go back to.
+data AcceptForm is http.Form { name: Text, from: Size = 0 }
+
+fn accept(
+  caller: SignedIn<Text>,
+  request: Request,
+  team: TeamName,
+  id: Str,
+  form: AcceptForm,
+) -> Response {
+  database.write(request, caller, (state, tx) => {
+    _ = reviews.accept(edit state, tx, caller, team, id, :named([form.name]))
+    http.redirect(review_page.path(team, id, form.from))
+  })
+}
+
+fn accept_all(caller: SignedIn<Text>, request: Request, team: TeamName, id: Str) -> Response {
+  database.write(request, caller, (state, tx) => {
+    _ = reviews.accept(edit state, tx, caller, team, id, :all)
+    http.redirect(review_page.path(team, id))
+  })
+}
+
+fn approve(caller: SignedIn<Text>, request: Request, team: TeamName, id: Str) -> Response {
+  database.write(request, caller, (state, tx) => {
+    reviews.approve(edit state, tx, caller, team, id)
+    http.redirect(review_page.path(team, id))
+  })
+}
