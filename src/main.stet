@@ -55,6 +55,7 @@ fn main() {
   port = settings.port("PORT") else 8080
   http_config = http.Config {
     max_body: 65_536,
+    calls_per_tenant: 256,  // All of a team's keys are one tenant.
     staff_role: admin_role,
     logged_params: ["team", "id"],
   }

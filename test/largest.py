@@ -1,0 +1,57 @@
+#!/usr/bin/env python3
+"""Sends the largest input that the limits allow through each route of the built server."""
+import os
+import sys
+import time
+
+sys.dont_write_bytecode = True
+sys.path.insert(0, os.path.join(os.path.dirname(os.path.abspath(__file__)), "support"))
+from service import Server, Team
+
+
+def timed(step, function):
+    began = time.monotonic()
+    result = function()
+    print(f"{step}: {time.monotonic() - began:.2f} s")
+    return result
+
+
+def commit(number):
+    return f"{number:064x}"
+
+
+def snapshots(prefix, contents):
+    return {f"{prefix}{number:0511}": contents() for number in range(10_000)}
+
+
+with Server():
+    team = Team("web")
+
+    # A full history, whose only baseline is at its oldest commit.
+    for oldest in range(0, 99_999, 9_999):
+        team.send_history([commit(number) for number in range(min(oldest + 9_999, 99_999), oldest - 1, -1)])
+    team.send_history([commit(100_000), commit(99_999)], status=409)
+
+    files = snapshots("a", lambda: os.urandom(12_500))
+    baseline = timed("10,000 new snapshots", lambda: team.upload(commit(0), commit(0), files))
+    team.owner.call("POST", f"{baseline}/approve", status=204)
+
+    same = timed("the same again", lambda: team.upload("same", commit(99_999), files))
+    report = timed("their report", lambda: team.report(same))
+    assert report["run"]["baseline_commit"] == commit(0)
+    assert report["report"]["unchanged"] == sorted(files)
+
+    # No name is on both sides, which makes the longest report.
+    renamed = team.upload("renamed", commit(99_999), snapshots("b", lambda: b"x"))
+    report = timed("the longest report", lambda: team.report(renamed))
+    assert report["run"]["counts"]["unaccepted"] == 20_000
+    timed("its last page", lambda: team.owner.call("GET", report["run"]["review_path"] + "?from=19900"))
+    assert timed("accepting it", lambda: team.owner.call("POST", f"{renamed}/accept-all"))["status"] == "passed"
+    timed("accepting more", lambda: team.owner.call("POST", f"{renamed}/accept", {"names": list(files)[:120]}))
+    timed("deleting it", lambda: team.owner.call("DELETE", renamed, status=204))
+
+    large = os.urandom((128 << 20) - 1_000)
+    run = timed("one large snapshot", lambda: team.upload("large", commit(1), {"large": large}))
+    assert team.ci.call("GET", f"{run}/snapshot?name=large") == large
+
+    timed("forgetting the history", lambda: team.owner.call("DELETE", f"{team.path}/main-line", status=204))

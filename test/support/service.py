@@ -1,0 +1,77 @@
+"""Starts the built server and calls it, for the scripts in the folder above."""
+import http.client
+import json
+import os
+import subprocess
+import time
+
+BOUNDARY = "2f1c9a7be04d4c58a6d3"
+
+
+class Server:
+    def __enter__(self):
+        self.start()
+        return self
+
+    def __exit__(self, *_):
+        self.kill()
+
+    def start(self):
+        settings = dict(os.environ, ADMIN_NAME="root", ADMIN_PASSWORD="root password")
+        self.process = subprocess.Popen([os.environ["PROGRAM"]], env=settings, stdout=subprocess.PIPE)
+        assert self.process.stdout.readline(), "the server didn't start"
+
+    def kill(self):
+        self.process.kill()
+        self.process.wait()
+
+
+class Client:
+    def __init__(self, headers=None):
+        self.headers = headers or {}
+
+    def call(self, method, path, body=None, status=200, content_type="application/json"):
+        """Returns the reply's JSON, or else its bytes. A session's cookie is kept."""
+        connection = http.client.HTTPConnection("127.0.0.1", int(os.environ["PORT"]), timeout=300)
+        sent = json.dumps(body).encode() if isinstance(body, dict) else body
+        connection.request(method, path, sent, {**self.headers, "content-type": content_type})
+        reply = connection.getresponse()
+        received = reply.read()
+        connection.close()
+        assert reply.status == status, (method, path, reply.status, received[:300])
+        if cookie := reply.getheader("set-cookie"):
+            self.headers["cookie"] = cookie.split(";")[0]
+        return json.loads(received) if "json" in reply.getheader("content-type", "") else received
+
+
+class Team:
+    def __init__(self, name):
+        self.path = f"/teams/{name}"
+        self.owner, admin = Client(), Client()
+        self.owner.call("POST", "/join", {"name": name, "password": "a long password"})
+        admin.call("POST", "/login", {"name": "root", "password": "root password"})
+        admin.call("PUT", self.path, {"owner": name}, 204)
+        key = self.owner.call("POST", f"{self.path}/keys", {"label": "ci"}, 201)["key"]
+        self.ci = Client({"authorization": f"Bearer {key}"})
+
+    def send_history(self, commits, status=204):
+        self.ci.call("POST", f"{self.path}/main-line", "\n".join(commits).encode(), status, "text/plain")
+
+    def upload(self, commit, merge_base, files):
+        """Returns the new run's path."""
+        parts = [('name="commit"', commit.encode()), ('name="merge_base"', merge_base.encode())]
+        parts += [(f'name="{name}"; filename="f"', contents) for name, contents in files.items()]
+        chunks = []
+        for names, contents in parts:
+            chunks += [f"--{BOUNDARY}\r\ncontent-disposition: form-data; {names}\r\n\r\n".encode(), contents, b"\r\n"]
+        body = b"".join(chunks + [f"--{BOUNDARY}--\r\n".encode()])
+        run = self.ci.call("POST", f"{self.path}/runs", body, 201, f"multipart/form-data; boundary={BOUNDARY}")
+        return f"{self.path}/runs/{run['id']}"
+
+    def report(self, run):
+        """Waits for the run to be compared."""
+        deadline = time.monotonic() + 120
+        while (report := self.ci.call("GET", run))["run"]["status"] == "queued":
+            assert time.monotonic() < deadline, "the run wasn't compared"
+            time.sleep(0.02)
+        return report
