@@ -26,7 +26,7 @@ import ./teams
 import ./totals
 import ./uploads
 
-// A run or a snapshot can only be read with a pass for its team.
+// A run, a snapshot or a report can only be read with a pass for its team.
 claim never uses private_rows.read_as except [access.admit, access.admit_job, state.State.rules]
 
 fn add_routes(edit router: http.Router<Text>) {

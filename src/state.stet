@@ -138,7 +138,6 @@ pub State is saved_state.Stored {
 
   fn rules(before: State, after: State, edit tx: Tx) {
     // A new table won't compile until it's listed here.
-    // A new table won't compile until it's listed here.
     State { teams, seats: _, main_lines, staged: _, runs, reports, snapshots } = after
 
     teams_are_fixed = teams.all_old_rows(before.teams, _ => false)
