@@ -11,6 +11,11 @@
   commit is null.
 - **What does accepting a change do?** It marks that name in that report. Only approving a main-line
   run changes a baseline.
+- **Is a hash enough to say that bytes are equal?** This takes it to be. Snapshots are compared by
+  size and SHA-256, which the server works out from the uploaded bytes.
+- **How long are runs kept?** Until an owner deletes them, so a busy team has to delete old ones to
+  stay under its quotas.
+- **Who sees "counts for each team"?** People see those of their own teams, and the admin sees all.
 - **Can a team have several main lines?** No. A team with two repositories is set up as two teams.
 
 ## Rules that must always hold
@@ -24,3 +29,24 @@
    as it is.
 6. Another team's backlog doesn't starve my run.
 7. Nobody outside my team sees or changes its runs, and a CI key can't accept or approve anything.
+
+## Other rules
+- A history has to share a commit with what's known, or it gets 409 `history_gap`. Send a longer one,
+  from the main line's tip. One that gives a commit another parent gets `history_conflict`.
+- The search for a baseline ends at the oldest commit that was sent. So after forgetting the
+  history, send one that reaches back to a baseline.
+- A rewritten main line becomes a fork, and baselines on the other fork aren't used.
+- Main-line runs are compared too, by the same rule, and can be approved whatever their status.
+- Approving a second run at a commit replaces its baseline, for later uploads only.
+- An upload with the same commits, snapshots and baseline as an existing run gets that run, with 200.
+- Accepted changes don't carry over to another run, and an acceptance can't be withdrawn.
+- A team's count of unaccepted changes leaves out approved runs.
+- Names and commit ids are compared byte for byte. A snapshot's name has 1 to 512 bytes and no
+  control characters. A commit id has up to 64 letters, digits, `-` and `_`, and so does a team's
+  name, in lower case.
+- An upload with a repeated name, or a field other than its two commits, is refused.
+- The page shows PNG, JPEG, GIF, WebP and UTF-8 text, and links to anything else.
+- A team may keep 100,000 commits of history, a million runs and 100 million snapshots, with 100 GiB
+  and a million files of distinct contents. Its keys may have 256 calls open at once.
+- A key works until it's revoked, even if whoever made it has left the team.
+- Someone outside a team gets 404. That includes the admin, though they can make themselves an owner.
