@@ -2,8 +2,7 @@ import tasks
 import server/scenarios {
   becomes_true, count_files_containing, kill, power_loss, set_disk_fault, start, wait,
 }
-import server/scenarios_disk { disk_store_rows }
-import ./scenes { new_team, send_history, send_run, upload, with_server }
+import ./scenes { new_team, report_of, send_history, send_run, upload, with_server }
 
 with scenarios
 
@@ -74,12 +73,18 @@ fn many_files() -> List<(Text, Text)> {
   List.filled_by(100, number => ("{number}", "content {number}."))
 }
 
-test "a run's files are stored in batches" {
+test "a run's files are stored in batches, and then only the run keeps them" {
   with_server(() => {
     web = new_team("web")
     _ = send_history(web, "m1")
     run = upload(web, "b1", "m1", many_files())
-    expect disk_store_rows("staged").is_empty()
+
+    // No batch is left to keep a deleted run's files.
+    other = upload(web, "b2", "m1", [("a", "the other run's")])
+    _ = report_of(web, other)
+    expect web.owner.delete(other).status() == 204
+    expect becomes_true(1m, () => count_files_containing("the other run's") == 0)
+
     wait(1h)
     for (name, contents) in many_files() {
       expect web.ci.get("{run}/snapshot?name={name}").body == contents
@@ -95,7 +100,8 @@ test "an upload that's cut off leaves no run, and its files are freed" {
     _ = tasks.all(
       () => send_run(web, "b1", "m1", many_files()),
       () => {
-        expect becomes_true(1m, () => not disk_store_rows("staged").is_empty())
+        // This is in the second batch, so the first has been saved.
+        expect becomes_true(1m, () => count_files_containing("content 50.") > 0)
         kill()
       },
     )
