@@ -1,5 +1,7 @@
 // What's known of each team's main line. Commit ids have no order of their own, and CI finishes
 // commits out of order, so "earlier" always means "reached by following parents".
+part proofs/main_line
+
 import server/store
 
 const commit_letters =
@@ -30,6 +32,8 @@ pub type Refusal = contradicts | leaves_gap | too_many
 
 // `history` is newest first, and each commit is followed by its parent.
 fn MainLines.refusal(self, team: Str, history: [CommitId]) -> Refusal? {
+  claim (result is none) == (@agrees_with(team, history) and @has_place_for(team, history))
+
   if Set.of(history).size < history.size { return :contradicts }
 
   known = @links.count_under(team)
@@ -50,11 +54,48 @@ fn MainLines.refusal(self, team: Str, history: [CommitId]) -> Refusal? {
   if known + new > max_commits_per_team { :too_many } else { none }
 }
 
+// No commit comes twice or is given another parent, and none that's known comes before the oldest.
+spec fn MainLines.agrees_with(self, team: Str, history: [CommitId]) -> Bool {
+  history.all_distinct(commit => commit) and every at in 1..history.size {
+    if @is_known(team, history[at - 1]) {
+      match @parent(team, history[at - 1]) {
+        some(parent) => parent == history[at]
+        none => every later in at..history.size { not @is_known(team, history[later]) }
+      }
+    }
+  }
+}
+
+// It shares a commit with what's known, if anything is, and keeps the team within its limit.
+spec fn MainLines.has_place_for(self, team: Str, history: [CommitId]) -> Bool {
+  known = @links.count_in(:under(team))
+  new = history.count(commit => not @is_known(team, commit))
+  (known == 0 or new == 0 or new < history.size) and known + new <= max_commits_per_team
+}
+
 // Adds what `history` says to what's known, or fails with a Refusal and changes nothing.
 pub fn MainLines.record(edit self, team: Str, history: [CommitId]) {
+  claim succeeds
+    == ((old self).agrees_with(team, history) and (old self).has_place_for(team, history))
+  claim if succeeds { @has_learned(old self, team, history) } else { identical(self, old self) }
+  claim identical(@baselines, old @baselines)
+
+  // Whatever CI sends, what was earlier stays earlier, and never becomes later too.
+  claim every key: (Text, Text) {
+    if (old self).parent(key.0, key.1) is some(parent) { @parent(key.0, key.1) == some(parent) }
+  }
+
+  claim if (old self).is_ordered() { @is_ordered() }
+
   if @refusal(team, history) is some(refusal) { fail refusal }
 
   for at, commit in history {
+    invariant every i in 0..at { @has_link(old self, team, history, i) }
+    invariant every key: (Text, Text) {
+      key.0 == team and (any i in 0..at { history[i] == key.1 })
+        or @links.row(key) == (old @links).row(key)
+    }
+
     link = Link { parent: history.get(at + 1) }
     is_news = match @links.get((team, commit)) {
       none => true
@@ -63,10 +104,37 @@ pub fn MainLines.record(edit self, team: Str, history: [CommitId]) {
 
     if is_news { @links.put((team, commit), link) }
   }
+
+  proof if (old self).is_ordered() { stays_ordered(old self, self, team, history) }
+}
+
+// Each commit in `history` now has the next as its parent, and nothing else has changed since
+// `was`.
+spec fn MainLines.has_learned(self, was: MainLines, team: Str, history: [CommitId]) -> Bool {
+  (every at in 0..history.size { @has_link(was, team, history, at) }) and every key: (Text, Text) {
+    key.0 == team and (any commit in history { commit == key.1 })
+      or @links.row(key) == was.links.row(key)
+  }
+}
+
+spec fn MainLines.has_link(self, was: MainLines, team: Str, history: [CommitId], at: Int) -> Bool {
+  commit = history.get(at) else return false
+  @is_known(team, commit)
+    and @parent(team, commit) == (history.get(at + 1) else was.parent(team, commit))
 }
 
 // Baselines are kept, and are found again once their commits are known.
-pub fn MainLines.forget_history(edit self, team: Str) { _ = @links.remove_range(:under(team)) }
+pub fn MainLines.forget_history(edit self, team: Str) {
+  claim every key: (Text, Text) {
+    @links.row(key) == if key.0 == team { none } else { (old @links).row(key) }
+  }
+
+  claim identical(@baselines, old @baselines)
+  claim if (old self).is_ordered() { @is_ordered() }
+
+  _ = @links.remove_range(:under(team))
+  proof if (old self).is_ordered() { stays_ordered_without(old self, self, team) }
+}
 
 pub fn MainLines.set_baseline(edit self, team: Str, commit: Str, run_id: Str) {
   @baselines.put((team, commit), run_id)
@@ -91,12 +159,27 @@ pub fn MainLines.baseline_for(self, team: Str, merge_base: CommitId) -> Baseline
     every steps: Int { not @has_baseline_behind(team, merge_base, steps) }
   }
 
+  // It's never at a commit that was merged after the branch began.
+  claim if @is_ordered() and result is some(found) {
+    every steps: Size {
+      if steps > 0 { @ancestor(team, found.commit, steps) != some(merge_base) }
+    }
+  }
+
   var commit: CommitId = merge_base, commits_behind: Size = 0
   loop {
     invariant @ancestor(team, merge_base, commits_behind) == some(commit)
     invariant every steps in 0..commits_behind { not @has_baseline_behind(team, merge_base, steps) }
 
     if @baselines.get((team, commit)) is some(run_id) {
+      prove if @is_ordered() {
+        every steps: Size {
+          if steps > 0 { @ancestor(team, commit, steps) != some(merge_base) }
+        }
+      } by {
+        @is_not_later(team, merge_base, commits_behind, commit)
+      }
+
       return Baseline { commit, run_id, commits_behind }
     }
 
@@ -112,21 +195,36 @@ pub fn MainLines.baseline_for(self, team: Str, merge_base: CommitId) -> Baseline
   }
 }
 
+spec fn MainLines.is_known(self, team: Str, commit: Str) -> Bool {
+  @links.row((team, commit)) is not none
+}
+
+spec fn MainLines.parent(self, team: Str, commit: Str) -> CommitId? {
+  @links.row((team, commit))?.parent
+}
+
+// Every parent is known too, and following parents always comes to an end.
+pub spec fn MainLines.is_ordered(self) -> Bool {
+  every team: Text {
+    every commit: CommitId {
+      @has_oldest(team, commit)
+        and if @parent(team, commit) is some(parent) { @is_known(team, parent) }
+    }
+  }
+}
+
+spec data Steps { count: Int }
+
+spec fn MainLines.has_oldest(self, team: Str, start: CommitId) -> Bool {
+  any steps: Steps { @ancestor(team, start, steps.count) is none }
+}
+
 // The commit that's `steps` parents before `start`, if one is known.
 spec fn MainLines.ancestor(self, team: Str, start: CommitId, steps: Int) -> CommitId? {
   if steps <= 0 { return start }
-  child = try @ancestor(team, start, steps - 1)
-  link = try @links.row((team, child))
-  link.parent
+  @parent(team, try @ancestor(team, start, steps - 1))
 }
 
 spec fn MainLines.has_baseline_behind(self, team: Str, start: CommitId, steps: Int) -> Bool {
   @ancestor(team, start, steps) is some(commit) and @baselines.row((team, commit)) is not none
-}
-
-proof fn MainLines.history_ends(self, team: Str, start: CommitId, end: Int, steps: Int) {
-  require @ancestor(team, start, end) is none
-  claim if steps >= end { @ancestor(team, start, steps) is none }
-
-  if steps > end { @history_ends(team, start, end, steps - 1) }
 }
