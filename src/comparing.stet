@@ -91,6 +91,8 @@ fn outputs_of(state: State, pass: Pass, run_id: Str) -> Outputs {
 }
 
 fn save(edit state: State, edit tx: Tx, job: Comparison, found: Diff) {
+  if state.reports.has((job.team, job.run_id)) { panic("a job's answer is only saved once") }
+
   var run = runs.find(state, access.admit_job(job.team), job.run_id)
   run.compared_at = tx.now
   state.put_report(job.team, job.run_id, run, Report { diff: found })

@@ -1,4 +1,6 @@
-// The stored data, and the rules that every change to it has to follow.
+// The stored data. state_rules.stet has the rules that every change to it has to follow.
+part state_rules
+
 import server/attachments
 import server/members
 import server/private_rows { Private }
@@ -130,70 +132,3 @@ pub const store_options = saved_state.Options {
 
 // The role of the accounts that run the service, as opposed to a role within a team.
 pub const admin_role = 1
-
-pub State is saved_state.Stored {
-  keeps_members = true
-  keeps_files = true
-  keeps_jobs = true
-
-  fn rules(before: State, after: State, edit tx: Tx) {
-    // A new table won't compile until it's listed here.
-    State { teams, seats: _, main_lines, staged: _, runs, reports, snapshots } = after
-
-    teams_are_fixed = teams.all_old_rows(before.teams, _ => false)
-    tx.guard_rule("a team is never changed or removed", teams_are_fixed)
-
-    old_baselines = before.main_lines.baselines
-    set_by_team = main_lines.baselines.all_changes(old_baselines, ((team, _), _, _) => {
-      before.seats.has((team, tx.user_id))
-    })
-
-    tx.guard_rule("only a team's people set its baselines", set_by_team)
-
-    is_approved = main_lines.baselines.all_changes(old_baselines, ((team, commit), _, run_id) => {
-      stored = runs.get((team, run_id else return false)) else return false
-      run = stored.read(private_rows.read_as(team)) else return false
-      run.is_main_line() and run.commit == commit and run.approved_by is not none
-    })
-
-    tx.guard_rule("a baseline is an approved main-line run, at its own commit", is_approved)
-
-    runs_are_fixed = runs.all_changes(before.runs, ((team, _), old_row, new_row) => {
-      reader = private_rows.read_as(team)
-      match (old_row?.read(reader), new_row?.read(reader)) {
-        (some(was), some(run)) =>
-          (run.commit, run.merge_base, run.baseline) == (was.commit, was.merge_base, was.baseline)
-        else => true
-      }
-    })
-
-    tx.guard_rule("a run keeps its commits and its baseline", runs_are_fixed)
-
-    reports_are_fixed = reports.all_changes(before.reports, ((team, _), old_row, new_row) => {
-      reader = private_rows.read_as(team)
-      match (old_row?.read(reader), new_row?.read(reader)) {
-        (some(was), some(report)) => report.diff == was.diff
-        else => true
-      }
-    })
-
-    tx.guard_rule("a report keeps its categories", reports_are_fixed)
-
-    needed_runs_stay = runs.all_changes(before.runs, ((team, _), old_row, new_row) => {
-      was = old_row?.read(private_rows.read_as(team)) else return true
-      new_row is not none or was.status() is :needs_review | :passed
-    })
-
-    tx.guard_rule("a run isn't deleted while it's queued, or once it's approved", needed_runs_stay)
-
-    snapshots_are_fixed = snapshots.all_changes(before.snapshots, ((team, run_id, _), was, now) => {
-      if was is none {
-        not before.runs.has((team, run_id))
-      } else {
-        now is none and not runs.has((team, run_id))
-      }
-    })
-
-    tx.guard_rule("snapshots only come and go with their run", snapshots_are_fixed)
-  }
-}

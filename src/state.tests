@@ -2,9 +2,10 @@
 // would notice if a rule were weakened or removed.
 import ./diff { Diff }
 
-// Returns whether the rules let `user_id` make this edit. Ann is in the team web, which has an
-// approved run "main" that's the baseline at m1, a queued run "next" and a compared run "branch".
-fn is_allowed(user_id: Str, make_edit: fn(edit State)) -> Bool {
+// Returns the first rule that `user_id` would break by making this edit. Ann is in the team web,
+// which has an approved run "main" that's the baseline at m1, a queued run "next" and a compared
+// run "branch".
+fn broken_by(user_id: Str, make_edit: fn(edit State)) -> Text? {
   var before = State {}
   before.teams.put("web", Team { number: 1 })
   before.seats.put(("web", "ann"), :reviewer)
@@ -22,7 +23,16 @@ fn is_allowed(user_id: Str, make_edit: fn(edit State)) -> Bool {
   var after = copy before, tx = saved_state.fake_tx(user_id, Moment.epoch())
   make_edit(edit after)
   saved_state.run_rules(before, after, edit tx)
-  tx.broken_rule is none
+  tx.broken_rule.map(failure => "{failure.text()}")
+}
+
+// An edit that's refused by some other rule wouldn't show that this one works.
+fn breaks(rule: Str, user_id: Str, make_edit: fn(edit State)) -> Bool {
+  broken_by(user_id, make_edit) is some(broken) and broken.contains(rule)
+}
+
+fn is_allowed(user_id: Str, make_edit: fn(edit State)) -> Bool {
+  broken_by(user_id, make_edit) is none
 }
 
 fn run_of(commit: CommitId, merge_base: CommitId) -> Run {
@@ -33,61 +43,110 @@ fn put_run(edit state: State, id: Str, run: Run) {
   state.runs.put(("web", id), Private("web", run))
 }
 
+fn stored_run(state: State, id: Str) -> Run {
+  row = state.runs.get(("web", id))
+  opened(row, "web") else panic("the test names a run that's there")
+}
+
+fn edit_run(edit state: State, id: Str, change: fn(edit Run)) {
+  var run = stored_run(state, id)
+  change(edit run)
+  put_run(edit state, id, run)
+}
+
 fn put_snapshot(edit state: State, run_id: Str, name: Str, contents: Str) {
   snapshot = Snapshot { file: attachments.fake_file(contents), format: :text }
   state.snapshots.put(("web", run_id, name), Private("web", snapshot))
 }
 
-fn make_baseline(edit state: State, id: Str, run: Run, at: Str) {
-  put_run(edit state, id, Run { ..run, approved_by: "ann" })
+fn make_baseline(edit state: State, id: Str, at: Str) {
+  edit_run(edit state, id, run => run.approved_by = "ann")
   state.main_lines.set_baseline("web", at, id)
 }
 
-expect not is_allowed("ann", state => state.teams.remove("web"))
+fn delete_run(edit state: State, id: Str) {
+  state.runs.remove(("web", id))
+  state.reports.remove(("web", id))
+  _ = state.snapshots.remove_range(:under(("web", id)))
+}
+
+expect breaks("a team is never", "ann", state => state.teams.remove("web"))
+
+test "a row is stored under its own team" {
+  rule = "under its own team"
+  expect breaks(rule, "ann", state => {
+    state.runs.put(("web", "branch"), Private("app", run_of("b2", "m2")))
+  })
+
+  expect breaks(rule, "ann", state => {
+    state.reports.put(("web", "branch"), Private("app", Report { diff: Diff {} }))
+  })
+
+  snapshot = Private("app", Snapshot { file: attachments.fake_file(), format: :text })
+  expect breaks(rule, "ann", state => state.snapshots.put(("web", "new", "a"), snapshot))
+}
 
 test "a baseline is an approved main-line run, at its own commit" {
-  expect is_allowed("ann", state => make_baseline(edit state, "next", run_of("m2", "m2"), at: "m2"))
-  expect not is_allowed(
-    "ann",
-    state => make_baseline(edit state, "next", run_of("m2", "m2"), at: "m1"),
-  )
-  expect not is_allowed(
-    "ann",
-    state => make_baseline(edit state, "branch", run_of("b1", "m1"), at: "b1"),
-  )
-  expect not is_allowed("ann", state => state.main_lines.set_baseline("web", "m2", "next"))
-  expect not is_allowed("ann", state => state.main_lines.set_baseline("web", "m2", "missing"))
+  rule = "an approved main-line run"
+  expect is_allowed("ann", state => make_baseline(edit state, "next", at: "m2"))
+  expect breaks(rule, "ann", state => make_baseline(edit state, "next", at: "m1"))
+  expect breaks(rule, "ann", state => make_baseline(edit state, "branch", at: each("b1", "m1")))
+  expect breaks(rule, "ann", state => state.main_lines.set_baseline("web", "m2", "next"))
+  expect breaks(rule, "ann", state => state.main_lines.set_baseline("web", "m2", "missing"))
 }
 
 test "only a team's people set its baselines" {
   outsider = each("bo", "key:1", "")
-  expect not is_allowed(
+  expect breaks(
+    "only a team's people",
     outsider,
-    state => make_baseline(edit state, "next", run_of("m2", "m2"), at: "m2"),
+    state => make_baseline(edit state, "next", at: "m2"),
   )
 }
 
-test "a run keeps its commits and its baseline" {
+test "the run behind a baseline keeps its approval" {
+  expect breaks(
+    "never withdrawn",
+    "ann",
+    state => edit_run(edit state, "main", run => run.approved_by = none),
+  )
+}
+
+test "a run keeps what it was uploaded with" {
   baseline = Baseline { commit: "m1", run_id: "main", commits_behind: 0 }
-  changed = each(run_of("b2", "m1"), run_of("b1", "m2"), Run { ..run_of("b1", "m1"), baseline })
-  expect not is_allowed("ann", state => put_run(edit state, "branch", changed))
+  run = run_of("m2", "m2")
+  changed = each(
+    Run { ..run, commit: "b2" },
+    Run { ..run, merge_base: "m1" },
+    Run { ..run, baseline },
+    Run { ..run, fingerprint: "another" },
+  )
+
+  expect breaks("uploaded with", "ann", state => put_run(edit state, "next", changed))
 }
 
 test "a report keeps its categories" {
-  rewritten = Private("web", Report { diff: Diff { unchanged: ["a"] } })
-  expect not is_allowed("ann", state => state.reports.put(("web", "branch"), rewritten))
+  rewritten = Report { diff: Diff { unchanged: ["a"] } }
+  expect breaks("keeps its categories", "ann", state => {
+    state.put_report("web", "branch", stored_run(state, "branch"), rewritten)
+  })
 }
 
 test "a run isn't deleted while it's queued, or once it's approved" {
-  expect is_allowed("ann", state => state.runs.remove(("web", "branch")))
-  id = each("main", "next")
-  expect not is_allowed("ann", state => state.runs.remove(("web", id)))
+  expect is_allowed("ann", state => delete_run(edit state, "branch"))
+  expect breaks("isn't deleted", "ann", state => delete_run(edit state, each("main", "next")))
 }
 
 test "snapshots only come and go with their run" {
-  expect not is_allowed("ann", state => put_snapshot(edit state, "branch", "a", "two"))
-  expect not is_allowed("ann", state => put_snapshot(edit state, "branch", "b", "one"))
-  expect not is_allowed("ann", state => state.snapshots.remove(("web", "branch", "a")))
+  rule = "snapshots only"
+  expect breaks(rule, "ann", state => put_snapshot(edit state, "branch", "a", "two"))
+  expect breaks(rule, "ann", state => put_snapshot(edit state, "branch", "b", "one"))
+  expect breaks(rule, "ann", state => put_snapshot(edit state, "no such run", "a", "one"))
+  expect breaks(rule, "ann", state => state.snapshots.remove(("web", "branch", "a")))
+  expect breaks(rule, "ann", state => {
+    state.runs.remove(("web", "branch"))
+    state.reports.remove(("web", "branch"))
+  })
 }
 
 expect is_within_quota(runs: 1_000_000, snapshots: 100_000_000)

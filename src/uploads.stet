@@ -160,9 +160,14 @@ fn save_run(
 ) -> Run {
   team = pass.team()
   for output in upload.outputs {
+    invariant every key: (Text, Text, Text) {
+      identical(state.snapshots.row(key), (old state).snapshots.row(key))
+        or (key.0 == team and key.1 == id and (old state).snapshots.row(key) is none)
+    }
+
     file = files.get(output.sha256) else panic("each content was stored, now or earlier")
     snapshot = Snapshot { file, format: output.format }
-    state.snapshots.put((team, id, output.name), Private(team, snapshot))
+    state.snapshots.insert((team, id, output.name), Private(team, snapshot))
   }
 
   run = Run {

@@ -1,0 +1,124 @@
+// The rules that every change to the data has to follow. All of them are checked as a change is
+// made. One that has a `proved require` is also proved for every route and job.
+part of state
+
+pub State is saved_state.Stored {
+  keeps_members = true
+  keeps_files = true
+  keeps_jobs = true
+
+  fn rules(before: State, after: State, edit tx: Tx) {
+    // A new table won't compile until it's listed here.
+    State { teams, seats: _, main_lines, staged: _, runs, reports, snapshots } = after
+
+    teams_are_fixed = teams.all_old_rows(before.teams, _ => false)
+    kept_teams = tx.keeps_rule("a team is never changed or removed", teams_are_fixed)
+    proved require kept_teams
+
+    // The other rules couldn't read a row that had another owner.
+    is_own_team = runs.all_changes(before.runs, ((team, _), _, row) => is_owned_by(row, team))
+      and reports.all_changes(before.reports, ((team, _), _, row) => is_owned_by(row, team))
+      and snapshots.all_changes(before.snapshots, ((team, _, _), _, row) => is_owned_by(row, team))
+    kept_own_team = tx.keeps_rule("a row is stored under its own team", is_own_team)
+    proved require kept_own_team
+
+    old_baselines = before.main_lines.baselines
+    set_by_team = main_lines.baselines.all_changes(old_baselines, ((team, _), _, _) => {
+      before.seats.has((team, tx.user_id))
+    })
+
+    tx.guard_rule("only a team's people set its baselines", set_by_team)
+
+    kept_baselines = tx.keeps_rule(
+      "a baseline is an approved main-line run, at its own commit",
+      baselines_are_approved(before, after),
+    )
+    proved require kept_baselines
+
+    kept_approvals = tx.keeps_rule("an approval is never withdrawn", approvals_stay(before, after))
+    proved require kept_approvals
+
+    kept_runs =
+      tx.keeps_rule("a run keeps what it was uploaded with", runs_are_fixed(before, after))
+    proved require kept_runs
+
+    kept_needed_runs = tx.keeps_rule(
+      "a run isn't deleted while it's queued, or once it's approved",
+      needed_runs_stay(before, after),
+    )
+    proved require kept_needed_runs
+
+    kept_snapshots = tx.keeps_rule(
+      "snapshots only come and go with their run",
+      snapshots_follow_runs(before, after),
+    )
+    proved require kept_snapshots
+
+    kept_reports = tx.keeps_rule("a report keeps its categories", reports_are_fixed(before, after))
+    proved require kept_reports
+  }
+}
+
+fn is_owned_by<T>(row: Private<T>?, team: Str) -> Bool {
+  if row is some(stored) { stored.owner == team } else { true }
+}
+
+// main.stet's claim keeps routes from calling this.
+fn opened<T>(row: Private<T>?, team: Str) -> read T? { row?.read(private_rows.read_as(team)) }
+
+fn is_approved_at(row: Private<Run>?, team: Str, commit: Str) -> Bool {
+  run = opened(row, team) else return false
+  run.commit == commit and run.merge_base == commit and run.approved_by is not none
+}
+
+fn baselines_are_approved(before: State, after: State) -> Bool {
+  after.main_lines.baselines.all_changes(before.main_lines.baselines, ((team, commit), _, id) => {
+    is_approved_at(after.runs.get((team, id else return false)), team, commit)
+  })
+}
+
+fn approvals_stay(before: State, after: State) -> Bool {
+  after.runs.all_changes(before.runs, ((team, _), old_row, new_row) => {
+    run = opened(new_row, team) else return true
+    run.approved_by is not none or opened(old_row, team)?.approved_by is none
+  })
+}
+
+fn runs_are_fixed(before: State, after: State) -> Bool {
+  after.runs.all_changes(before.runs, ((team, _), old_row, new_row) => {
+    was = opened(old_row, team) else return true
+    run = opened(new_row, team) else return true
+    was == Run {
+      ..run,
+      compared_at: was.compared_at,
+      counts: was.counts,
+      approved_by: was.approved_by,
+    }
+  })
+}
+
+fn needed_runs_stay(before: State, after: State) -> Bool {
+  after.runs.all_changes(before.runs, ((team, _), old_row, new_row) => {
+    was = opened(old_row, team) else return true
+    new_row is not none or (was.counts is not none and was.approved_by is none)
+  })
+}
+
+fn snapshots_follow_runs(before: State, after: State) -> Bool {
+  come_with_run = after.snapshots.all_changes(before.snapshots, ((team, id, _), was, now) => {
+    (had_run, has_run) = (before.runs.has((team, id)), after.runs.has((team, id)))
+    if was is none { has_run and not had_run } else { now is none and not has_run }
+  })
+
+  come_with_run and after.runs.all_changes(before.runs, (key, _, run) => {
+    run is not none or after.snapshots.count_under(key) == 0
+  })
+}
+
+fn reports_are_fixed(before: State, after: State) -> Bool {
+  after.reports.all_changes(before.reports, ((team, _), old_row, new_row) => {
+    was = opened(old_row, team) else return true
+    report = opened(new_row, team) else return true
+    report.diff == was.diff
+  })
+}
