@@ -18,6 +18,7 @@ fn broken_by(user_id: Str, make_edit: fn(edit State)) -> Text? {
   put_run(edit before, "next", run_of("m2", "m2"))
   before.put_report("web", "branch", run_of("b1", "m1"), Report { diff: Diff { changed: ["a"] } })
   put_snapshot(edit before, "branch", "a", "one")
+  before.main_lines.record("web", ["m2", "m1", "m0"]) catch _ { panic("it's the first history") }
   before.main_lines.set_baseline("web", "m1", "main")
 
   var after = copy before, tx = saved_state.fake_tx(user_id, Moment.epoch())
@@ -110,6 +111,29 @@ test "the run behind a baseline keeps its approval" {
     "ann",
     state => edit_run(edit state, "main", run => run.approved_by = none),
   )
+}
+
+fn add_run(edit state: State, merge_base: CommitId, baseline: Baseline?) {
+  put_run(edit state, "new", Run { ..run_of("b2", merge_base), baseline })
+}
+
+const baseline_for_m2 = Baseline { commit: "m1", run_id: "main", commits_behind: 1 }
+
+test "a new run has the baseline at its merge base, or else the nearest earlier one" {
+  rule = "nearest earlier"
+  expect is_allowed("key:1", state => add_run(edit state, "m2", baseline_for_m2))
+  expect is_allowed("key:1", state => add_run(edit state, "m0", none))
+
+  wrong: Baseline? = each(
+    none,
+    some(Baseline { commit: "b1", run_id: "branch", commits_behind: 0 }),
+    some(Baseline { ..baseline_for_m2, run_id: "next" }),
+    some(Baseline { ..baseline_for_m2, commit: "m2" }),
+  )
+
+  expect breaks(rule, "key:1", state => add_run(edit state, "m2", wrong))
+  expect breaks(rule, "key:1", state => add_run(edit state, "m0", baseline_for_m2))
+  expect breaks(rule, "key:1", state => add_run(edit state, "unheard-of", none))
 }
 
 test "a run keeps what it was uploaded with" {

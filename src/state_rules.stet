@@ -38,6 +38,12 @@ pub State is saved_state.Stored {
     kept_approvals = tx.keeps_rule("an approval is never withdrawn", approvals_stay(before, after))
     proved require kept_approvals
 
+    kept_choice = tx.keeps_rule(
+      "a new run has the baseline at its merge base, or else the nearest earlier one",
+      new_runs_have_nearest_baseline(before, after),
+    )
+    proved require kept_choice
+
     kept_runs =
       tx.keeps_rule("a run keeps what it was uploaded with", runs_are_fixed(before, after))
     proved require kept_runs
@@ -81,6 +87,15 @@ fn approvals_stay(before: State, after: State) -> Bool {
   after.runs.all_changes(before.runs, ((team, _), old_row, new_row) => {
     run = opened(new_row, team) else return true
     run.approved_by is not none or opened(old_row, team)?.approved_by is none
+  })
+}
+
+fn new_runs_have_nearest_baseline(before: State, after: State) -> Bool {
+  after.runs.all_changes(before.runs, ((team, _), old_row, new_row) => {
+    if old_row is not none { return true }
+    run = opened(new_row, team) else return true
+    before.main_lines.knows(team, run.merge_base)
+      and run.baseline == before.main_lines.baseline_for(team, run.merge_base)
   })
 }
 

@@ -41,7 +41,8 @@ fn receive(caller: SignedIn<Text>, request: Request, team: TeamName, body: http.
   content_type = request.header("content-type")
   sent = request.compute(() => Frozen.of(upload_form.parse(content_type, body.bytes)))
 
-  // This only goes around again if a run that the plan shares files with is deleted meanwhile.
+  // This only goes around again if the baseline changes meanwhile, or a run that the plan shares
+  // files with is deleted.
   loop {
     if try_saving(caller, request, team, sent) is some(response) { return response }
   }
@@ -70,7 +71,7 @@ fn try_saving(caller: SignedIn<Text>, request: Request, team: Str, sent: Upload)
       return some(http.json_of(200, runs.view(team, id, pass.open(earlier))))
     }
 
-    if not plan.source_runs.all(id => state.runs.has((team, id))) { return none }
+    if not plan.is_up_to_date(state, team, sent) { return none }
 
     id = tx.new_id()
     run = save_run(edit state, edit tx, pass, id, sent, plan, files)
@@ -109,6 +110,12 @@ data Plan {
   stored_files: Map<Text, File>,
   source_runs: Set<Text>,
   outputs_to_store: List<Int>,
+}
+
+fn Plan.is_up_to_date(self, state: State, team: Str, upload: Upload) -> Bool {
+  state.main_lines.knows(team, upload.merge_base)
+    and state.main_lines.baseline_for(team, upload.merge_base) == @baseline
+    and @source_runs.all(id => state.runs.has((team, id)))
 }
 
 fn plan_upload(state: State, pass: Pass, upload: Upload) -> Plan {

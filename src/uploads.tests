@@ -1,8 +1,10 @@
 import tasks
 import server/scenarios {
-  becomes_true, count_files_containing, kill, power_loss, set_disk_fault, start, wait,
+  Reply, becomes_true, count_files_containing, kill, power_loss, set_disk_fault, start, wait,
 }
-import ./scenes { new_team, report_of, send_history, send_run, upload, with_server }
+import ./scenes {
+  TestTeam, add_baseline, new_team, report_of, send_history, send_run, upload, with_server,
+}
 
 with scenarios
 
@@ -112,5 +114,42 @@ test "an upload that's cut off leaves no run, and its files are freed" {
     expect count_files_containing("content 0.") == 1
     wait(1h)
     expect count_files_containing("content 0.") == 0
+  })
+}
+
+// Uploads a branch at m2, and makes `request` while its files are being stored.
+fn upload_during(team: TestTeam, request: concurrent fn() -> Reply) -> Reply {
+  set_disk_fault(:slow(100ms))
+  (reply, _) = tasks.all(
+    () => send_run(team, "b1", "m2", many_files()),
+    () => {
+      expect becomes_true(1m, () => count_files_containing("content 0.") > 0)
+      expect request().status() == 204
+    },
+  )
+
+  reply
+}
+
+test "an upload gets a baseline that's approved while its files are being stored" {
+  with_server(() => {
+    web = new_team("web")
+    _ = send_history(web, "m2 m1")
+    _ = add_baseline(web, "m1", [])
+    nearer = upload(web, "m2", "m2", [])
+
+    reply = upload_during(web, () => web.owner.post("{nearer}/approve", ""))
+    expect reply.status() == 201 and reply.text_at("baseline_commit") == "m2"
+    expect web.ci.get("/teams/web/runs/{reply.text_at("id")}/snapshot?name=0").body == "content 0."
+  })
+}
+
+test "an upload is refused if the history is forgotten while its files are being stored" {
+  with_server(() => {
+    web = new_team("web")
+    _ = send_history(web, "m2 m1")
+    reply = upload_during(web, () => web.owner.delete("/teams/web/main-line"))
+    expect reply.text_at("error") == "unknown_merge_base"
+    expect becomes_true(1m, () => count_files_containing("content 0.") == 0)
   })
 }
