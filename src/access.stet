@@ -33,7 +33,7 @@ fn standing_in(state: State, accounts: Members, caller: SignedIn<Text>, team: St
 
 // Shows that whoever is asking may act in this team. It can't be saved, so each read or change
 // looks them up again.
-pub check Pass { reader: Reader }
+pub check Pass { pub readonly reader: Reader }
 
 pub fn Pass.team(self) -> Str { @reader.owner }
 

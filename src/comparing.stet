@@ -11,10 +11,11 @@ import server/saved_state { Tx }
 import server/store
 import server/work_queue
 import ./access { Pass }
-import ./diff { Diff, Digest, Outputs }
+import ./diff { Diff }
 import ./report { Report }
 import ./runs
 import ./state { State, database }
+import ./stored_diff
 
 const worker_count = 4
 
@@ -71,23 +72,8 @@ fn take_turn(job: Comparison) -> Diff {
 fn compare(job: Comparison) -> Diff {
   store.read_state(database.state(), state => {
     pass = access.admit_job(job.team)
-    baseline = match runs.find(state, pass, job.run_id).baseline {
-      some(chosen) => outputs_of(state, pass, chosen.run_id)
-      none => Outputs()
-    }
-
-    diff.compare(outputs_of(state, pass, job.run_id), baseline)
+    stored_diff.compare(state, pass.reader, job.run_id, runs.find(state, pass, job.run_id).baseline)
   })
-}
-
-fn outputs_of(state: State, pass: Pass, run_id: Str) -> Outputs {
-  var outputs = Outputs()
-  for row in state.snapshots.all().under((pass.team(), run_id)) {
-    file = pass.open(row.value()).file
-    outputs[row.key().2] = Digest { size: file.blob.size, sha256: file.sha256 }
-  }
-
-  outputs
 }
 
 fn save(edit state: State, edit tx: Tx, job: Comparison, found: Diff) {

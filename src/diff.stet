@@ -62,7 +62,7 @@ pub fn compare(run: Outputs, baseline: Outputs) -> Diff {
   diff
 }
 
-spec fn times_listed(diff: Diff, name: Text) -> Int {
+pub spec fn times_listed(diff: Diff, name: Text) -> Int {
   diff.unchanged.count(listed => listed == name)
     + diff.changed.count(listed => listed == name)
     + diff.added.count(listed => listed == name)

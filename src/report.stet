@@ -44,11 +44,18 @@ pub fn Report.counts(self) -> Counts {
     if @is_change(name) { @accepted_by.has(name) }
   }
 
+  claim result.unchanged == @diff.unchanged.size and result.changed == @diff.changed.size
+  claim result.added == @diff.added.size and result.removed == @diff.removed.size
+
   Counts {
     unchanged: @diff.unchanged.size,
     changed: @diff.changed.size,
     added: @diff.added.size,
     removed: @diff.removed.size,
-    unaccepted: @changes().count(name => not @accepted_by.has(name)),
+    unaccepted: @unaccepted(@diff.changed) + @unaccepted(@diff.added) + @unaccepted(@diff.removed),
   }
+}
+
+fn Report.unaccepted(self, names: [Text]) -> Size {
+  names.count(name => not @accepted_by.has(name))
 }

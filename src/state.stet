@@ -8,6 +8,7 @@ import server/saved_state { Tx }
 import server/store
 import ./main_line { Baseline, CommitId, MainLines }
 import ./report { Counts, Report }
+import ./stored_diff
 import ./upload_form { Format }
 
 const team_name_letters = ascii_set("abcdefghijklmnopqrstuvwxyz0123456789-_")

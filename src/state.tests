@@ -2,25 +2,40 @@
 // would notice if a rule were weakened or removed.
 import ./diff { Diff }
 
-// Returns the first rule that `user_id` would break by making this edit. Ann is in the team web,
-// which has an approved run "main" that's the baseline at m1, a queued run "next" and a compared
-// run "branch".
-fn broken_by(user_id: Str, make_edit: fn(edit State)) -> Text? {
-  var before = State {}
-  before.teams.put("web", Team { number: 1 })
-  before.seats.put(("web", "ann"), :reviewer)
-  before.put_report(
-    "web",
-    "main",
-    Run { ..run_of("m1", "m1"), approved_by: "ann" },
-    Report { diff: Diff {} },
-  )
-  put_run(edit before, "next", run_of("m2", "m2"))
-  before.put_report("web", "branch", run_of("b1", "m1"), Report { diff: Diff { changed: ["a"] } })
-  put_snapshot(edit before, "branch", "a", "one")
-  before.main_lines.record("web", ["m2", "m1", "m0"]) catch _ { panic("it's the first history") }
-  before.main_lines.set_baseline("web", "m1", "main")
+const baseline_at_m1 = Baseline { commit: "m1", run_id: "main", commits_behind: 0 }
+const baseline_for_m2 = Baseline { ..baseline_at_m1, commits_behind: 1 }
 
+// Ann is in the team web. It has an approved run "main" that's the baseline at m1, a compared run
+// "branch" whose one change isn't accepted, and a queued run "next".
+fn sample_state() -> State {
+  var state = State {}
+  state.teams.put("web", Team { number: 1 })
+  state.seats.put(("web", "ann"), :reviewer)
+  state.main_lines.record("web", ["m2", "m1", "m0"]) catch _ { panic("it's the first history") }
+
+  on_main = Run { ..run_of("m1", "m1"), approved_by: "ann" }
+  state.put_report("web", "main", on_main, Report { diff: Diff { added: ["a", "b"] } })
+  state.main_lines.set_baseline("web", "m1", "main")
+
+  branch = Run { ..run_of("b1", "m1"), baseline: baseline_at_m1 }
+  state.put_report("web", "branch", branch, Report {
+    diff: Diff { unchanged: ["b"], changed: ["a"] },
+  })
+
+  put_run(edit state, "next", Run { ..run_of("m2", "m2"), baseline: baseline_for_m2 })
+
+  for name in ["a", "b"] { put_snapshot(edit state, "main", name, "old") }
+  for (name, contents) in [("a", "one"), ("b", "old")] {
+    put_snapshot(edit state, "branch", name, contents)
+  }
+
+  for name in ["a", "c"] { put_snapshot(edit state, "next", name, "new") }
+  state
+}
+
+// Returns the first rule that `user_id` would break by making this edit to the sample.
+fn broken_by(user_id: Str, make_edit: fn(edit State)) -> Text? {
+  before = sample_state()
   var after = copy before, tx = saved_state.fake_tx(user_id, Moment.epoch())
   make_edit(edit after)
   saved_state.run_rules(before, after, edit tx)
@@ -117,8 +132,6 @@ fn add_run(edit state: State, merge_base: CommitId, baseline: Baseline?) {
   put_run(edit state, "new", Run { ..run_of("b2", merge_base), baseline })
 }
 
-const baseline_for_m2 = Baseline { commit: "m1", run_id: "main", commits_behind: 1 }
-
 test "a new run has the baseline at its merge base, or else the nearest earlier one" {
   rule = "nearest earlier"
   expect is_allowed("key:1", state => add_run(edit state, "m2", baseline_for_m2))
@@ -137,12 +150,11 @@ test "a new run has the baseline at its merge base, or else the nearest earlier 
 }
 
 test "a run keeps what it was uploaded with" {
-  baseline = Baseline { commit: "m1", run_id: "main", commits_behind: 0 }
-  run = run_of("m2", "m2")
+  run = stored_run(sample_state(), "next")
   changed = each(
     Run { ..run, commit: "b2" },
     Run { ..run, merge_base: "m1" },
-    Run { ..run, baseline },
+    Run { ..run, baseline: none },
     Run { ..run, fingerprint: "another" },
   )
 
@@ -150,9 +162,58 @@ test "a run keeps what it was uploaded with" {
 }
 
 test "a report keeps its categories" {
-  rewritten = Report { diff: Diff { unchanged: ["a"] } }
+  rewritten = Report { diff: Diff { unchanged: ["a", "b"] } }
   expect breaks("keeps its categories", "ann", state => {
     state.put_report("web", "branch", stored_run(state, "branch"), rewritten)
+  })
+}
+
+test "a report only goes with its run" {
+  rule = "only goes with its run"
+  expect breaks(rule, "ann", state => state.reports.remove(("web", "branch")))
+  expect breaks(rule, "", state => {
+    state.reports.put(("web", "no such run"), Private("web", Report { diff: Diff {} }))
+  })
+
+  expect breaks(rule, "ann", state => {
+    state.runs.remove(("web", "branch"))
+    _ = state.snapshots.remove_range(:under(("web", "branch")))
+  })
+}
+
+const diff_of_next = Diff { changed: ["a"], added: ["c"], removed: ["b"] }
+
+fn report_on_next(edit state: State, report: Report) {
+  state.put_report("web", "next", stored_run(state, "next"), report)
+}
+
+test "a new report is true of the stored snapshots" {
+  expect is_allowed("", state => report_on_next(edit state, Report { diff: diff_of_next }))
+
+  wrong = each(
+    Diff { ..diff_of_next, added: ["c", "made up"] },
+    Diff { ..diff_of_next, added: ["made up"] },
+    Diff { ..diff_of_next, added: ["c", "c"] },
+    Diff { ..diff_of_next, removed: [] },
+    Diff { ..diff_of_next, unchanged: ["a"], changed: [] },
+    Diff { added: ["a", "c"] },
+  )
+
+  expect breaks("is true of", "", state => report_on_next(edit state, Report { diff: wrong }))
+}
+
+test "a run has its report's counts" {
+  rule = "its report's counts"
+  counts: Counts? = each(
+    some(Counts { unchanged: 1, changed: 1, added: 0, removed: 0, unaccepted: 0 }),
+    some(Counts { unchanged: 2, changed: 0, added: 0, removed: 0, unaccepted: 1 }),
+  )
+
+  id = each("branch", "next")
+  expect breaks(rule, "ann", state => edit_run(edit state, id, run => run.counts = counts))
+  expect breaks(rule, "ann", state => edit_run(edit state, "branch", run => run.counts = none))
+  expect breaks(rule, "", state => {
+    state.reports.put(("web", "next"), Private("web", Report { diff: diff_of_next }))
   })
 }
 
@@ -164,7 +225,7 @@ test "a run isn't deleted while it's queued, or once it's approved" {
 test "snapshots only come and go with their run" {
   rule = "snapshots only"
   expect breaks(rule, "ann", state => put_snapshot(edit state, "branch", "a", "two"))
-  expect breaks(rule, "ann", state => put_snapshot(edit state, "branch", "b", "one"))
+  expect breaks(rule, "ann", state => put_snapshot(edit state, "branch", "c", "one"))
   expect breaks(rule, "ann", state => put_snapshot(edit state, "no such run", "a", "one"))
   expect breaks(rule, "ann", state => state.snapshots.remove(("web", "branch", "a")))
   expect breaks(rule, "ann", state => {

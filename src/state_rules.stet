@@ -62,6 +62,19 @@ pub State is saved_state.Stored {
 
     kept_reports = tx.keeps_rule("a report keeps its categories", reports_are_fixed(before, after))
     proved require kept_reports
+
+    kept_report_stays =
+      tx.keeps_rule("a report only goes with its run", reports_go_with_runs(before, after))
+    proved require kept_report_stays
+
+    // A worker compares in an earlier state than the one that it saves in, so this can't be proved.
+    tx.guard_rule(
+      "a new report is true of the stored snapshots",
+      new_reports_are_true(before, after),
+    )
+
+    kept_counts = tx.keeps_rule("a run has its report's counts", counts_match(before, after))
+    proved require kept_counts
   }
 }
 
@@ -136,4 +149,37 @@ fn reports_are_fixed(before: State, after: State) -> Bool {
     report = opened(new_row, team) else return true
     report.diff == was.diff
   })
+}
+
+fn reports_go_with_runs(before: State, after: State) -> Bool {
+  after.reports.all_changes(before.reports, (key, _, report) => {
+    (report is not none) == after.runs.has(key)
+  })
+    and after.runs.all_changes(before.runs, (key, _, run) => {
+      run is not none or not after.reports.has(key)
+    })
+}
+
+fn new_reports_are_true(before: State, after: State) -> Bool {
+  after.reports.all_changes(before.reports, ((team, id), old_row, new_row) => {
+    if old_row is not none { return true }
+    report = opened(new_row, team) else return true
+    row = after.runs.get((team, id))
+    run = opened(row, team) else return false
+    report.diff == stored_diff.compare(after, private_rows.read_as(team), id, run.baseline)
+  })
+}
+
+// The counts give the status that CI trusts.
+fn counts_match(before: State, after: State) -> Bool {
+  after.reports.all_changes(before.reports, ((team, id), _, report) => {
+    run = after.runs.get((team, id))
+    opened(run, team)?.counts == opened(report, team)?.counts()
+  })
+    and after.runs.all_changes(before.runs, ((team, id), old_row, new_row) => {
+      run = opened(new_row, team) else return true
+      if run.counts == opened(old_row, team)?.counts { return true }
+      report = after.reports.get((team, id))
+      run.counts == opened(report, team)?.counts()
+    })
 }
