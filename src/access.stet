@@ -4,6 +4,7 @@ import server/api_keys
 import server/http { MaybeStaff, SignedIn }
 import server/members { Members }
 import server/private_rows { Private, Reader }
+import server/saved_state { Tx }
 import ./state { Role, State }
 
 // A route takes only people's sessions, unless it's added under one of these.
@@ -61,9 +62,25 @@ pub fn admit(
     state.seats.row((team, caller.id)) is not none
   }
 
+  claim if succeeds and action is :manage { state.seats.row((team, caller.id)) == :owner }
+  claim if succeeds and action is :upload { api_keys.team_of(accounts, caller) == some(team) }
+
   standing = error.found(standing_in(state, accounts, caller, team))
   if not may(standing, action) { fail error.forbidden(code: "not_allowed") }
   Pass { reader: private_rows.read_as(team) }
+}
+
+// Use this inside a change. `State.rules` only sees who that's for, and not the route's caller.
+pub fn admit_writer(
+  state: State,
+  tx: Tx,
+  caller: SignedIn<Text>,
+  team: Str,
+  action: Action,
+) -> Pass {
+  require caller.id == tx.user_id
+
+  admit(state, tx.members, caller, team, action)
 }
 
 // A background job has no caller. package.stet says which module may use this.

@@ -51,7 +51,7 @@ fn explain(refusal: Refusal) -> error.Error {
 fn record(caller: SignedIn<Text>, request: Request, team: TeamName, body: http.Body) -> Response {
   history = parse_history(body.bytes)
   database.write(request, caller, (state, tx) => {
-    pass = access.admit(state, tx.members, caller, team, :upload)
+    pass = access.admit_writer(state, tx, caller, team, :upload)
     state.main_lines.record(pass.team(), history) catch refusal { fail explain(refusal) }
     http.empty(204)
   })
@@ -60,7 +60,7 @@ fn record(caller: SignedIn<Text>, request: Request, team: TeamName, body: http.B
 // This is the way out if a wrong history was sent, or it's full.
 fn forget(caller: SignedIn<Text>, request: Request, team: TeamName) -> Response {
   database.write(request, caller, (state, tx) => {
-    pass = access.admit(state, tx.members, caller, team, :manage)
+    pass = access.admit_writer(state, tx, caller, team, :manage)
     state.main_lines.forget_history(pass.team())
     http.empty(204)
   })

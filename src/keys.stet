@@ -25,7 +25,7 @@ fn create(caller: SignedIn<Text>, request: Request, team: TeamName) -> Response 
     database,
     password_grace: 10m,
     (state, tx, key) => {
-      _ = access.admit(state, tx.members, caller, team, :manage)
+      _ = access.admit_writer(state, tx, caller, team, :manage)
       http.json_of(201, key)
     },
     rights: :team(team),
@@ -44,7 +44,7 @@ fn list(caller: SignedIn<Text>, request: Request, team: TeamName) -> KeyList {
 
 fn revoke(caller: SignedIn<Text>, request: Request, team: TeamName, id: Str) -> Response {
   database.write(request, caller, (state, tx) => {
-    pass = access.admit(state, tx.members, caller, team, :manage)
+    pass = access.admit_writer(state, tx, caller, team, :manage)
     api_keys.revoke(edit tx, :team(pass.team()), id)
     http.empty(204)
   })

@@ -13,12 +13,12 @@ pub type CommitId = Text
 pub const max_commits_per_team = 100_000
 
 // The oldest commit that's known has no parent.
-data Link { parent: CommitId? }
+pub data Link { parent: CommitId? }
 
 // A team's links form one tree, with no gaps and no cycles. It only forks if the main line was
 // rewritten, or a branch began at a commit that came in by a merge.
 pub type MainLines {
-  links: store.Table<(Text, Text), Link> = store.Table(),                   // by team and commit
+  pub readonly links: store.Table<(Text, Text), Link> = store.Table(),      // by team and commit
   pub readonly baselines: store.Table<(Text, Text), Text> = store.Table(),  // a run's id, likewise
 }
 

@@ -21,6 +21,8 @@ pub fn Report.accept(edit self, names: [Text], reviewer: Str) -> Bool {
     @accepted_by.has(name) == ((old @accepted_by).has(name) or (result and names.has(name)))
   }
 
+  claim every name, by in @accepted_by { by == ((old @accepted_by).get(name) else reviewer) }
+
   changes = Set.of(@changes())
   if not names.all(name => changes.has(name)) { return false }
   for name in names {

@@ -25,7 +25,7 @@ fn approve_route(caller: SignedIn<Text>, request: Request, team: TeamName, id: S
 
 // Makes a main-line run the baseline at its commit, in place of any that's there.
 pub fn approve(edit state: State, tx: Tx, caller: SignedIn<Text>, team: Str, id: Str) {
-  pass = access.admit(state, tx.members, caller, team, :review)
+  pass = access.admit_writer(state, tx, caller, team, :review)
   var run = runs.find(state, pass, id)
   if not run.is_main_line() {
     fail error.conflict("only a main-line run can be approved", code: "not_main_line")
@@ -67,7 +67,7 @@ pub fn accept(
   id: Str,
   selection: Selection,
 ) -> RunView {
-  pass = access.admit(state, tx.members, caller, team, :review)
+  pass = access.admit_writer(state, tx, caller, team, :review)
   run = runs.find(state, pass, id)
   var report = reports.find(state, pass, id) else fail runs.still_queued()
   names = match selection {

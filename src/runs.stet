@@ -114,7 +114,7 @@ fn download(
 // This is how a team gets back under its quotas. A file is freed once no run has its content.
 fn delete(caller: SignedIn<Text>, request: Request, team: TeamName, id: Str) -> Response {
   database.write(request, caller, (state, tx) => {
-    pass = access.admit(state, tx.members, caller, team, :manage)
+    pass = access.admit_writer(state, tx, caller, team, :manage)
     match find(state, pass, id).status() {
       :queued => fail still_queued()
       :approved => fail error.conflict("reports depend on an approved run", code: "approved")

@@ -1,6 +1,7 @@
 // The stored data. state_rules.stet has the rules that every change to it has to follow.
 part state_rules
 
+import server/api_keys
 import server/attachments
 import server/members
 import server/private_rows { Private }

@@ -5,16 +5,22 @@ import ./diff { Diff }
 const baseline_at_m1 = Baseline { commit: "m1", run_id: "main", commits_behind: 0 }
 const baseline_for_m2 = Baseline { ..baseline_at_m1, commits_behind: 1 }
 
-// Ann is in the team web. It has an approved run "main" that's the baseline at m1, a compared run
-// "branch" whose one change isn't accepted, and a queued run "next".
+// The team web has an approved run "main" that's the baseline at m1, one that it "replaced", a
+// compared run "branch" whose one change isn't accepted, and a queued run "next".
 fn sample_state() -> State {
   var state = State {}
   state.teams.put("web", Team { number: 1 })
-  state.seats.put(("web", "ann"), :reviewer)
   state.main_lines.record("web", ["m2", "m1", "m0"]) catch _ { panic("it's the first history") }
 
   on_main = Run { ..run_of("m1", "m1"), approved_by: "ann" }
-  state.put_report("web", "main", on_main, Report { diff: Diff { added: ["a", "b"] } })
+  report = Report { diff: Diff { added: ["a", "b"] }, accepted_by: Map.of_pairs([("a", "ann")]) }
+  state.put_report("web", "main", on_main, report)
+  state.put_report(
+    "web",
+    "replaced",
+    Run { ..on_main, fingerprint: "older" },
+    Report { diff: Diff {} },
+  )
   state.main_lines.set_baseline("web", "m1", "main")
 
   branch = Run { ..run_of("b1", "m1"), baseline: baseline_at_m1 }
@@ -33,22 +39,41 @@ fn sample_state() -> State {
   state
 }
 
-// Returns the first rule that `user_id` would break by making this edit to the sample.
-fn broken_by(user_id: Str, make_edit: fn(edit State)) -> Text? {
-  before = sample_state()
-  var after = copy before, tx = saved_state.fake_tx(user_id, Moment.epoch())
+// Returns the first rule that `user` would break by making this edit to the sample. Ann owns the
+// team web, Rae reviews for it, and Bo owns another. A `user` of "" is a job.
+fn broken_by(user: Str, make_edit: fn(edit State)) -> Text? {
+  var before = sample_state()
+  var tx = saved_state.fake_tx(user, Moment.epoch(), if user == "root" { admin_role } else { 0 })
+  for (name, team, role) in [
+    ("ann", "web", Role.owner),
+    ("rae", "web", :reviewer),
+    ("bo", "app", :owner),
+  ] {
+    account = members.add_account(edit tx, name, members.no_password(), database) catch _ {
+      panic("the names are valid")
+    }
+
+    before.seats.put((team, account.id), role)
+    if name == user { saved_state.act_as(edit tx, account.id) }
+  }
+
+  var after = copy before
   make_edit(edit after)
   saved_state.run_rules(before, after, edit tx)
   tx.broken_rule.map(failure => "{failure.text()}")
 }
 
 // An edit that's refused by some other rule wouldn't show that this one works.
-fn breaks(rule: Str, user_id: Str, make_edit: fn(edit State)) -> Bool {
-  broken_by(user_id, make_edit) is some(broken) and broken.contains(rule)
+fn breaks(rule: Str, user: Str, make_edit: fn(edit State)) -> Bool {
+  broken_by(user, make_edit) is some(broken) and broken.contains(rule)
 }
 
-fn is_allowed(user_id: Str, make_edit: fn(edit State)) -> Bool {
-  broken_by(user_id, make_edit) is none
+fn is_allowed(user: Str, make_edit: fn(edit State)) -> Bool { broken_by(user, make_edit) is none }
+
+// A test can't make a key without a server. That rule is the last, so this shows that no other one
+// is broken.
+fn needs_only_a_key(user: Str, make_edit: fn(edit State)) -> Bool {
+  breaks("only a team's keys", user, make_edit)
 }
 
 fn run_of(commit: CommitId, merge_base: CommitId) -> Run {
@@ -111,15 +136,6 @@ test "a baseline is an approved main-line run, at its own commit" {
   expect breaks(rule, "ann", state => state.main_lines.set_baseline("web", "m2", "missing"))
 }
 
-test "only a team's people set its baselines" {
-  outsider = each("bo", "key:1", "")
-  expect breaks(
-    "only a team's people",
-    outsider,
-    state => make_baseline(edit state, "next", at: "m2"),
-  )
-}
-
 test "the run behind a baseline keeps its approval" {
   expect breaks(
     "never withdrawn",
@@ -134,8 +150,8 @@ fn add_run(edit state: State, merge_base: CommitId, baseline: Baseline?) {
 
 test "a new run has the baseline at its merge base, or else the nearest earlier one" {
   rule = "nearest earlier"
-  expect is_allowed("key:1", state => add_run(edit state, "m2", baseline_for_m2))
-  expect is_allowed("key:1", state => add_run(edit state, "m0", none))
+  expect needs_only_a_key("key:1", state => add_run(edit state, "m2", baseline_for_m2))
+  expect needs_only_a_key("key:1", state => add_run(edit state, "m0", none))
 
   wrong: Baseline? = each(
     none,
@@ -232,6 +248,70 @@ test "snapshots only come and go with their run" {
     state.runs.remove(("web", "branch"))
     state.reports.remove(("web", "branch"))
   })
+}
+
+fn accept_as(edit state: State, reviewer: Str) {
+  row = state.reports.get(("web", "branch"))
+  var report = copy (opened(row, "web") else panic("the sample has it"))
+  report.accepted_by["a"] = reviewer
+  state.put_report("web", "branch", stored_run(state, "branch"), report)
+}
+
+test "only a team's people accept, under their own names" {
+  rule = "only a team's people"
+  expect is_allowed("rae", state => accept_as(edit state, "rae"))
+  expect breaks(rule, "rae", state => accept_as(edit state, "ann"))
+
+  outsider = each("bo", "root", "key:1", "")
+  expect breaks(rule, outsider, state => accept_as(edit state, each(outsider, "ann")))
+
+  accepted = Report { diff: diff_of_next, accepted_by: Map.of_pairs([("a", "ann")]) }
+  expect breaks(rule, "", state => report_on_next(edit state, accepted))
+}
+
+test "only a team's people approve, under their own names" {
+  rule = "only a team's people"
+  user = each("rae", "bo", "root", "key:1", "")
+  expect breaks(rule, user, state => make_baseline(edit state, "next", at: "m2"))
+  expect breaks(rule, user, state => edit_run(edit state, "next", run => run.approved_by = "ann"))
+}
+
+test "only a team's people go back to a run that was approved earlier" {
+  rule = "only a team's people"
+  expect is_allowed("rae", state => state.main_lines.set_baseline("web", "m1", "replaced"))
+  expect breaks(
+    rule,
+    each("bo", "key:1", ""),
+    state => state.main_lines.set_baseline("web", "m1", "replaced"),
+  )
+}
+
+test "an acceptance is never withdrawn" {
+  withdrawn = Report { diff: Diff { added: ["a", "b"] } }
+  expect breaks("an acceptance", "ann", state => {
+    state.put_report("web", "main", stored_run(state, "main"), withdrawn)
+  })
+}
+
+test "only a team's owners delete its runs or forget its history" {
+  expect is_allowed("ann", state => state.main_lines.forget_history("web"))
+
+  user = each("rae", "bo", "root", "key:1", "")
+  expect breaks("owners delete", user, state => delete_run(edit state, "branch"))
+  expect breaks("owners delete", user, state => state.main_lines.forget_history("web"))
+}
+
+test "only an admin or a team's owners say who is in it" {
+  expect is_allowed(each("ann", "root"), state => state.seats.put(("web", "cy"), :owner))
+  expect breaks("who is in it", each("rae", "bo", "key:1", ""), state => {
+    state.seats.put(("web", "cy"), :owner)
+  })
+}
+
+test "only a team's keys add to its runs or its history" {
+  user = each("ann", "bo", "root", "key:1", "")
+  expect needs_only_a_key(user, state => add_run(edit state, "m2", baseline_for_m2))
+  expect needs_only_a_key(user, state => state.main_lines.record("web", ["m3", "m2"]) catch _ {})
 }
 
 expect is_within_quota(runs: 1_000_000, snapshots: 100_000_000)

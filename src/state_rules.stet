@@ -9,7 +9,7 @@ pub State is saved_state.Stored {
 
   fn rules(before: State, after: State, edit tx: Tx) {
     // A new table won't compile until it's listed here.
-    State { teams, seats: _, main_lines, staged: _, runs, reports, snapshots } = after
+    State { teams, seats, main_lines: _, staged: _, runs, reports, snapshots } = after
 
     teams_are_fixed = teams.all_old_rows(before.teams, _ => false)
     kept_teams = tx.keeps_rule("a team is never changed or removed", teams_are_fixed)
@@ -21,13 +21,6 @@ pub State is saved_state.Stored {
       and snapshots.all_changes(before.snapshots, ((team, _, _), _, row) => is_owned_by(row, team))
     kept_own_team = tx.keeps_rule("a row is stored under its own team", is_own_team)
     proved require kept_own_team
-
-    old_baselines = before.main_lines.baselines
-    set_by_team = main_lines.baselines.all_changes(old_baselines, ((team, _), _, _) => {
-      before.seats.has((team, tx.user_id))
-    })
-
-    tx.guard_rule("only a team's people set its baselines", set_by_team)
 
     kept_baselines = tx.keeps_rule(
       "a baseline is an approved main-line run, at its own commit",
@@ -75,6 +68,35 @@ pub State is saved_state.Stored {
 
     kept_counts = tx.keeps_rule("a run has its report's counts", counts_match(before, after))
     proved require kept_counts
+
+    kept_acceptances =
+      tx.keeps_rule("an acceptance is never withdrawn", acceptances_stay(before, after))
+    proved require kept_acceptances
+
+    kept_reviewers = tx.keeps_rule(
+      "only a team's people accept and approve, under their own names",
+      reviews_are_by_people(before, after, tx.user_id, tx.members.get(tx.user_id)?.name),
+    )
+    proved require kept_reviewers
+
+    kept_deleters = tx.keeps_rule(
+      "only a team's owners delete its runs or forget its history",
+      removals_are_by_owners(before, after, tx.user_id),
+    )
+    proved require kept_deleters
+
+    // A proof doesn't know an admin's role or a key's id, so these two are only checked.
+    set_by_owner = seats.all_changes(before.seats, ((team, _), _, _) => {
+      tx.role >= admin_role or before.seats.get((team, tx.user_id)) == :owner
+    })
+
+    tx.guard_rule("only an admin or a team's owners say who is in it", set_by_owner)
+
+    sent_by_key = teams_added_to(before, after).all(team => {
+      api_keys.list(tx.members, :team(team)).any(key => tx.user_id == "key:{key.id}")
+    })
+
+    tx.guard_rule("only a team's keys add to its runs or its history", sent_by_key)
   }
 }
 
@@ -182,4 +204,61 @@ fn counts_match(before: State, after: State) -> Bool {
       report = after.reports.get((team, id))
       run.counts == opened(report, team)?.counts()
     })
+}
+
+fn acceptances_stay(before: State, after: State) -> Bool {
+  after.reports.all_changes(before.reports, ((team, _), old_row, new_row) => {
+    was = opened(old_row, team) else return true
+    report = opened(new_row, team) else return true
+    was.accepted_by.all((name, reviewer) => report.accepted_by.get(name) == reviewer)
+  })
+}
+
+// `user_name` is none for a key or a job, since only people have accounts.
+fn reviews_are_by_people(before: State, after: State, user_id: Str, user_name: Text?) -> Bool {
+  accepts = after.reports.all_changes(before.reports, ((team, _), old_row, new_row) => {
+    report = opened(new_row, team) else return true
+    was = opened(old_row, team) else return report.accepted_by.is_empty()
+    before.seats.has((team, user_id))
+      and report.accepted_by.all(
+        (name, reviewer) => was.accepted_by.has(name) or user_name == reviewer
+      )
+  })
+
+  approves = after.runs.all_changes(before.runs, ((team, _), old_row, new_row) => {
+    reviewer = opened(new_row, team)?.approved_by else return true
+    opened(old_row, team)?.approved_by == reviewer
+      or (before.seats.has((team, user_id)) and user_name == reviewer)
+  })
+
+  accepts
+    and approves
+    and after.main_lines.baselines.all_changes(before.main_lines.baselines, ((team, _), _, _) => {
+      before.seats.has((team, user_id)) and user_name is not none
+    })
+}
+
+fn removals_are_by_owners(before: State, after: State, user_id: Str) -> Bool {
+  after.runs.all_changes(before.runs, ((team, _), _, run) => {
+    run is not none or before.seats.get((team, user_id)) == :owner
+  })
+    and after.main_lines.links.all_changes(before.main_lines.links, ((team, _), _, link) => {
+      link is not none or before.seats.get((team, user_id)) == :owner
+    })
+}
+
+// The teams that this change gives a new run or more history.
+fn teams_added_to(before: State, after: State) -> Set<Text> {
+  var teams = Set<Text>()
+  _ = after.runs.all_changes(before.runs, ((team, _), was, _) => {
+    if was is none { teams.add(team) }
+    true
+  })
+
+  _ = after.main_lines.links.all_changes(before.main_lines.links, ((team, _), _, link) => {
+    if link is not none { teams.add(team) }
+    true
+  })
+
+  teams
 }

@@ -62,7 +62,7 @@ fn set_role(
   new: NewRole,
 ) -> Response {
   database.write(request, caller, (state, tx) => {
-    pass = access.admit(state, tx.members, caller, team, :manage)
+    pass = access.admit_writer(state, tx, caller, team, :manage)
     state.seats.put((pass.team(), account_id(tx, name)), new.role)
     http.empty(204)
   })
@@ -70,7 +70,7 @@ fn set_role(
 
 fn remove_member(caller: SignedIn<Text>, request: Request, team: TeamName, name: Str) -> Response {
   database.write(request, caller, (state, tx) => {
-    pass = access.admit(state, tx.members, caller, team, :manage)
+    pass = access.admit_writer(state, tx, caller, team, :manage)
     id = account_id(tx, name)
     if not state.seats.has((pass.team(), id)) { fail error.not_found("they aren't in this team") }
     state.seats.remove((pass.team(), id))

@@ -63,7 +63,7 @@ fn try_saving(caller: SignedIn<Text>, request: Request, team: Str, sent: Upload)
   }
 
   database.change(rules.caller(caller), (state, tx) => {
-    pass = access.admit(state, tx.members, caller, team, :upload)
+    pass = access.admit_writer(state, tx, caller, team, :upload)
     for batch_id in batch_ids { state.staged.remove(batch_id) }
 
     // A client that got no reply sends the same upload again.
