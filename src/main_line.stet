@@ -205,6 +205,7 @@ spec fn MainLines.parent(self, team: Str, commit: Str) -> CommitId? {
 
 // Every parent is known too, and following parents always comes to an end.
 pub spec fn MainLines.is_ordered(self) -> Bool {
+  opaque
   every team: Text {
     every commit: CommitId {
       @has_oldest(team, commit)

@@ -12,6 +12,13 @@ spec fn Report.is_change(self, name: Text) -> Bool {
   @diff.changed.has(name) or @diff.added.has(name) or @diff.removed.has(name)
 }
 
+pub spec fn Report.is_all_accepted(self) -> Bool {
+  opaque
+  every name: Text {
+    if @is_change(name) { @accepted_by.has(name) }
+  }
+}
+
 // Returns false, and accepts nothing, if one of the names isn't a change. A change that's already
 // accepted keeps its first reviewer.
 pub fn Report.accept(edit self, names: [Text], reviewer: Str) -> Bool {
@@ -42,10 +49,7 @@ pub data Counts is Json {
 }
 
 pub fn Report.counts(self) -> Counts {
-  claim (result.unaccepted == 0) == every name: Text {
-    if @is_change(name) { @accepted_by.has(name) }
-  }
-
+  claim (result.unaccepted == 0) == @is_all_accepted()
   claim result.unchanged == @diff.unchanged.size and result.changed == @diff.changed.size
   claim result.added == @diff.added.size and result.removed == @diff.removed.size
 

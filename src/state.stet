@@ -112,6 +112,14 @@ pub State is store.Tables
 
 // Saves a report, and brings its run's counts up to date.
 pub fn State.put_report(edit self, team: Str, id: Str, take run: Run, take report: Report) {
+  claim if (old self).passes_only_accepted_runs() { @passes_only_accepted_runs() }
+  claim if opened((old @runs).row((team, id)), team) is some(was)
+      and (was.commit, was.merge_base) == (run.commit, run.merge_base)
+      and (was.baseline, was.approved_by) == (run.baseline, run.approved_by)
+      and (old self).has_approved_baselines() {
+    @has_approved_baselines()
+  }
+
   counts = report.counts()
   @runs.put((team, id), Private(team, Run { ..run, counts }))
   @reports.put((team, id), Private(team, report))

@@ -97,6 +97,50 @@ pub State is saved_state.Stored {
     })
 
     tx.guard_rule("only a team's keys add to its runs or its history", sent_by_key)
+
+    // The rules above look at the rows that changed. These are about all of them, and never run.
+    if not tx.skips_proof {
+      proved require if before.main_lines.is_ordered() { after.main_lines.is_ordered() }
+      proved require if before.has_approved_baselines() { after.has_approved_baselines() }
+      proved require if before.passes_only_accepted_runs() { after.passes_only_accepted_runs() }
+    }
+  }
+}
+
+pub proof fn a_new_store_is_valid() {
+  claim State {}.main_lines.is_ordered()
+  claim State {}.has_approved_baselines() and State {}.passes_only_accepted_runs()
+
+  State {}.main_lines.is_ordered_if_empty()
+}
+
+// Nothing is ever compared with a branch, or with a run that's unapproved or gone.
+spec fn State.has_approved_baselines(self) -> Bool {
+  opaque
+  (every key: (Text, Text) {
+    if @main_lines.baselines.row(key) is some(id) { @is_approved(key.0, id, key.1) }
+  })
+    and every key: (Text, Text) {
+      if opened(@runs.row(key), key.0)?.baseline is some(baseline) {
+        @is_approved(key.0, baseline.run_id, baseline.commit)
+      }
+    }
+}
+
+spec fn State.is_approved(self, team: Text, id: Text, commit: Text) -> Bool {
+  opened(@runs.row((team, id)), team) is some(run)
+    and run.commit == commit
+    and run.merge_base == commit
+    and run.approved_by is not none
+}
+
+// CI is never told that a run has passed while it has no report, or a change that isn't accepted.
+spec fn State.passes_only_accepted_runs(self) -> Bool {
+  opaque
+  every key: (Text, Text) {
+    if opened(@runs.row(key), key.0) is some(run) and run.status() is :passed {
+      opened(@reports.row(key), key.0) is some(report) and report.is_all_accepted()
+    }
   }
 }
 

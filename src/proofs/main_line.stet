@@ -208,3 +208,14 @@ proof fn stays_ordered_without(was: MainLines, now: MainLines, team: Text) {
     all_still_end(was, now, owner)
   }
 }
+
+pub proof fn MainLines.is_ordered_if_empty(self) {
+  require every key: (Text, Text) { @links.row(key) is none }
+  claim @is_ordered()
+
+  prove every team: Text {
+    every commit: CommitId { @has_oldest(team, commit) }
+  } by {
+    @ends_with_parent(team, commit)
+  }
+}
