@@ -1,0 +1,184 @@
+// Compares the server with a plain model of SPEC.md and NOTES.md. The model numbers the commits and
+// compares the bytes themselves, so it covers what the proofs leave out: reading an upload, hashes,
+// shared files and replies.
+import json { Json }
+import server/scenarios { kill, start }
+import ./scenes { TestTeam, new_team, report_of, send_history, send_run, with_server }
+
+// There are few of each, so that runs and teams often share them. Ids don't sort as positions do.
+const commit_ids: List<Text> = ["m9", "m10", "m1"]
+const names: List<Text> = ["A", "a", "a/b"]
+
+type Position = Int where 0 <= it < 3
+type Contents = absent | one | two
+type Side = web | app
+
+data Sent { is_main_line: Bool, merge_base: Position, files: [Contents; 3] }
+
+// A u8 picks one of the team's runs.
+type Action =
+  | upload(Sent)
+  | add_baseline(Sent)
+  | approve(u8)
+  | accept(u8, Position)
+  | delete(u8)
+  | restart
+
+type Actions = List<(Side, Action)> where it.size <= 12
+
+data ModelRun {
+  path: Text,
+  sent: Sent,
+  baseline: (Text, Sent)?,  // its path, and what it has
+  accepted: Set<Text> = Set(),
+  is_approved: Bool = false,
+}
+
+data Model { team: TestTeam, runs: List<ModelRun> = [], approvals: List<(Text, Sent)> = [] }
+
+fn ModelRun.category(self, at: Position) -> Str? {
+  was: Contents = @baseline.map(((_, sent)) => sent.files[at]) else :absent
+  match (was, @sent.files[at]) {
+    (:absent, :absent) => none
+    (:absent, _) => "added"
+    (_, :absent) => "removed"
+    (_, now) => if now == was { "unchanged" } else { "changed" }
+  }
+}
+
+fn ModelRun.is_change(self, at: Position) -> Bool {
+  @category(at) is some(category) and category != "unchanged"
+}
+
+fn ModelRun.status(self) -> Str {
+  if @is_approved { return "approved" }
+  for at in 0..3 {
+    if @is_change(at) and not @accepted.has(names[at]) { return "needs_review" }
+  }
+
+  "passed"
+}
+
+// The last approval at the latest commit that isn't after the merge base.
+fn Model.baseline_for(self, merge_base: Position) -> (Text, Sent)? {
+  for position in reverse 0..=merge_base {
+    if @approvals.last_where(((_, sent)) => sent.merge_base == position) is some(found) {
+      return found
+    }
+  }
+
+  none
+}
+
+// Returns the run's place in `runs`.
+fn Model.upload(edit self, sent: Sent) -> Int {
+  var files = List<(Text, Text)>()
+  for at, contents in sent.files {
+    if contents is not :absent { files.push((names[at], contents.name)) }
+  }
+
+  merge_base = commit_ids[sent.merge_base]
+  reply = send_run(@team, if sent.is_main_line { merge_base } else { "branch" }, merge_base, files)
+  path = "{@team.path}/runs/{reply.text_at("id")}"
+  baseline = @baseline_for(sent.merge_base)
+  if @runs.find_where(run => run.sent == sent and run.baseline == baseline) is some(at) {
+    expect reply.status() == 200 and path == @runs[at].path
+    return at
+  }
+
+  expect reply.status() == 201
+  @runs.push(ModelRun { path, sent, baseline })
+  @runs.size - 1
+}
+
+fn Model.approve(edit self, at: Int) {
+  run = @runs[at]
+  expect @team.owner.post("{run.path}/approve", "").status()
+    == if run.sent.is_main_line { 204 } else { 409 }
+  if not run.sent.is_main_line { return }
+  @approvals.push((run.path, run.sent))
+  @runs[at].is_approved = true
+}
+
+fn Model.accept(edit self, at: Int, name_at: Position) {
+  run = @runs[at]
+  _ = report_of(@team, run.path)
+  reply =
+    @team.owner.post("{run.path}/accept", json.object().put("names", [names[name_at]]).finish())
+  expect reply.status() == if run.is_change(name_at) { 200 } else { 400 }
+  if run.is_change(name_at) { @runs[at].accepted.add(names[name_at]) }
+}
+
+fn Model.delete(edit self, at: Int) {
+  run = @runs[at]
+  _ = report_of(@team, run.path)
+  expect @team.owner.delete(run.path).status() == if run.is_approved { 409 } else { 204 }
+  if not run.is_approved { _ = @runs.remove(at) }
+}
+
+fn Model.apply(edit self, action: Action) {
+  match action {
+    :upload(sent) => _ = @upload(sent)
+    :add_baseline(sent) => @approve(@upload(Sent { ..sent, is_main_line: true }))
+    :restart => {
+      kill()
+      start([])
+    }
+    :approve(_) | :accept(_, _) | :delete(_) if @runs.is_empty() => {}
+    :approve(pick) => @approve(pick % @runs.size)
+    :accept(pick, name_at) => @accept(pick % @runs.size, name_at)
+    :delete(pick) => @delete(pick % @runs.size)
+  }
+}
+
+fn Model.check_report(self, run: ModelRun) {
+  reply = report_of(@team, run.path)
+  baseline_commit = run.baseline.map(((_, sent)) => commit_ids[sent.merge_base])
+  expect reply.json_at("run.baseline_commit") == json.encode(baseline_commit)
+  expect reply.text_at("run.status") == run.status()
+
+  for category in ["unchanged", "changed", "added", "removed"] {
+    positions = [0, 1, 2].filter(at => run.category(at) == category)
+    expect reply.int_at("report.{category}.size") == positions.size
+    expect reply.int_at("run.counts.{category}") == positions.size
+
+    for index, at in positions {
+      item = "report.{category}.{index}"
+      expect reply.text_at(if category == "unchanged" { item } else { "{item}.name" }) == names[at]
+      if category == "unchanged" { continue }
+
+      expect (reply.json_at("{item}.accepted_by") != "null") == run.accepted.has(names[at])
+      if category != "removed" {
+        expect @team.ci.get(reply.text_at("{item}.after")).body == run.sent.files[at].name
+      }
+
+      if category != "added" and run.baseline is some((_, sent)) {
+        expect @team.ci.get(reply.text_at("{item}.before")).body == sent.files[at].name
+      }
+    }
+  }
+}
+
+fn Model.check(self) {
+  for run in @runs { @check_report(run) }
+
+  totals = @team.ci.get(@team.path)
+  for status in ["queued", "needs_review", "passed", "approved"] {
+    expect totals.int_at("runs.{status}") == @runs.count(run => run.status() == status)
+  }
+}
+
+test "the server agrees with a plain model" (actions: Actions) with scenarios {
+  set_time_limit(2m)
+  with_server(() => {
+    var models = [Model { team: new_team("web") }, Model { team: new_team("app") }]
+    for model in models {
+      expect send_history(model.team, commit_ids.reversed().join(" ")).status() == 204
+    }
+
+    for (side, action) in actions { models[Int(side)].apply(action) }
+
+    // A report never changes, so any that was wrong on the way still is, unless it was deleted.
+    for model in models { model.check() }
+  })
+}
