@@ -16,6 +16,7 @@ import ./accounts
 import ./comparing
 import ./history
 import ./keys
+import ./privacy
 import ./reports
 import ./review_forms
 import ./review_page
