@@ -11,6 +11,7 @@ import server/members
 import server/private_rows
 import server/saved_state
 import server/saved_state_disk
+import server/slots
 import ./access
 import ./accounts
 import ./comparing
@@ -63,7 +64,8 @@ fn main() {
 
   // Check the settings first, since opening the data may upgrade it, and that can't be undone.
   http_config.validate(host)
-  with saved_state.Store = saved_state_disk.open(database, store_options),
+  with slots.Slots = slots.SlotTable.new(),
+      saved_state.Store = saved_state_disk.open(database, store_options),
       comparing.Workers = comparing.new_queue() {
     members.add_admin_from_env("ADMIN_NAME", "ADMIN_PASSWORD", database, role: admin_role)
     cores.each(config.core_count(port), _ => {

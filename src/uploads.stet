@@ -2,6 +2,7 @@
 import codec
 import error
 import json
+import runtime
 import sha256
 import server/attachments { File }
 import server/http { Request, Response, SignedIn }
@@ -9,6 +10,7 @@ import server/jobs
 import server/private_rows { Private }
 import server/rules
 import server/saved_state { Tx }
+import server/slots
 import server/verbs { Verbs }
 import ./access { Pass }
 import ./comparing
@@ -26,20 +28,41 @@ pub fn add_routes(edit router: http.Router<Text>) {
   options = http.Options {
     ..access.keys_only,
     max_body: max_upload_bytes,
+    stream_body: true,
     memory: 4 * max_upload_bytes,
-    cpu: 5s,
+    cpu: 30s,  // On a stream, this is for all the work after the body has been read.
     time_limit: upload_time_limit,
   }
 
-  router.with(options, group => group.write("POST /teams/:team/runs", receive))
+  router.with(options, group => group.write_stream("POST /teams/:team/runs", receive))
   router.background(
     () => jobs.when_due(database, state => state.staged.times(it => it.abandoned), discard_batch)
   )
 }
 
-fn receive(caller: SignedIn<Text>, request: Request, team: TeamName, body: http.Body) -> Response {
+// An upload waits here, with its body unread, while its team's others fill the team's share.
+fn receive(caller: SignedIn<Text>, edit out: http.Stream, request: Request, team: TeamName) {
+  accounts = database.members()
+  database.read(request, state => _ = access.admit(state, accounts, caller, team, :upload))
+
+  size = Size.of(request.header("content-length")?.to_int() else -1) else max_upload_bytes
+  response = slots.run_when_free_by_size(team, size, team_share(), upload_time_limit, () => {
+    save_upload(caller, request, team, out.body())
+  })
+
+  out.send(response else fail error.new(503))
+}
+
+// The bytes that one team's open uploads may add up to. The server has a quarter of its memory for
+// all bodies, and half of that is left for the other teams.
+fn team_share() -> Size {
+  limit = runtime.read(:memory_limit) else return 2 * max_upload_bytes
+  Size(limit / 8)
+}
+
+fn save_upload(caller: SignedIn<Text>, request: Request, team: Str, body: [u8]) -> Response {
   content_type = request.header("content-type")
-  sent = request.compute(() => Frozen.of(upload_form.parse(content_type, body.bytes)))
+  sent = request.compute(() => Frozen.of(upload_form.parse(content_type, body)))
 
   // This only goes around again if the baseline changes meanwhile, or a run that the plan shares
   // files with is deleted.

@@ -6,7 +6,7 @@ import time
 
 sys.dont_write_bytecode = True
 sys.path.insert(0, os.path.join(os.path.dirname(os.path.abspath(__file__)), "support"))
-from service import Server, Team
+from service import FORM_TYPE, Client, Server, Team
 
 
 def timed(step, function):
@@ -53,5 +53,8 @@ with Server():
     large = os.urandom((128 << 20) - 1_000)
     run = timed("one large snapshot", lambda: team.upload("large", commit(1), {"large": large}))
     assert team.ci.call("GET", f"{run}/snapshot?name=large") == large
+
+    too_large = Client({**team.ci.headers, "content-length": str((128 << 20) + 1)})
+    too_large.call("POST", f"{team.path}/runs", b"", 413, FORM_TYPE)
 
     timed("forgetting the history", lambda: team.owner.call("DELETE", f"{team.path}/main-line", status=204))

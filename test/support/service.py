@@ -6,9 +6,22 @@ import subprocess
 import time
 
 BOUNDARY = "2f1c9a7be04d4c58a6d3"
+FORM_TYPE = f"multipart/form-data; boundary={BOUNDARY}"
+
+
+def form(commit, merge_base, files):
+    parts = [('name="commit"', commit.encode()), ('name="merge_base"', merge_base.encode())]
+    parts += [(f'name="{name}"; filename="f"', contents) for name, contents in files.items()]
+    chunks = []
+    for names, contents in parts:
+        chunks += [f"--{BOUNDARY}\r\ncontent-disposition: form-data; {names}\r\n\r\n".encode(), contents, b"\r\n"]
+    return b"".join(chunks + [f"--{BOUNDARY}--\r\n".encode()])
 
 
 class Server:
+    def __init__(self, **settings):
+        self.settings = settings
+
     def __enter__(self):
         self.start()
         return self
@@ -17,7 +30,7 @@ class Server:
         self.kill()
 
     def start(self):
-        settings = dict(os.environ, ADMIN_NAME="root", ADMIN_PASSWORD="root password")
+        settings = dict(os.environ, ADMIN_NAME="root", ADMIN_PASSWORD="root password", **self.settings)
         self.process = subprocess.Popen([os.environ["PROGRAM"]], env=settings, stdout=subprocess.PIPE)
         assert self.process.stdout.readline(), "the server didn't start"
 
@@ -59,13 +72,10 @@ class Team:
 
     def upload(self, commit, merge_base, files):
         """Returns the new run's path."""
-        parts = [('name="commit"', commit.encode()), ('name="merge_base"', merge_base.encode())]
-        parts += [(f'name="{name}"; filename="f"', contents) for name, contents in files.items()]
-        chunks = []
-        for names, contents in parts:
-            chunks += [f"--{BOUNDARY}\r\ncontent-disposition: form-data; {names}\r\n\r\n".encode(), contents, b"\r\n"]
-        body = b"".join(chunks + [f"--{BOUNDARY}--\r\n".encode()])
-        run = self.ci.call("POST", f"{self.path}/runs", body, 201, f"multipart/form-data; boundary={BOUNDARY}")
+        return self.send_form(form(commit, merge_base, files))
+
+    def send_form(self, body):
+        run = self.ci.call("POST", f"{self.path}/runs", body, 201, FORM_TYPE)
         return f"{self.path}/runs/{run['id']}"
 
     def report(self, run):
