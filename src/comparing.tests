@@ -1,5 +1,8 @@
-import server/scenarios { becomes_true, set_disk_fault, wait }
-import ./scenes { add_baseline, new_team, report_of, send_history, send_run, upload, with_server }
+import server/scenarios { becomes_true, count_files_containing, set_disk_fault, wait }
+import ./scenes {
+  TestTeam, add_baseline, log_in, set_up_team, sign_up, new_team, report_of, send_history, send_run,
+  upload, with_server,
+}
 
 test "whatever fails, each acknowledged run gets its report, and a retry makes no second run"
     with scenarios {
@@ -43,6 +46,57 @@ test "a small team's run doesn't wait for a large team's backlog" with scenarios
   })
 }
 
+test "a small team's run doesn't wait for the backlogs of dozens of teams" with scenarios {
+  set_time_limit(2m)
+  with_server(() => {
+    (root, owner) = (log_in("root"), sign_up("ann"))
+    teams = List.filled_by(37, number => set_up_team(root, owner, "t{number}"))
+    for team in teams { _ = send_history(team, "m1") }
+
+    (small, busy) = (teams[36], teams[..36])
+    set_disk_fault(:slow(1s))
+    tasks.each_index(36 * 40, number => _ = upload(busy[number % 36], "b{number}", "m1", []))
+
+    // Each write to the disk takes a second, and the run needs about ten.
+    expect time_run(small, "b1") < 15s
+    expect busy.all(team => team.ci.get(team.path).int_at("runs.queued") >= 20)
+
+    expect becomes_true(
+      10m,
+      () => busy.all(team => team.ci.get(team.path).int_at("runs.passed") == 40),
+    )
+  })
+}
+
+// The simulated time from sending a run until its report can be read.
+fn time_run(team: TestTeam, commit: Str) -> Duration {
+  began = Clock.monotonic()
+  _ = report_of(team, upload(team, commit, "m1", [("a", commit)]))
+  Clock.monotonic() - began
+}
+
+test "a small team's upload doesn't wait for a large team's files to be stored" with scenarios {
+  set_time_limit(2m)
+  with_server(() => {
+    (large, small) = (new_team("large"), new_team("small"))
+    for team in [large, small] { _ = send_history(team, "m1") }
+
+    set_disk_fault(:slow(10ms))
+    alone = time_run(small, "alone")
+    _ = tasks.all(
+      () => tasks.each_index(24, number => {
+        files = List.filled_by(70, at => ("{at}", "content {at} of run {number}"))
+        _ = upload(large, "b{number}", "m1", files)
+      }),
+      () => {
+        expect becomes_true(1m, () => count_files_containing("content 0 of run") == 24)
+        expect time_run(small, "beside") <= alone * 2
+        expect large.ci.get("/teams/large/runs").int_at("runs.size") == 0
+      },
+    )
+  })
+}
+
 fn slow_comparison(_job: Comparison) -> Diff {
   _ = tasks.sleep(1s)
   Diff {}
@@ -70,5 +124,27 @@ test "a small team gets the next free workers, though a large team's jobs are ol
 
     expect single < 2s
     expect backlog.max() is some(longest) and 25s <= longest < 27s  // No worker was left idle.
+  }
+}
+
+test "among dozens of busy teams, a job waits about one turn of each, whatever their backlogs" {
+  rounds = each(2, 20)
+  with Workers = new_queue() {
+    (_, single) = tasks.cancel_when(
+      () => tasks.all(
+        // Like the saved jobs, each team hands over a few at a time.
+        () => tasks.each_index(48 * max_in_memory_per_team, place => {
+          for _ in 0..rounds { _ = time_job(place / max_in_memory_per_team + 1) }
+        }),
+        () => {
+          _ = tasks.sleep(500ms)
+          time_job(49)
+        },
+      ),
+      () => tasks.each_index(worker_count, _ => work_queue.worker(Workers, slow_comparison)),
+    )
+
+    // A turn of each team takes 12 s. In order of arrival, it would wait 48 s.
+    expect single < 18s
   }
 }

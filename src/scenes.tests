@@ -20,8 +20,13 @@ pub fn log_in(name: Str) -> TestClient {
 pub data TestTeam { path: Text, owner: TestClient, ci: TestClient }
 
 pub fn new_team(name: Str) -> TestTeam {
-  (path, owner) = ("/teams/{name}", sign_up("{name}-owner"))
-  expect log_in("root").put(path, json.object().put("owner", owner.name).finish()).status() == 204
+  owner = sign_up("{name}-owner")
+  set_up_team(log_in("root"), owner, name)
+}
+
+pub fn set_up_team(admin: TestClient, owner: TestClient, name: Str) -> TestTeam {
+  path = "/teams/{name}"
+  expect admin.put(path, json.object().put("owner", owner.name).finish()).status() == 204
   key = owner.post("{path}/keys", "label={name}-ci", :form).text_at("key")
   TestTeam { path, owner, ci: as_user("{name}-ci").with_header("authorization", "Bearer {key}") }
 }
