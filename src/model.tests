@@ -24,7 +24,8 @@ type Action =
   | delete(u8)
   | restart
 
-type Actions = List<(Side, Action)> where it.size <= 12
+// A generated list is usually too short for one run to meet another that it could be taken for.
+type Actions = [(Side, Action); 40]
 
 data ModelRun {
   path: Text,
