@@ -5,7 +5,7 @@
   which have no order, and CI finishes commits out of order or skips them. So CI also sends the main
   line's history, and a run is refused until its merge base is in that history.
 - **Is "recorded later" about commits or about time?** Both are ruled out. The baseline is chosen as
-  the run is uploaded, from its merge base and the commits before it. One that's approved afterward
+  the upload is saved, from its merge base and the commits before it. One that's approved afterward
   doesn't change the report, and uploading the run again picks it up.
 - **What if no such commit has a baseline?** Every snapshot is added, and the report's baseline
   commit is null.
@@ -48,5 +48,7 @@
 - The page shows PNG, JPEG, GIF, WebP and UTF-8 text, and links to anything else.
 - A team may keep 100,000 commits of history, a million runs and 100 million snapshots, with 100 GiB
   and a million files of distinct contents. Its keys may have 256 calls open at once.
+- A team's open uploads may add up to an eighth of the server's memory, and its others wait their
+  turn, within an upload's ten minutes. One that doesn't give its length counts as 128 MiB.
 - A key works until it's revoked, even if whoever made it has left the team.
 - Someone outside a team gets 404. That includes the admin, though they can make themselves an owner.
