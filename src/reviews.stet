@@ -75,9 +75,14 @@ pub fn accept(
     :named(named) => named
   }
 
-  if not report.accept(names, reviewer_name(tx)) {
+  spec was = report
+  reviewer = reviewer_name(tx)
+  if not report.accept(names, reviewer) {
     fail error.bad_request("one of the names isn't changed, added or removed", code: "not_a_change")
   }
+
+  // `State.rules` asks this, and its proof is slow to find without it.
+  prove report.accepted_by.all((name, by) => was.accepted_by.has(name) or by == reviewer)
 
   state.put_report(team, id, run, report)
   runs.view(team, id, runs.find(state, pass, id))
