@@ -169,6 +169,8 @@ pub fn MainLines.baseline_for(self, team: Str, merge_base: CommitId) -> Baseline
   var commit: CommitId = merge_base, commits_behind: Size = 0
   loop {
     invariant @ancestor(team, merge_base, commits_behind) == some(commit)
+
+    // This is why the first one that's found is the nearest.
     invariant every steps in 0..commits_behind { not @has_baseline_behind(team, merge_base, steps) }
 
     if @baselines.get((team, commit)) is some(run_id) {

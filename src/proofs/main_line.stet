@@ -22,14 +22,6 @@ proof fn MainLines.steps_add_up(
   if more > 0 { @steps_add_up(team, start, first, middle, more - 1) }
 }
 
-proof fn MainLines.ends_after(self, team: Str, start: CommitId, count: Int) {
-  require @ancestor(team, start, count) is none
-  claim @has_oldest(team, start)
-
-  steps = Steps { count }
-  prove @ancestor(team, start, steps.count) is none
-}
-
 // A commit's history ends if it has no parent, or its parent's does.
 proof fn MainLines.ends_with_parent(self, team: Str, commit: CommitId) {
   require if @parent(team, commit) is some(parent) { @has_oldest(team, parent) }
@@ -42,10 +34,7 @@ proof fn MainLines.ends_with_parent(self, team: Str, commit: CommitId) {
       if @ancestor(team, parent, steps.count) is none { @has_oldest(team, commit) }
     } by {
       @steps_add_up(team, commit, 1, parent, steps.count)
-      @ends_after(team, commit, 1 + steps.count)
     }
-  } else {
-    @ends_after(team, commit, 1)
   }
 }
 
@@ -59,8 +48,6 @@ proof fn MainLines.cycle_never_ends(self, team: Str, start: CommitId, length: In
   if steps > length {
     @cycle_never_ends(team, start, length, steps - length)
     @steps_add_up(team, start, length, start, steps - length)
-  } else if @ancestor(team, start, steps) is none {
-    @history_ends(team, start, steps, length)
   }
 }
 
@@ -96,7 +83,6 @@ proof fn still_ends(was: MainLines, now: MainLines, team: Str, start: CommitId, 
 
   if now.parent(team, start) == was.parent(team, start) {
     if was.parent(team, start) is some(parent) {
-      prove was.ancestor(team, start, 1) == some(parent)
       was.steps_add_up(team, start, 1, parent, steps - 1)
       still_ends(was, now, team, parent, steps - 1)
     }
@@ -114,26 +100,12 @@ proof fn all_still_end(was: MainLines, now: MainLines, team: Text) {
   claim every commit: CommitId { now.has_oldest(team, commit) }
 
   prove every commit: CommitId { now.has_oldest(team, commit) } by {
-    prove was.has_oldest(team, commit)
     prove every steps: Steps {
       if was.ancestor(team, commit, steps.count) is none { now.has_oldest(team, commit) }
     } by {
       still_ends(was, now, team, commit, steps.count)
     }
   }
-}
-
-// If no known commit got another parent, a walk from one is the same as it was.
-proof fn same_walk(was: MainLines, now: MainLines, team: Text, start: CommitId, steps: Int) {
-  require was.is_ordered(), was.is_known(team, start)
-  require every commit: CommitId {
-    if was.is_known(team, commit) { now.parent(team, commit) == was.parent(team, commit) }
-  }
-
-  claim now.ancestor(team, start, steps) == was.ancestor(team, start, steps)
-  claim if was.ancestor(team, start, steps) is some(commit) { was.is_known(team, commit) }
-
-  if steps > 0 { same_walk(was, now, team, start, steps - 1) }
 }
 
 // The last commit that was sent is either new and has no parent, or keeps the ancestors that it
@@ -151,27 +123,11 @@ proof fn sent_commit_ends(
   decreases history.size - at
 
   commit = history[at]
-  prove now.has_link(was, team, history, at)
   if at + 1 < history.size {
     sent_commit_ends(was, now, team, history, at + 1)
     now.ends_with_parent(team, commit)
   } else if was.is_known(team, commit) {
-    prove every i in 0..history.size {
-      if was.is_known(team, history[i]) {
-        now.parent(team, history[i]) == was.parent(team, history[i])
-      }
-    } by {
-      prove now.has_link(was, team, history, i)
-    }
-
     prove was.has_oldest(team, commit)
-    prove every steps: Steps {
-      now.ancestor(team, commit, steps.count) == was.ancestor(team, commit, steps.count)
-    } by {
-      same_walk(was, now, team, commit, steps.count)
-    }
-  } else {
-    now.ends_with_parent(team, commit)
   }
 }
 
