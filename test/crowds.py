@@ -1,0 +1,58 @@
+#!/usr/bin/env python3
+"""Several busy teams upload at once to a small server, while a quiet team uploads too."""
+import os
+import sys
+import threading
+import time
+from concurrent.futures import ThreadPoolExecutor
+
+sys.dont_write_bytecode = True
+sys.path.insert(0, os.path.join(os.path.dirname(os.path.abspath(__file__)), "support"))
+from service import FORM_TYPE, Client, Server, Team, form
+
+MIB = 1 << 20
+
+
+def try_crowd(teams, uploads_each, snapshots, size, is_slow):
+    """Nobody is refused, and the quiet team gets its reports without waiting for a slow client."""
+    crowd = f"{len(teams)} teams, {uploads_each} uploads each of {snapshots} x {size} bytes, slow: {is_slow}"
+    print(crowd, flush=True)
+    release = threading.Event()
+
+    def send(team, body):
+        def chunks():
+            yield body[:-10]
+            if is_slow:
+                release.wait(240)
+            yield body[-10:]
+
+        ci = Client({**team.ci.headers, "content-length": str(len(body))})
+        return f"{team.path}/runs/" + ci.call("POST", f"{team.path}/runs", chunks(), 201, FORM_TYPE)["id"]
+
+    bodies = [memoryview(new_form(snapshots, size)) for _ in range(uploads_each)]
+    with ThreadPoolExecutor(len(teams) * uploads_each) as pool:
+        try:
+            uploads = [(team, pool.submit(send, team, body)) for body in bodies for team in teams]
+            if is_slow:
+                time.sleep(1)  # for them to take what they can
+
+            for quiet_size in [100, MIB, 30 * MIB]:
+                assert quiet.report(quiet.send_form(new_form(1, quiet_size)))["run"]["counts"]["added"] == 1, crowd
+            assert not (is_slow and any(upload.done() for _, upload in uploads)), crowd
+        finally:
+            release.set()
+
+        for team, upload in uploads:
+            assert team.report(upload.result())["run"]["counts"]["added"] == snapshots, crowd
+
+
+def new_form(snapshots, size):
+    return form(os.urandom(20).hex(), "m1", {f"s{number}": os.urandom(size) for number in range(snapshots)})
+
+
+with Server(STET_MEMORY="512M"):
+    quiet, *busy = [Team(f"team-{number}") for number in range(3)]
+    for team in [quiet, *busy]:
+        team.send_history(["m1"])
+
+    try_crowd(busy[:2], uploads_each=2, snapshots=1, size=31 * MIB, is_slow=True)
