@@ -1,6 +1,7 @@
 #!/usr/bin/env python3
 """Several busy teams upload at once to a small server, while a quiet team uploads too."""
 import os
+import random
 import sys
 import threading
 import time
@@ -51,8 +52,16 @@ def new_form(snapshots, size):
 
 
 with Server(STET_MEMORY="512M"):
-    quiet, *busy = [Team(f"team-{number}") for number in range(3)]
+    quiet, *busy = [Team(f"team-{number}") for number in range(25)]
     for team in [quiet, *busy]:
         team.send_history(["m1"])
 
     try_crowd(busy[:2], uploads_each=2, snapshots=1, size=31 * MIB, is_slow=True)
+
+    # Each of these crowds sends about 300 MiB, which is over half of the server's memory.
+    draw = random.Random(1)
+    for is_slow in [False, True] * 3:
+        teams, uploads_each = draw.randint(3, len(busy)), draw.randint(2, 5)
+        snapshots = draw.choice([1, 10, 100])
+        size = 300 * MIB // (teams * uploads_each * snapshots)
+        try_crowd(busy[:teams], uploads_each, snapshots, size, is_slow)
