@@ -2,7 +2,6 @@
 import codec
 import error
 import json
-import runtime
 import sha256
 import server/attachments { File }
 import server/http { Request, Response, SignedIn }
@@ -10,7 +9,6 @@ import server/jobs
 import server/private_rows { Private }
 import server/rules
 import server/saved_state { Tx }
-import server/slots
 import server/verbs { Verbs }
 import ./access { Pass }
 import ./comparing
@@ -18,8 +16,7 @@ import ./main_line { Baseline }
 import ./runs
 import ./state { Batch, Run, Snapshot, State, TeamName, database, is_within_quota }
 import ./upload_form { Upload, max_upload_bytes }
-
-const upload_time_limit = 10m
+import ./upload_turns { upload_time_limit }
 
 // The files of one batch are all open at once, and a process may only have so many open.
 const files_per_batch = 32
@@ -40,30 +37,18 @@ pub fn add_routes(edit router: http.Router<Text>) {
   )
 }
 
-// An upload waits here, with its body unread, while its team's others fill the team's share.
 fn receive(caller: SignedIn<Text>, edit out: http.Stream, request: Request, team: TeamName) {
   accounts = database.members()
   database.read(request, state => _ = access.admit(state, accounts, caller, team, :upload))
 
-  size = Size.of(request.header("content-length")?.to_int() else -1) else max_upload_bytes
-  response = slots.run_when_free_by_size(team, size, team_share(), upload_time_limit, () => {
-    save_upload(caller, request, team, out.body())
+  response = upload_turns.with_upload(edit out, request, team, sent => {
+    save_upload(caller, request, team, sent)
   })
 
-  out.send(response else fail error.new(503))
+  out.send(response)
 }
 
-// The bytes that one team's open uploads may add up to. The server has a quarter of its memory for
-// all bodies, and half of that is left for the other teams.
-fn team_share() -> Size {
-  limit = runtime.read(:memory_limit) else return 2 * max_upload_bytes
-  Size(limit / 8)
-}
-
-fn save_upload(caller: SignedIn<Text>, request: Request, team: Str, body: [u8]) -> Response {
-  content_type = request.header("content-type")
-  sent = request.compute(() => Frozen.of(upload_form.parse(content_type, body)))
-
+fn save_upload(caller: SignedIn<Text>, request: Request, team: Str, sent: Upload) -> Response {
   // This only goes around again if the baseline changes meanwhile, or a run that the plan shares
   // files with is deleted.
   loop {

@@ -1,0 +1,64 @@
+// Shares the server's memory among all the teams' uploads.
+//
+// A client may be slow, so a body arrives in a temporary file. Only a whole one takes a turn in
+// memory, and so no team ever waits for another team's network.
+import error
+import file_changes { Spool }
+import io
+import runtime
+import server/http { Request, Response }
+import server/slots
+import ./state { database }
+import ./upload_form { Upload, max_upload_bytes }
+
+pub const upload_time_limit = 10m
+
+// What a team's open uploads may add up to, which limits its temporary files.
+const max_open_bytes_per_team = 1 << 30
+
+// A body of up to this size needs no temporary file.
+const max_unspooled_bytes = 64 << 10
+
+// Larger uploads have a line of their own, so that a small one isn't stuck behind them.
+const max_small_upload_bytes = 4 << 20
+
+// Reads the request's upload, and passes it to `save` once there's room for it.
+pub fn with_upload(
+  edit out: http.Stream,
+  request: Request,
+  team: Str,
+  save: fn(Upload) -> Response fails error.Error,
+) -> Response {
+  size = Size.of(request.header("content-length")?.to_int() else -1) else max_upload_bytes
+  key = "open uploads of {team}"
+  in_time(slots.run_when_free_by_size(key, size, max_open_bytes_per_team, upload_time_limit, () => {
+    file_changes.spool_with(database.upload_folder().path, max_unspooled_bytes, spool => {
+      out.each_chunk(request, chunk => spool.add(chunk))
+      with_memory_for(spool.size, () => save(parse(request, edit spool)))
+    })
+  }))
+}
+
+// Teams take turns, and one team may have half of the room. An upload takes about three times its
+// size while it's parsed.
+fn with_memory_for(size: Size, work: fn() -> Response fails error.Error | io.Error) -> Response {
+  memory = Size(runtime.read(:memory_limit) else (2 << 30))
+  (key, room) = if size <= max_small_upload_bytes {
+    ("small uploads in memory", memory / 32)
+  } else {
+    ("large uploads in memory", memory / 8)
+  }
+
+  in_time(slots.run_when_free_by_size(key, size, room, upload_time_limit, room / 2, work))
+}
+
+fn in_time(response: Response?) -> Response { response else fail error.new(503) }
+
+fn parse(request: Request, edit spool: Spool) -> Frozen<Upload> {
+  var body = List<u8>(), at: Size = 0
+  body.reserve(spool.size)
+  while spool.next(edit at) is some(chunk) { body.extend(chunk) }
+
+  content_type = request.header("content-type")
+  request.compute(() => Frozen.of(upload_form.parse(content_type, body)))
+}
