@@ -2,6 +2,7 @@
 """Several busy teams upload at once to a small server, while a quiet team uploads too."""
 import os
 import random
+import resource
 import sys
 import threading
 import time
@@ -51,12 +52,16 @@ def new_form(snapshots, size):
     return form(os.urandom(20).hex(), "m1", {f"s{number}": os.urandom(size) for number in range(snapshots)})
 
 
+# This is the usual limit for a login or a service, and the server inherits it.
+resource.setrlimit(resource.RLIMIT_NOFILE, (1024, 1024))
+
 with Server(STET_MEMORY="512M"):
     quiet, *busy = [Team(f"team-{number}") for number in range(25)]
     for team in [quiet, *busy]:
         team.send_history(["m1"])
 
     try_crowd(busy[:2], uploads_each=2, snapshots=1, size=31 * MIB, is_slow=True)
+    try_crowd(busy[:1], uploads_each=60, snapshots=100, size=100, is_slow=False)
 
     # Each of these crowds sends about 300 MiB, which is over half of the server's memory.
     draw = random.Random(1)
