@@ -70,3 +70,8 @@ with Server(STET_MEMORY="512M"):
         snapshots = draw.choice([1, 10, 100])
         size = 300 * MIB // (teams * uploads_each * snapshots)
         try_crowd(busy[:teams], uploads_each, snapshots, size, is_slow)
+
+    # These need little memory, but each has some 200 uploads open, with many new files.
+    for is_slow in [False, True] * 2:
+        teams = draw.randint(1, len(busy))
+        try_crowd(busy[:teams], 200 // teams, draw.randint(20, 70), draw.choice([20, 4_000]), is_slow)
