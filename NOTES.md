@@ -49,7 +49,7 @@
 - A team may keep 100,000 commits of history, a million runs and 100 million snapshots, with 100 GiB
   and a million files of distinct contents. Its keys may have 256 calls open at once.
 - A team's open uploads may add up to 1 GiB, and its others wait unread. One that doesn't give its
-  length counts as 128 MiB. Uploads that have arrived take turns by team while memory is short. All
-  of that is within an upload's ten minutes.
+  length counts as 128 MiB. Uploads that have arrived take turns by team while memory or open files
+  are short. All of that is within an upload's ten minutes.
 - A key works until it's revoked, even if whoever made it has left the team.
 - Someone outside a team gets 404. That includes the admin, though they can make themselves an owner.

@@ -1,4 +1,4 @@
-// Shares the server's memory among all the teams' uploads.
+// Shares the server's memory and open files among all the teams' uploads.
 //
 // A client may be slow, so a body arrives in a temporary file. Only a whole one takes a turn in
 // memory, and so no team ever waits for another team's network.
@@ -21,6 +21,9 @@ const max_unspooled_bytes = 64 << 10
 
 // Larger uploads have a line of their own, so that a small one isn't stuck behind them.
 const max_small_upload_bytes = 4 << 20
+
+// The files of one batch are all open at once, and a process may only have so many open.
+pub const files_per_batch = 32
 
 // Reads the request's upload, and passes it to `save` once there's room for it.
 pub fn with_upload(
@@ -52,7 +55,14 @@ fn with_memory_for(size: Size, work: fn() -> Response fails error.Error | io.Err
   in_time(slots.run_when_free_by_size(key, size, room, upload_time_limit, room / 2, work))
 }
 
-fn in_time(response: Response?) -> Response { response else fail error.new(503) }
+// Runs `store_batch` in the team's turn. All batches together may have a quarter of the process's
+// open files, and one team's may have half of those.
+pub fn with_files_for_batch<T>(store_batch: fn() -> T fails error.Error) -> T {
+  room = max((runtime.read(:handles) else 1024) / 4 / files_per_batch, 2)
+  in_time(slots.run_when_free("batches", () => room, upload_time_limit, room / 2, store_batch))
+}
+
+fn in_time<T>(take outcome: T?) -> T { outcome else fail error.new(503) }
 
 fn parse(request: Request, edit spool: Spool) -> Frozen<Upload> {
   var body = List<u8>(), at: Size = 0

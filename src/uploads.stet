@@ -16,10 +16,7 @@ import ./main_line { Baseline }
 import ./runs
 import ./state { Batch, Run, Snapshot, State, TeamName, database, is_within_quota }
 import ./upload_form { Upload, max_upload_bytes }
-import ./upload_turns { upload_time_limit }
-
-// The files of one batch are all open at once, and a process may only have so many open.
-const files_per_batch = 32
+import ./upload_turns { files_per_batch, upload_time_limit }
 
 pub fn add_routes(edit router: http.Router<Text>) {
   options = http.Options {
@@ -65,7 +62,8 @@ fn try_saving(caller: SignedIn<Text>, request: Request, team: Str, sent: Upload)
 
   var files = copy plan.stored_files, batch_ids = List<Text>()
   for batch in plan.outputs_to_store.chunks(files_per_batch) {
-    (batch_id, new_files) = stage(caller, team, batch.map(at => sent.outputs[at].bytes[..]))
+    contents = batch.map(at => sent.outputs[at].bytes[..])
+    (batch_id, new_files) = upload_turns.with_files_for_batch(() => stage(caller, team, contents))
     batch_ids.push(batch_id)
     for file in new_files { files[file.sha256] = file }
   }
