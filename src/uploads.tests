@@ -153,3 +153,24 @@ test "an upload is refused if the history is forgotten while its files are being
     expect becomes_true(1m, () => count_files_containing("content 0.") == 0)
   })
 }
+
+test "an upload doesn't wait for an owner to finish deleting old runs" {
+  with_server(() => {
+    web = new_team("web")
+    _ = send_history(web, "m1")
+    old_runs = List.filled_by(30, number => upload(web, "old{number}", "m1", [("a", "shared")]))
+    for run in old_runs { _ = report_of(web, run) }
+
+    set_disk_fault(:slow(10ms))
+    _ = tasks.all(
+      () => for run in old_runs {
+        expect web.owner.delete(run).status() == 204
+        wait(400ms)
+      },
+      () => {
+        _ = upload(web, "b1", "m1", many_files() + [("a", "shared")])
+        expect web.ci.get(old_runs[15]).status() == 200
+      },
+    )
+  })
+}
