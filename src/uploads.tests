@@ -1,6 +1,7 @@
 import tasks
 import server/scenarios {
-  Reply, becomes_true, count_files_containing, kill, power_loss, set_disk_fault, start, wait,
+  Reply, becomes_true, count_files_containing, count_writes_containing, kill, power_loss,
+  set_disk_fault, start, wait,
 }
 import ./scenes {
   TestTeam, add_baseline, new_team, report_of, send_history, send_run, upload, with_server,
@@ -172,5 +173,50 @@ test "an upload doesn't wait for an owner to finish deleting old runs" {
         expect web.ci.get(old_runs[15]).status() == 200
       },
     )
+  })
+}
+
+// What an owner may do to one of the team's runs while another is being uploaded.
+type Pick = Int where 0 <= it < 4
+type Meddling = approve(Pick) | delete(Pick)
+
+test "whatever happens to other runs meanwhile, an upload stores its files once, and keeps them all" (
+  steps: [Meddling; 5],
+) {
+  set_time_limit(2m)
+  with_server(() => {
+    web = new_team("web")
+    _ = send_history(web, "m3 m2 m1 m0")
+
+    // Each has one content that the others have too, and one of its own.
+    others = List.filled_by(4, at => {
+      upload(web, "m{at}", "m{at}", [("all", "shared"), ("only-{at}", "only in run {at}")])
+    })
+
+    for run in others { _ = report_of(web, run) }
+    var shared_files = List.filled_by(4, at => ("only-{at}", "only in run {at}"))
+    shared_files.push(("all", "shared"))
+
+    set_disk_fault(:slow(100ms))
+    (run, _) = tasks.all(
+      () => upload(web, "b1", "m3", many_files() + shared_files),
+      () => {
+        expect becomes_true(1m, () => count_files_containing("content 0.") > 0)
+        for step in steps {
+          _ = match step {
+            :approve(at) => web.owner.post("{others[at]}/approve", "")
+            :delete(at) => web.owner.delete(others[at])
+          }
+        }
+      },
+    )
+
+    expect count_writes_containing("content 0.") == 1
+
+    set_disk_fault(:ok)
+    wait(1m)
+    for (name, contents) in shared_files {
+      expect web.ci.get("{run}/snapshot?name={name}").body == contents
+    }
   })
 }
