@@ -46,43 +46,72 @@ fn receive(caller: SignedIn<Text>, edit out: http.Stream, request: Request, team
 }
 
 fn save_upload(caller: SignedIn<Text>, request: Request, team: Str, sent: Upload) -> Response {
-  // This only goes around again if the baseline changes meanwhile, or a run that the plan shares
-  // files with is deleted.
+  var staged = Staged {}
+
+  // This only goes around again if the last run that had one of the upload's contents is deleted
+  // meanwhile, and then it only stores what went missing.
   loop {
-    if try_saving(caller, request, team, sent) is some(response) { return response }
+    accounts = database.members()
+    plan = database.read(request, state => {
+      plan_upload(state, access.admit(state, accounts, caller, team, :upload), sent, staged)
+    })
+
+    for batch in plan.outputs_to_store.chunks(files_per_batch) {
+      contents = batch.map(at => sent.outputs[at].bytes[..])
+      (batch_id, files) = upload_turns.with_files_for_batch(() => stage(caller, team, contents))
+      staged.batch_ids.push(batch_id)
+      for file in files { staged.files[file.sha256] = file }
+    }
+
+    match try_saving(caller, team, sent, plan, staged) {
+      :saved(response) => return response
+      :history_is_gone => fail unknown_merge_base()
+      :content_is_gone => {}
+    }
   }
 }
 
-// Returns none if its plan went out of date.
-fn try_saving(caller: SignedIn<Text>, request: Request, team: Str, sent: Upload) -> Response? {
-  accounts = database.members()
-  plan = database.read(request, state => {
-    plan_upload(state, access.admit(state, accounts, caller, team, :upload), sent)
-  })
+// The files that an upload has stored so far, by hash, and the batches that keep them.
+data Staged { files: Map<Text, File> = Map(), batch_ids: List<Text> = [] }
 
-  var files = copy plan.stored_files, batch_ids = List<Text>()
-  for batch in plan.outputs_to_store.chunks(files_per_batch) {
-    contents = batch.map(at => sent.outputs[at].bytes[..])
-    (batch_id, new_files) = upload_turns.with_files_for_batch(() => stage(caller, team, contents))
-    batch_ids.push(batch_id)
-    for file in new_files { files[file.sha256] = file }
-  }
+type Attempt = saved(Response) | history_is_gone | content_is_gone
 
+fn try_saving(
+  caller: SignedIn<Text>,
+  team: Str,
+  sent: Upload,
+  plan: Plan,
+  staged: Staged,
+) -> Attempt {
   database.change(rules.caller(caller), (state, tx) => {
     pass = access.admit_writer(state, tx, caller, team, :upload)
-    for batch_id in batch_ids { state.staged.remove(batch_id) }
+    var files = plan.shared_files_now(state, pass) else return Attempt.content_is_gone
+    for hash, file in staged.files { files[hash] = file }
+    for batch_id in staged.batch_ids { state.staged.remove(batch_id) }
 
-    // A client that got no reply sends the same upload again.
-    if state.runs.find(it => it.fingerprint, (team, plan.fingerprint)) is some(((_, id), earlier)) {
-      return some(http.json_of(200, runs.view(team, id, pass.open(earlier))))
+    if not state.main_lines.knows(team, sent.merge_base) { return Attempt.history_is_gone }
+    baseline = state.main_lines.baseline_for(team, sent.merge_base)
+    run = Run {
+      commit: sent.commit,
+      merge_base: sent.merge_base,
+      baseline,
+      fingerprint: fingerprint_of(sent, baseline),
+      uploaded_at: tx.now,
     }
 
-    if not plan.is_up_to_date(state, team, sent) { return none }
+    // A client that got no reply sends the same upload again.
+    if state.runs.find(it => it.fingerprint, (team, run.fingerprint)) is some(((_, id), earlier)) {
+      return Attempt.saved(http.json_of(200, runs.view(team, id, pass.open(earlier))))
+    }
 
     id = tx.new_id()
-    run = save_run(edit state, edit tx, pass, id, sent, plan, files)
-    some(http.json_of(201, runs.view(team, id, run)))
+    save_run(edit state, edit tx, pass, id, run, sent, files)
+    Attempt.saved(http.json_of(201, runs.view(team, id, run)))
   })
+}
+
+fn unknown_merge_base() -> error.Error {
+  error.conflict("send the main line's history first", code: "unknown_merge_base")
 }
 
 // Stores some files, and returns them with the id of a row that keeps them until their run is
@@ -107,52 +136,49 @@ fn discard_batch(edit state: State, edit _tx: Tx, id: Str) { state.staged.remove
 
 // What's worked out before the change begins, since all other writers wait for that.
 //
-// Most snapshots are the same from run to run, so a team stores each content once. `stored_files`
+// Most snapshots are the same from run to run, so a team stores each content once. `shared_files`
 // has those that it has already, by hash, which were found in `source_runs`. `outputs_to_store` has
-// the position of one output for each of the rest.
+// the position of one output for each of the rest that isn't staged yet.
 data Plan {
-  baseline: Baseline?,
-  fingerprint: Text,
-  stored_files: Map<Text, File>,
-  source_runs: Set<Text>,
-  outputs_to_store: List<Int>,
+  shared_files: Map<Text, File> = Map(),
+  source_runs: Set<Text> = Set(),
+  outputs_to_store: List<Int> = [],
 }
 
-fn Plan.is_up_to_date(self, state: State, team: Str, upload: Upload) -> Bool {
-  state.main_lines.knows(team, upload.merge_base)
-    and state.main_lines.baseline_for(team, upload.merge_base) == @baseline
-    and @source_runs.all(id => state.runs.has((team, id)))
-}
+fn plan_upload(state: State, pass: Pass, upload: Upload, staged: Staged) -> Plan {
+  if not state.main_lines.knows(pass.team(), upload.merge_base) { fail unknown_merge_base() }
 
-fn plan_upload(state: State, pass: Pass, upload: Upload) -> Plan {
-  if not state.main_lines.knows(pass.team(), upload.merge_base) {
-    fail error.conflict("send the main line's history first", code: "unknown_merge_base")
-  }
-
-  var stored_files = Map<Text, File>(), source_runs = Set<Text>()
-  var outputs_to_store = List<Int>(), seen = Set<Text>()
+  var plan = Plan {}, seen = Set.of(staged.files.keys())
   for at, output in upload.outputs {
     if seen.has(output.sha256) { continue }
     seen.add(output.sha256)
 
-    alike = state.snapshots.all_with_key(it => it.content, (pass.team(), output.sha256))
-    match alike.limit(1).to_list().first() {
-      some(((_, run_id, _), snapshot)) => {
-        stored_files[output.sha256] = pass.open(snapshot).file
-        source_runs.add(run_id)
+    match find_content(state, pass, output.sha256) {
+      some((run_id, file)) => {
+        plan.shared_files[output.sha256] = file
+        plan.source_runs.add(run_id)
       }
-      none => outputs_to_store.push(at)
+      none => plan.outputs_to_store.push(at)
     }
   }
 
-  baseline = state.main_lines.baseline_for(pass.team(), upload.merge_base)
-  Plan {
-    baseline,
-    fingerprint: fingerprint_of(upload, baseline),
-    stored_files,
-    source_runs,
-    outputs_to_store,
-  }
+  plan
+}
+
+// If a source has been deleted, other runs usually have its contents too. Returns none if not.
+fn Plan.shared_files_now(self, state: State, pass: Pass) -> Map<Text, File>? {
+  if @source_runs.all(id => state.runs.has((pass.team(), id))) { return @shared_files }
+
+  var files = Map<Text, File>()
+  for hash, _ in @shared_files { files[hash] = (try find_content(state, pass, hash)).1 }
+  files
+}
+
+// Returns one of the team's runs that has this content, and its file.
+fn find_content(state: State, pass: Pass, hash: Str) -> (Text, File)? {
+  alike = state.snapshots.all_with_key(it => it.content, (pass.team(), hash)).limit(1).to_list()
+  ((_, run_id, _), snapshot) = try alike.first()
+  (run_id, pass.open(snapshot).file)
 }
 
 // Two uploads have the same fingerprint if they would get the same report.
@@ -167,10 +193,10 @@ fn save_run(
   edit tx: Tx,
   pass: Pass,
   id: Str,
+  run: Run,
   upload: Upload,
-  plan: Plan,
   files: Map<Text, File>,
-) -> Run {
+) {
   team = pass.team()
   for output in upload.outputs {
     invariant every key: (Text, Text, Text) {
@@ -183,19 +209,10 @@ fn save_run(
     state.snapshots.insert((team, id, output.name), Private(team, snapshot))
   }
 
-  run = Run {
-    commit: upload.commit,
-    merge_base: upload.merge_base,
-    baseline: plan.baseline,
-    fingerprint: plan.fingerprint,
-    uploaded_at: tx.now,
-  }
-
   state.runs.insert((team, id), Private(team, run))
   if not is_within_quota(state.runs.count_under(team), state.snapshots.count_under(team)) {
     fail error.forbidden("delete some of the team's old runs", code: "over_quota")
   }
 
   comparing.schedule(state, edit tx, pass, id)
-  run
 }
