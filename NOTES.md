@@ -1,6 +1,21 @@
 # Notes
 
 ## Open questions about the spec
+- **Should a key end when the owner who made it leaves?** It works until it's revoked, so that CI
+  doesn't break. But someone who kept a copy can still read and upload the team's runs, despite
+  rule 7. The alternative is to revoke their keys as they're removed.
+- **Should an approved run ever be deleted?** It can't be, even once it's been replaced. So a secret
+  in one stays for good, and a team whose approved runs fill a quota can't upload again. That takes
+  10,000 runs of 10,000 snapshots, or 100 GiB. An owner could be allowed to delete one that no
+  other run is compared with.
+- **Should a run be refused if the history may be too short to reach its baseline?** After an owner
+  forgets the history and CI sends a short one, a run gets no baseline, though an earlier commit has
+  one. Its snapshots are all added, and none shows as removed. A full history has to be forgotten.
+- **Do a merge's other parents count as earlier?** Only first parents do. So if main is merged into
+  a branch and then fast-forwarded to it, the baselines from meanwhile are skipped, and later
+  branches are blamed for those changes until the next approval. CI could send every parent.
+- **What should approving a run again do?** It makes it the baseline again, and the run then names
+  only the latest approver. The alternative is to keep the first name, as an acceptance does.
 - **How does the service know which main-line commit is earlier?** An upload has two commit ids,
   which have no order, and CI finishes commits out of order or skips them. So CI also sends the main
   line's history, and a run is refused until its merge base is in that history.
@@ -44,6 +59,10 @@
 - Names and commit ids are compared byte for byte. A snapshot's name has 1 to 512 bytes and no
   control characters. A commit id has up to 64 letters, digits, `-` and `_`, and so does a team's
   name, in lower case.
+- A name is read as browsers and curl send it, so `%22` in it is a quote. One that begins with `=?`,
+  ends in a backslash, or has two backslashes in a row, U+FFFD, `%0A` or `%0D` is refused.
+- A part with `filename=""` and no bytes is a file input that was left empty, and isn't a snapshot.
+- One request to accept may have 64 KiB of names. Accepting all has no limit.
 - An upload with a repeated name, or a field other than its two commits, is refused.
 - The page shows PNG, JPEG, GIF, WebP and UTF-8 text, and links to anything else.
 - A team may keep 100,000 commits of history, a million runs and 100 million snapshots, with 100 GiB
@@ -51,5 +70,6 @@
 - A team's open uploads may add up to 1 GiB, and its others wait unread. One that doesn't give its
   length counts as 128 MiB. Uploads that have arrived take turns by team while memory or open files
   are short. All of that is within an upload's ten minutes.
-- A key works until it's revoked, even if whoever made it has left the team.
+- After a team deletes runs, its uploads wait for the files to be freed, and get 503 if that takes
+  over 20 s, as it can for half a million files.
 - Someone outside a team gets 404. That includes the admin, though they can make themselves an owner.
