@@ -1,5 +1,9 @@
-import server/scenarios { wait }
-import ./scenes { add_member, new_team, with_server }
+import tasks
+import server/scenarios { kill, start, wait }
+import ./scenes {
+  TestTeam, add_member, new_team, send_history, send_run, set_role, upload, with_new_key,
+  with_server,
+}
 
 with scenarios
 
@@ -28,5 +32,58 @@ test "only an owner makes keys, and an old session needs the password" {
     expect web.owner.post("/teams/web/keys", `{"label":"a"}`).status() == 403
     with_password = `{"label":"a","password":"web-owner password"}`
     expect web.owner.post("/teams/web/keys", with_password).status() == 201
+  })
+}
+
+fn expect_revoked(team: TestTeam, run: Str) {
+  expect team.ci.get(run).status() == 401
+  expect team.ci.get("{run}/snapshot?name=a").status() == 401
+  expect send_run(team, "b2", "m1", [("a", "2")]).status() == 401
+  expect send_history(team, "m4 m3").status() == 401
+}
+
+test "removing someone ends the keys that they made for that team, for good" {
+  with_server(() => {
+    (web, api) = (new_team("web"), new_team("api"))
+    _ = send_history(web, "m3 m2 m1")
+    bob = add_member(web, "bob", "owner")
+    expect set_role(api, "bob", "owner").status() == 204
+    (bobs_web, bobs_api) = (with_new_key(web.path, bob, "w"), with_new_key(api.path, bob, "a"))
+    run = upload(bobs_web, "b1", "m1", [("a", "1")])
+
+    expect web.owner.delete("/teams/web/members/bob").status() == 204
+    expect_revoked(bobs_web, run)
+    kill()
+    start([])
+    expect_revoked(bobs_web, run)
+    expect set_role(web, "bob", "owner").status() == 204
+    expect_revoked(bobs_web, run)
+
+    expect web.ci.get("{run}/snapshot?name=a").body == "1"
+    expect send_history(bobs_api, "m1").status() == 204
+  })
+}
+
+test "a key outlasts its maker's role, but an upload that's open when they're removed saves no run" {
+  with_server(() => {
+    web = new_team("web")
+    _ = send_history(web, "m3 m2 m1")
+    bobs = with_new_key(web.path, add_member(web, "bob", "owner"), "bobs")
+    expect set_role(web, "bob", "reviewer").status() == 204
+    _ = upload(bobs, "b1", "m1", [("a", "1")])
+
+    // One upload has a file to store, one only shares a file, and one repeats the first run.
+    (commit, contents) = each(("b2", "2"), ("b2", "1"), ("b1", "1"))
+    slow = TestTeam { ..bobs, ci: bobs.ci.with_slow_body(10s) }
+    (reply, _) = tasks.all(
+      () => send_run(slow, commit, "m1", [("a", contents)]),
+      () => {
+        wait(5s)
+        expect web.owner.delete("/teams/web/members/bob").status() == 204
+      },
+    )
+
+    expect reply.status() == 401
+    expect web.ci.get("/teams/web/runs").int_at("runs.size") == 1
   })
 }

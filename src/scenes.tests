@@ -27,15 +27,23 @@ pub fn new_team(name: Str) -> TestTeam {
 pub fn set_up_team(admin: TestClient, owner: TestClient, name: Str) -> TestTeam {
   path = "/teams/{name}"
   expect admin.put(path, json.object().put("owner", owner.name).finish()).status() == 204
-  key = owner.post("{path}/keys", "label={name}-ci", :form).text_at("key")
-  TestTeam { path, owner, ci: as_user("{name}-ci").with_header("authorization", "Bearer {key}") }
+  with_new_key(path, owner, "{name}-ci")
+}
+
+// Returns the team at `path`, with a key that `owner` makes as its CI.
+pub fn with_new_key(path: Str, owner: TestClient, label: Str) -> TestTeam {
+  key = owner.post("{path}/keys", "label={label}", :form).text_at("key")
+  TestTeam { path, owner, ci: as_user(label).with_header("authorization", "Bearer {key}") }
 }
 
 pub fn add_member(team: TestTeam, name: Str, role: Str) -> TestClient {
   member = sign_up(name)
-  body = json.object().put("role", role).finish()
-  expect team.owner.put("{team.path}/members/{name}", body).status() == 204
+  expect set_role(team, name, role).status() == 204
   member
+}
+
+pub fn set_role(team: TestTeam, name: Str, role: Str) -> Reply {
+  team.owner.put("{team.path}/members/{name}", json.object().put("role", role).finish())
 }
 
 // `commits` are newest first.
