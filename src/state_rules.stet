@@ -85,12 +85,18 @@ pub State is saved_state.Stored {
     )
     proved require kept_deleters
 
-    // A proof doesn't know an admin's role or a key's id, so these two are only checked.
+    // A proof doesn't know an admin's role or a team's keys, so these three are only checked.
     set_by_owner = seats.all_changes(before.seats, ((team, _), _, _) => {
       tx.role >= admin_role or before.seats.get((team, tx.user_id)) == :owner
     })
 
     tx.guard_rule("only an admin or a team's owners say who is in it", set_by_owner)
+
+    keys_end_with_seat = seats.all_changes(before.seats, ((team, id), _, role) => {
+      role is not none or api_keys.list(tx.members, :team(team)).all(key => key.creator != id)
+    })
+
+    tx.guard_rule("nobody leaves a team and keeps a key that they made for it", keys_end_with_seat)
 
     sent_by_key = teams_added_to(before, after).all(team => {
       api_keys.list(tx.members, :team(team)).any(key => tx.user_id == "key:{key.id}")
