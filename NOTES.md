@@ -1,9 +1,6 @@
 # Notes
 
 ## Open questions about the spec
-- **Should a key end when the owner who made it leaves?** It works until it's revoked, so that CI
-  doesn't break. But someone who kept a copy can still read and upload the team's runs, despite
-  rule 7. The alternative is to revoke their keys as they're removed.
 - **Should an approved run ever be deleted?** It can't be, even once it's been replaced. So a secret
   in one stays for good, and a team whose approved runs fill a quota can't upload again. That takes
   10,000 runs of 10,000 snapshots, or 100 GiB. An owner could be allowed to delete one that no
@@ -44,6 +41,8 @@
    as it is.
 6. Another team's backlog doesn't starve my run.
 7. Nobody outside my team sees or changes its runs, and a CI key can't accept or approve anything.
+8. Once someone is removed from my team, neither their login nor a key that they made for it can see
+   or change its runs.
 
 ## Other rules
 - A history has to share a commit with what's known, or it gets 409 `history_gap`. Send a longer one,
@@ -72,4 +71,6 @@
   are short. All of that is within an upload's ten minutes.
 - After a team deletes runs, its uploads wait for the files to be freed, and get 503 if that takes
   over 20 s, as it can for half a million files.
+- An upload that's still open when its key is revoked saves no run. It gets 404 if its body was
+  still arriving, and 401 if its files were being stored.
 - Someone outside a team gets 404. That includes the admin, though they can make themselves an owner.

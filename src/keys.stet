@@ -4,8 +4,9 @@ import server/account
 import server/api_keys
 import server/http { Request, Response, SignedIn }
 import server/members
+import server/saved_state { Tx }
 import server/verbs { Verbs }
-import ./access
+import ./access { Pass }
 import ./state { TeamName, database }
 
 pub fn add_routes(edit router: http.Router<Text>) {
@@ -48,4 +49,11 @@ fn revoke(caller: SignedIn<Text>, request: Request, team: TeamName, id: Str) -> 
     api_keys.revoke(edit tx, :team(pass.team()), id)
     http.empty(204)
   })
+}
+
+// Call this in the change that removes them from the team, since they may have kept a copy.
+pub fn revoke_made_by(edit tx: Tx, pass: Pass, account_id: Str) {
+  for key in api_keys.list(tx.members, :team(pass.team())) {
+    if key.creator == account_id { api_keys.revoke(edit tx, :team(pass.team()), key.id) }
+  }
 }

@@ -83,7 +83,7 @@ test "a key outlasts its maker's role, but an upload that's open when they're re
       },
     )
 
-    expect reply.status() == 401
+    expect reply.status() == 404
     expect web.ci.get("/teams/web/runs").int_at("runs.size") == 1
   })
 }

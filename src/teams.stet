@@ -5,6 +5,7 @@ import server/http { Request, Response, SignedIn, Staff }
 import server/saved_state { Tx }
 import server/verbs { Verbs }
 import ./access
+import ./keys
 import ./state { Role, Team, TeamName, database }
 
 pub fn add_routes(edit router: http.Router<Text>) {
@@ -74,6 +75,7 @@ fn remove_member(caller: SignedIn<Text>, request: Request, team: TeamName, name:
     id = account_id(tx, name)
     if not state.seats.has((pass.team(), id)) { fail error.not_found("they aren't in this team") }
     state.seats.remove((pass.team(), id))
+    keys.revoke_made_by(edit tx, pass, id)
     tx.withhold_stored_responses(id)
     http.empty(204)
   })

@@ -4,7 +4,8 @@ import server/scenarios {
   set_disk_fault, start, wait,
 }
 import ./scenes {
-  TestTeam, add_baseline, new_team, report_of, send_history, send_run, upload, with_server,
+  TestTeam, add_baseline, add_member, new_team, report_of, send_history, send_run, upload,
+  with_new_key, with_server,
 }
 
 with scenarios
@@ -152,6 +153,20 @@ test "an upload is refused if the history is forgotten while its files are being
     reply = upload_during(web, () => web.owner.delete("/teams/web/main-line"))
     expect reply.text_at("error") == "unknown_merge_base"
     expect becomes_true(1m, () => count_files_containing("content 0.") == 0)
+  })
+}
+
+test "an upload is refused if its key's maker is removed while its files are being stored" {
+  with_server(() => {
+    web = new_team("web")
+    _ = send_history(web, "m2 m1")
+    bobs = with_new_key(web.path, add_member(web, "bob", "owner"), "bobs")
+    expect upload_during(bobs, () => web.owner.delete("/teams/web/members/bob")).status() == 401
+    expect web.ci.get("/teams/web/runs").int_at("runs.size") == 0
+
+    set_disk_fault(:ok)
+    wait(1h)
+    expect count_files_containing("content 0.") == 0
   })
 }
 
