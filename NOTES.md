@@ -1,34 +1,7 @@
 # Notes
 
 ## Open questions about the spec
-- **Should an approved run ever be deleted?** It can't be, even once it's been replaced. So a secret
-  in one stays for good, and a team whose approved runs fill a quota can't upload again. That takes
-  10,000 runs of 10,000 snapshots, or 100 GiB. An owner could be allowed to delete one that no
-  other run is compared with.
-- **Should a run be refused if the history may be too short to reach its baseline?** After an owner
-  forgets the history and CI sends a short one, a run gets no baseline, though an earlier commit has
-  one. Its snapshots are all added, and none shows as removed. A full history has to be forgotten.
-- **Do a merge's other parents count as earlier?** Only first parents do. So if main is merged into
-  a branch and then fast-forwarded to it, the baselines from meanwhile are skipped, and later
-  branches are blamed for those changes until the next approval. CI could send every parent.
-- **What should approving a run again do?** It makes it the baseline again, and the run then names
-  only the latest approver. The alternative is to keep the first name, as an acceptance does.
-- **How does the service know which main-line commit is earlier?** An upload has two commit ids,
-  which have no order, and CI finishes commits out of order or skips them. So CI also sends the main
-  line's history, and a run is refused until its merge base is in that history.
-- **Is "recorded later" about commits or about time?** Both are ruled out. The baseline is chosen as
-  the upload is saved, from its merge base and the commits before it. One that's approved afterward
-  doesn't change the report, and uploading the run again picks it up.
-- **What if no such commit has a baseline?** Every snapshot is added, and the report's baseline
-  commit is null.
-- **What does accepting a change do?** It marks that name in that report. Only approving a main-line
-  run changes a baseline.
-- **Is a hash enough to say that bytes are equal?** This takes it to be. Snapshots are compared by
-  size and SHA-256, which the server works out from the uploaded bytes.
-- **How long are runs kept?** Until an owner deletes them, so a busy team has to delete old ones to
-  stay under its quotas.
-- **Who sees "counts for each team"?** People see those of their own teams, and the admin sees all.
-- **Can a team have several main lines?** No. A team with two repositories is set up as two teams.
+None.
 
 ## Rules that must always hold
 1. My branch isn't blamed for what was merged after it began. It's compared with the baseline at its
@@ -38,17 +11,44 @@
 3. A difference is never hidden. Two snapshots are unchanged only when their bytes are equal.
 4. Only a main-line run that one of the team's people approved is a baseline, at its own commit.
 5. An upload that was acknowledged gets its report, even after a crash, and the report then stays
-   as it is.
+   as it is. Only an approved run's can lose its `before` versions, when its baseline is deleted.
 6. Another team's backlog doesn't starve my run.
 7. Nobody outside my team sees or changes its runs, and a CI key can't accept or approve anything.
 8. Once someone is removed from my team, neither their login nor a key that they made for it can see
-   or change its runs.
+   or change its runs. A key whose maker left under an older release works until it's revoked.
+9. Deleting a run never changes the report of another run that isn't approved, and both versions of
+   each of its changes still download.
+10. No new run is compared with a deleted one.
 
 ## Other rules
+These were open questions, and the owner has settled them:
+- CI sends the main line's history, since commit ids have no order. A run is refused until its merge
+  base is in that history.
+- Only first parents count as earlier.
+- The search for a baseline ends at the oldest commit that was sent, and a run isn't refused because
+  the history may be too short.
+- "Never one recorded later" rules out both later commits and later approvals. The baseline is chosen
+  as the upload is saved, and uploading the run again picks up one that was approved afterward.
+- If no commit has a baseline, every snapshot is added, and the report's baseline commit is null.
+- Accepting a change marks that name in that report. It never changes a baseline.
+- Approving a run again makes it the baseline again, and the run then names only the latest approver.
+- Bytes are taken to be equal if their size and SHA-256 are, which the server works out itself.
+- Runs are kept until an owner deletes them, so a busy team has to delete old ones to stay under its
+  quotas.
+- People see the counts of their own teams, and the admin sees all.
+- A team has one main line. One with two repositories is set up as two teams.
+
+The rest:
+- Removing a team's last owner, or making them a reviewer, gets 409 `last_owner`.
+- Deleting a run gets 409 `still_queued` while it's queued. It gets `in_use`, with one such run's id,
+  while it's the baseline of a run that's `queued`, `needs_review` or `passed`. A run that was
+  approved before it was compared is still `queued`.
+- An `approved` run whose baseline is deleted keeps its status, baseline commit, categories, counts
+  and acceptances. Each `before` becomes null, and its page says that that version was deleted.
+- Deleting the baseline at a commit leaves that commit with none. A run that it had replaced only
+  comes back by being approved again. Deleting a replaced run leaves the commit's baseline as it is.
 - A history has to share a commit with what's known, or it gets 409 `history_gap`. Send a longer one,
   from the main line's tip. One that gives a commit another parent gets `history_conflict`.
-- The search for a baseline ends at the oldest commit that was sent. So after forgetting the
-  history, send one that reaches back to a baseline.
 - A rewritten main line becomes a fork, and baselines on the other fork aren't used.
 - Main-line runs are compared too, by the same rule, and can be approved whatever their status.
 - Approving a second run at a commit replaces its baseline, for later uploads only.
