@@ -1,9 +1,10 @@
 // The routes for the keys that a team's CI machines sign in with.
+import format
 import json { Json }
 import server/account
 import server/api_keys
 import server/http { Request, Response, SignedIn }
-import server/members
+import server/members { Members }
 import server/saved_state { Tx }
 import server/verbs { Verbs }
 import ./access { Pass }
@@ -33,13 +34,20 @@ fn create(caller: SignedIn<Text>, request: Request, team: TeamName) -> Response 
   )
 }
 
-data KeyList is Json { keys: List<api_keys.Key> }
+data KeyView { key: format.Flat<api_keys.Key>, created_by: Text }
+data KeyList is Json { keys: List<KeyView> }
+
+fn view(accounts: Members, key: api_keys.Key) -> KeyView {
+  maker = accounts.get(key.creator else panic("a team's key has a creator"))
+    else panic("accounts are never removed")
+  KeyView { key: format.Flat(key), created_by: maker.name }
+}
 
 fn list(caller: SignedIn<Text>, request: Request, team: TeamName) -> KeyList {
   accounts = database.members()
   database.read(request, state => {
     pass = access.admit(state, accounts, caller, team, :manage)
-    KeyList { keys: api_keys.list(accounts, :team(pass.team())) }
+    KeyList { keys: api_keys.list(accounts, :team(pass.team())).map(key => view(accounts, key)) }
   })
 }
 

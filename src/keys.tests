@@ -35,6 +35,19 @@ test "only an owner makes keys, and an old session needs the password" {
   })
 }
 
+test "the list of keys says who made each" {
+  with_server(() => {
+    web = new_team("web")
+    made = add_member(web, "bob", "owner").post("/teams/web/keys", `{"label":"bobs"}`)
+    list = web.owner.get("/teams/web/keys")
+    expect list.text_at("keys.0.created_by") == "web-owner"
+    expect list.text_at("keys.1.created_by") == "bob"
+    for field in ["id", "label", "created_at", "creator", "revoked"] {
+      expect list.json_at("keys.1.{field}") == made.json_at(field)
+    }
+  })
+}
+
 fn expect_revoked(team: TestTeam, run: Str) {
   expect team.ci.get(run).status() == 401
   expect team.ci.get("{run}/snapshot?name=a").status() == 401
