@@ -1,5 +1,5 @@
 // Compares who can reach a team's runs with a plain model, as people join, make keys and leave.
-import server/scenarios { TestClient, kill, start }
+import server/scenarios { Reply, TestClient, kill, start }
 import ./scenes {
   TestTeam, log_in, send_history, set_role, set_up_team, sign_up, upload, with_new_key, with_server,
 }
@@ -37,16 +37,21 @@ fn new_model(name: Str, people: [TestClient]) -> Model {
 
 fn Model.owners(self) -> List<Person> { Person.all.filter(person => @roles.get(person) == :owner) }
 
+fn expect_last_owner(reply: Reply) { expect reply.text_at("error") == "last_owner" }
+
 fn Model.apply(edit self, people: [TestClient], actor: Person, step: Step) {
   owner = people[Int(actor)]
   match step {
     :give_role(person, role) => {
       team = TestTeam { path: @path, owner, ci: owner }
-      expect set_role(team, person.name, role.name).status() == 204
+      reply = set_role(team, person.name, role.name)
+      if role is :reviewer and @owners() == [person] { return expect_last_owner(reply) }
+      expect reply.status() == 204
       @roles[person] = role
     }
     :remove(person) => {
       reply = owner.delete("{@path}/members/{person.name}")
+      if @owners() == [person] { return expect_last_owner(reply) }
       expect reply.status() == if @roles.has(person) { 204 } else { 404 }
       _ = @roles.swap_remove(person)
       for edit key in @keys {
@@ -84,7 +89,6 @@ test "a team's runs are open to just its people, and the keys that they made sin
     for (side, pick, step) in steps {
       edit model = models[Int(side)]
       owners = model.owners()
-      if owners.is_empty() { continue }
       model.apply(people, owners[pick % owners.size], step)
       model.check(people)
     }

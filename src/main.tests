@@ -13,6 +13,8 @@ fn set_up_customer(name: Str) -> Customer {
   expect send_history(team, "{name}-2 {name}-1").status() == 204
   run = add_baseline(team, "{name}-1", [("{name}.txt", "{name} on main")])
   expect team.owner.get("{run}/snapshot?name={name}.txt").status() == 200
+  expect reviewer.post("{report_of(team, run).text_at("run.review_path")}/approve", "").status()
+    == 303
   branch = upload(team, "{name}-b", "{name}-2", [("{name}.txt", "{name} on a branch")])
   page = report_of(team, branch).text_at("run.review_path")
   expect reviewer.get(page).status() == 200

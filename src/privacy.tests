@@ -10,10 +10,12 @@ test "an outsider can't tell that a team has uploaded a run" with scenarios {
   two_worlds.run(with_server, worlds => {
     (web, app) = (new_team("web"), new_team("app"))
     _ = send_history(web, "m1")
-    _ = worlds.secretly(
-      owner: web.owner,
-      outsiders: [if is_key { app.ci } else { app.owner }],
-      () => send_run(web, "m1", "m1", [("m1", "m1")]),
-    )
+    outsider = if is_key { app.ci } else { app.owner }
+    _ = worlds.secretly(owner: web.owner, outsiders: [outsider], () => send_run(web, "m1", "m1", [
+      ("m1", "m1"),
+    ]))
+
+    // A team's only owner can't be removed, so the search finds no arguments for this by itself.
+    _ = outsider.delete("/teams/web/members/web-owner")
   })
 }

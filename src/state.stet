@@ -110,6 +110,12 @@ pub type State {
 
 pub State is store.Tables
 
+pub fn State.has_owner(self, team: Str) -> Bool {
+  claim result == any key: (Text, Text) { key.0 == team and @seats.row(key) == :owner }
+
+  @seats.all().under(team).values().has(:owner)
+}
+
 // Saves a report, and brings its run's counts up to date.
 pub fn State.put_report(edit self, team: Str, id: Str, take run: Run, take report: Report) {
   claim if (old self).passes_only_accepted_runs() { @passes_only_accepted_runs() }

@@ -308,6 +308,18 @@ test "only an admin or a team's owners say who is in it" {
   })
 }
 
+test "a team never loses its last owner" {
+  is_demoted = each(false, true)
+  is_replaced = each(false, true)
+  expect is_replaced != breaks("its last owner", "ann", state => {
+    for seat in state.seats.all().under("web").keys() {
+      if is_demoted { state.seats.put(seat, :reviewer) } else { state.seats.remove(seat) }
+    }
+
+    if is_replaced { state.seats.put(("web", "cy"), :owner) }
+  })
+}
+
 test "only a team's keys add to its runs or its history" {
   user = each("ann", "bo", "root", "key:1", "")
   expect needs_only_a_key(user, state => add_run(edit state, "m2", baseline_for_m2))

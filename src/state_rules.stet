@@ -85,6 +85,11 @@ pub State is saved_state.Stored {
     )
     proved require kept_deleters
 
+    has_owners =
+      seats.all_changes(before.seats, ((team, _), was, _) => was != :owner or after.has_owner(team))
+    kept_owners = tx.keeps_rule("a team never loses its last owner", has_owners)
+    proved require kept_owners
+
     // A proof doesn't know an admin's role or a team's keys, so these three are only checked.
     set_by_owner = seats.all_changes(before.seats, ((team, _), _, _) => {
       tx.role >= admin_role or before.seats.get((team, tx.user_id)) == :owner

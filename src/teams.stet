@@ -6,7 +6,7 @@ import server/saved_state { Tx }
 import server/verbs { Verbs }
 import ./access
 import ./keys
-import ./state { Role, Team, TeamName, database }
+import ./state { Role, State, Team, TeamName, database }
 
 pub fn add_routes(edit router: http.Router<Text>) {
   router.write("PUT /teams/:team", set_up_team)
@@ -23,7 +23,7 @@ fn account_id(tx: Tx, name: Str) -> Text {
 data NewTeam is Json { owner: Text }
 
 // Only an admin creates teams, because each one gets its own share of the workers and the disk. For
-// a team that exists, this adds an owner, in case it has lost its last one.
+// a team that exists, this adds an owner, in case none of its own can be reached.
 fn set_up_team(admin: Staff<Text>, request: Request, team: TeamName, new: NewTeam) -> Response {
   database.write(request, admin, (state, tx) => {
     if not state.teams.has(team) {
@@ -53,6 +53,13 @@ fn list_members(caller: SignedIn<Text>, request: Request, team: TeamName) -> Mem
   })
 }
 
+// Only an owner can make a new key. Call this after editing a seat, since failing undoes the edit.
+fn refuse_if_ownerless(state: State, team: Str) {
+  if not state.has_owner(team) {
+    fail error.conflict("make someone else an owner first", code: "last_owner")
+  }
+}
+
 data NewRole is Json { role: Role }
 
 fn set_role(
@@ -65,6 +72,7 @@ fn set_role(
   database.write(request, caller, (state, tx) => {
     pass = access.admit_writer(state, tx, caller, team, :manage)
     state.seats.put((pass.team(), account_id(tx, name)), new.role)
+    refuse_if_ownerless(state, team)
     http.empty(204)
   })
 }
@@ -75,6 +83,7 @@ fn remove_member(caller: SignedIn<Text>, request: Request, team: TeamName, name:
     id = account_id(tx, name)
     if not state.seats.has((pass.team(), id)) { fail error.not_found("they aren't in this team") }
     state.seats.remove((pass.team(), id))
+    refuse_if_ownerless(state, team)
     keys.revoke_made_by(edit tx, pass, id)
     tx.withhold_stored_responses(id)
     http.empty(204)

@@ -1,3 +1,4 @@
+import tasks
 import server/scenarios { anonymous }
 import ./scenes { add_member, log_in, new_team, sign_up, with_server }
 
@@ -30,9 +31,45 @@ test "only an owner says who is in a team" {
 test "an admin can give a team an owner again" {
   with_server(() => {
     web = new_team("web")
+    _ = add_member(web, "bo", "owner")
     expect web.owner.delete("/teams/web/members/web-owner").status() == 204
     expect web.owner.get("/teams/web/members").status() == 404
     expect log_in("root").put("/teams/web", `{"owner":"web-owner"}`).status() == 204
-    expect web.owner.get("/teams/web/members").int_at("members.size") == 1
+    expect web.owner.get("/teams/web/members").int_at("members.size") == 2
+  })
+}
+
+test "a team's last owner can't leave or become a reviewer" {
+  with_server(() => {
+    (web, _) = (new_team("web"), new_team("web2"))
+    _ = add_member(web, "bob", "reviewer")
+    for reply in [
+      web.owner.delete("/teams/web/members/web-owner"),
+      scenes.set_role(web, "web-owner", "reviewer"),
+    ] {
+      expect reply.status() == 409 and reply.text_at("error") == "last_owner"
+    }
+
+    expect web.ci.get("/teams/web").status() == 200
+    expect scenes.set_role(web, "web-owner", "owner").status() == 204
+
+    expect scenes.set_role(web, "bob", "owner").status() == 204
+    expect web.owner.delete("/teams/web/members/web-owner").status() == 204
+    expect web.ci.get("/teams/web").status() == 401
+  })
+}
+
+test "of two owners who step down at once, one stays" {
+  with_server(() => {
+    web = new_team("web")
+    bob = add_member(web, "bob", "owner")
+    (first, second) = simulate(only: [], () => {
+      tasks.all(
+        () => scenes.set_role(web, "web-owner", "reviewer"),
+        () => bob.delete("/teams/web/members/bob"),
+      )
+    })
+
+    expect [first, second].map(reply => reply.status()).sorted() == [204, 409]
   })
 }
