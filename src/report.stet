@@ -8,6 +8,18 @@ pub data Report { diff: Diff, accepted_by: Map<Text, Text> = Map() }
 // The names that a reviewer has to accept.
 pub fn Report.changes(self) -> List<Text> { @diff.changed + @diff.added + @diff.removed }
 
+pub table Category | title: Str {
+  changed | "Changed"
+  added   | "Added"
+  removed | "Removed"
+}
+
+// The category of the name at this position in `changes`.
+pub fn Report.category_at(self, position: Size) -> Category {
+  if position < @diff.changed.size { return :changed }
+  if position < @diff.changed.size + @diff.added.size { :added } else { :removed }
+}
+
 spec fn Report.is_change(self, name: Text) -> Bool {
   @diff.changed.has(name) or @diff.added.has(name) or @diff.removed.has(name)
 }

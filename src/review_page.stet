@@ -6,7 +6,7 @@ import server/http { Request, Response, SignedIn }
 import server/page
 import server/verbs { Verbs }
 import ./access { Pass }
-import ./report { Counts, Report }
+import ./report { Category, Counts, Report }
 import ./reports
 import ./runs
 import ./state { Run, State, TeamName, database }
@@ -70,7 +70,8 @@ fn report_html(state: State, pass: Pass, id: Str, run: Run, report: Report, from
   shown = changes[from..].first_items(changes_per_page)
 
   var sections = List<Html>()
-  for name in shown {
+  for at, name in shown {
+    category = report.category_at(from + at)
     before =
       run.baseline.map(baseline => version_html(state, pass, baseline.run_id, name, "Baseline"))
     after = version_html(state, pass, id, name, "This run")
@@ -83,7 +84,7 @@ fn report_html(state: State, pass: Pass, id: Str, run: Run, report: Report, from
         """
     }
 
-    sections.push(change_html(name, before else none, after, decision))
+    sections.push(change_html(category, name, before else none, after, decision))
   }
 
   next = from + shown.size
@@ -127,11 +128,10 @@ fn counts_html(counts: Counts) -> Html {
     """
 }
 
-fn change_html(name: Str, before: Html?, after: Html?, decision: Html) -> Html {
-  category = if before is none { "Added" } else if after is none { "Removed" } else { "Changed" }
+fn change_html(category: Category, name: Str, before: Html?, after: Html?, decision: Html) -> Html {
   nothing: Html = ""
   """
-    <section><h3>{category}: {name}</h3>
+    <section><h3>{category.title}: {name}</h3>
     <div class="versions">{before else nothing}{after else nothing}</div>{decision}</section>
     """
 }

@@ -36,3 +36,19 @@ test "a long report has several pages" {
     expect web.owner.get("{first_page}?from=102").status() == 404
   })
 }
+
+test "each change has its own category, wherever the page begins" {
+  with_server(() => {
+    web = new_team("web")
+    _ = send_history(web, "m1")
+    _ = add_baseline(web, "m1", [("a", "1"), ("b", "1"), ("e", "1"), ("f", "1")])
+    run = upload(web, "b1", "m1", [("a", "2"), ("b", "2"), ("c", "1"), ("d", "1")])
+    first_page = report_of(web, run).text_at("run.review_path")
+
+    headings = ["Changed: a", "Changed: b", "Added: c", "Added: d", "Removed: e", "Removed: f"]
+    for from in 0..headings.size {
+      html = web.owner.get("{first_page}?from={from}").body
+      for at, heading in headings { expect html.contains(heading) == (at >= from) }
+    }
+  })
+}
