@@ -140,6 +140,11 @@ pub fn MainLines.set_baseline(edit self, team: Str, commit: Str, run_id: Str) {
   @baselines.put((team, commit), run_id)
 }
 
+// Leaves the commit with no baseline, unless another run has replaced this one there.
+pub fn MainLines.withdraw_baseline(edit self, team: Str, commit: Str, run_id: Str) {
+  if @baselines.get((team, commit)) == run_id { @baselines.remove((team, commit)) }
+}
+
 // The baseline that a run is compared with. `commits_behind` is 0 if it's at the merge base.
 pub data Baseline { commit: CommitId, run_id: Text, commits_behind: Size }
 

@@ -112,9 +112,24 @@ fn Model.accept(edit self, at: Int, name_at: Position) {
 
 fn Model.delete(edit self, at: Int) {
   run = @runs[at]
-  _ = report_of(@team, run.path)
-  expect @team.owner.delete(run.path).status() == if run.is_approved { 409 } else { 204 }
-  if not run.is_approved { _ = @runs.remove(at) }
+  compared_with_it = @runs.filter(other => other.baseline is some((path, _)) and path == run.path)
+  for other in compared_with_it + [run] { _ = report_of(@team, other.path) }
+
+  reply = @team.owner.delete(run.path)
+  unapproved = compared_with_it.filter(other => not other.is_approved)
+  if not unapproved.is_empty() {
+    expect reply.status() == 409 and reply.text_at("error") == "in_use"
+    expect unapproved.any(other => reply.contains(other.path.trim_prefix("{@team.path}/runs/")))
+    return
+  }
+
+  expect reply.status() == 204
+  position = run.sent.merge_base
+  if @baseline_for(position) is some((path, _)) and path == run.path {
+    @approvals.retain(((_, sent)) => sent.merge_base != position)
+  }
+
+  _ = @runs.remove(at)
 }
 
 fn Model.apply(edit self, action: Action) {
@@ -153,8 +168,12 @@ fn Model.check_report(self, run: ModelRun) {
         expect @team.ci.get(reply.text_at("{item}.after")).body == run.sent.files[at].name
       }
 
-      if category != "added" and run.baseline is some((_, sent)) {
+      if category != "added"
+          and run.baseline is some((path, sent))
+          and @runs.any(other => other.path == path) {
         expect @team.ci.get(reply.text_at("{item}.before")).body == sent.files[at].name
+      } else {
+        expect reply.json_at("{item}.before") == "null"
       }
     }
   }
@@ -179,7 +198,8 @@ test "the server agrees with a plain model" (actions: Actions) with scenarios {
 
     for (side, action) in actions { models[Int(side)].apply(action) }
 
-    // A report never changes, so any that was wrong on the way still is, unless it was deleted.
+    // A report keeps its categories, so any that was wrong on the way still is, unless it was
+    // deleted.
     for model in models { model.check() }
   })
 }

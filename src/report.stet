@@ -9,9 +9,9 @@ pub data Report { diff: Diff, accepted_by: Map<Text, Text> = Map() }
 pub fn Report.changes(self) -> List<Text> { @diff.changed + @diff.added + @diff.removed }
 
 pub table Category | title: Str {
-  changed | "Changed"
-  added   | "Added"
-  removed | "Removed"
+  changed          | "Changed"
+  added            | "Added"
+  removed          | "Removed"
 }
 
 // The category of the name at this position in `changes`.

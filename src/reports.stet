@@ -16,7 +16,8 @@ pub fn find(state: State, pass: Pass, id: Str) -> Report? {
   pass.open(try state.reports.get((pass.team(), id)))
 }
 
-// `before` and `after` are where to download the baseline's version and the run's.
+// `before` and `after` are where to download the baseline's version and the run's. `before` is also
+// none once the baseline has been deleted.
 pub data Change { name: Text, before: Text?, after: Text?, accepted_by: Text? }
 pub Change is Json { writes_null = true }
 
@@ -32,12 +33,18 @@ pub RunReport is Json { writes_null = true }
 
 pub fn run_report(state: State, pass: Pass, id: Str) -> RunReport {
   run = runs.find(state, pass, id)
-  report = find(state, pass, id).map(found => view(pass.team(), id, run, found))
+  baseline_id = stored_baseline_id(state, pass, run)
+  report = find(state, pass, id).map(found => view(pass.team(), id, baseline_id, found))
   RunReport { run: runs.view(pass.team(), id, run), report }
 }
 
-fn view(team: Str, id: Str, run: Run, report: Report) -> ReportView {
-  baseline_id = run.baseline?.run_id
+// Returns none if the run had no baseline, or that has since been deleted.
+fn stored_baseline_id(state: State, pass: Pass, run: Run) -> Text? {
+  id = (try run.baseline).run_id
+  if state.runs.has((pass.team(), id)) { id } else { none }
+}
+
+fn view(team: Str, id: Str, baseline_id: Str?, report: Report) -> ReportView {
   ReportView {
     unchanged: report.diff.unchanged,
     changed: changes(team, report, report.diff.changed, before: baseline_id, after: id),

@@ -72,8 +72,7 @@ fn report_html(state: State, pass: Pass, id: Str, run: Run, report: Report, from
   var sections = List<Html>()
   for at, name in shown {
     category = report.category_at(from + at)
-    before =
-      run.baseline.map(baseline => version_html(state, pass, baseline.run_id, name, "Baseline"))
+    before: Html? = if category is :added { none } else { before_html(state, pass, run, name) }
     after = version_html(state, pass, id, name, "This run")
     decision: Html = match report.accepted_by.get(name) {
       some(reviewer) => "<p>Accepted by {reviewer}</p>"
@@ -84,7 +83,7 @@ fn report_html(state: State, pass: Pass, id: Str, run: Run, report: Report, from
         """
     }
 
-    sections.push(change_html(category, name, before else none, after, decision))
+    sections.push(change_html(category, name, before, after, decision))
   }
 
   next = from + shown.size
@@ -134,6 +133,13 @@ fn change_html(category: Category, name: Str, before: Html?, after: Html?, decis
     <section><h3>{category.title}: {name}</h3>
     <div class="versions">{before else nothing}{after else nothing}</div>{decision}</section>
     """
+}
+
+// `name` is changed or removed, so the baseline had it.
+fn before_html(state: State, pass: Pass, run: Run, name: Str) -> Html {
+  baseline = run.baseline else panic("with no baseline, every name is added")
+  version_html(state, pass, baseline.run_id, name, "Baseline")
+    else "<figure><figcaption>The baseline's version was deleted.</figcaption></figure>"
 }
 
 // Returns none if that run has no such snapshot.

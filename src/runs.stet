@@ -111,16 +111,23 @@ fn download(
   )
 }
 
+data Refusal is Json { error: Text, message: Text }
+
+// This is shaped like the other refusals. It can't be an `error.Error`, whose message holds no id.
+fn in_use_by(run_id: Str) -> Response {
+  message = "run {run_id} still needs it as its baseline"
+  http.json(409, json.encode(Refusal { error: "in_use", message }))
+}
+
 // This is how a team gets back under its quotas. A file is freed once no run has its content.
 fn delete(caller: SignedIn<Text>, request: Request, team: TeamName, id: Str) -> Response {
   database.write(request, caller, (state, tx) => {
     pass = access.admit_writer(state, tx, caller, team, :manage)
-    match find(state, pass, id).status() {
-      :queued => fail still_queued()
-      :approved => fail error.conflict("reports depend on an approved run", code: "approved")
-      :needs_review | :passed => {}
-    }
+    run = find(state, pass, id)
+    if run.status() is :queued { fail still_queued() }
+    if state.run_that_uses(team, id) is some(other_id) { return in_use_by(other_id) }
 
+    state.main_lines.withdraw_baseline(team, run.commit, id)
     state.runs.remove((team, id))
     state.reports.remove((team, id))
     _ = state.snapshots.remove_range(:under((team, id)))

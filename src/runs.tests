@@ -12,7 +12,7 @@ test "deleting a run frees only the files that no other run has" {
     run = upload(web, "b1", "m1", [("a", "shared bytes"), ("b", "its own bytes")])
     _ = report_of(web, run)
 
-    expect web.owner.delete(on_main).text_at("error") == "approved"
+    expect web.owner.delete(on_main).text_at("error") == "in_use"
     expect web.owner.delete(run).status() == 204
     expect web.owner.get(run).status() == 404
     expect web.owner.get("/teams/web").int_at("runs.needs_review") == 0

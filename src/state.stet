@@ -45,10 +45,17 @@ pub fn Run.status(self) -> Status {
   if counts.unaccepted > 0 { :needs_review } else { :passed }
 }
 
+// The id of the baseline that this run still needs. One that was approved while it was queued needs
+// it until it's been compared.
+fn Run.baseline_in_use(self) -> Text? {
+  if @status() is :approved { none } else { @baseline?.run_id }
+}
+
 // Each key is a team, or begins with one. Those that are named for a count keep the team's total.
 pub data RunIndexes {
   fingerprint: store.Index<(Text, Text)>,
   status: store.Index<(Text, Text)>,
+  baseline_in_use: store.Index<(Text, Text)>,
   unchanged: store.Index<Text>,
   changed: store.Index<Text>,
   added: store.Index<Text>,
@@ -62,6 +69,7 @@ pub RunIndexes is store.Indexes<(Text, Text), Private<Run>> {
     run = stored.read_for_index(@fingerprint)
     @fingerprint.add_unique((team, run.fingerprint))
     @status.add((team, run.status().name))
+    if run.baseline_in_use() is some(id) { @baseline_in_use.add((team, id)) }
 
     counts = run.counts else return
     @unchanged.add_amount(team, counts.unchanged)
@@ -116,14 +124,19 @@ pub fn State.has_owner(self, team: Str) -> Bool {
   @seats.all().under(team).values().has(:owner)
 }
 
+// Returns the id of one of the runs that still need this one as their baseline.
+pub fn State.run_that_uses(self, team: Str, id: Str) -> Text? {
+  (try @runs.all_with_key(it => it.baseline_in_use, (team, id)).limit(1).keys().first()).1
+}
+
 // Saves a report, and brings its run's counts up to date.
 pub fn State.put_report(edit self, team: Str, id: Str, take run: Run, take report: Report) {
   claim if (old self).passes_only_accepted_runs() { @passes_only_accepted_runs() }
   claim if opened((old @runs).row((team, id)), team) is some(was)
       and (was.commit, was.merge_base) == (run.commit, run.merge_base)
-      and (was.baseline, was.approved_by) == (run.baseline, run.approved_by)
-      and (old self).has_approved_baselines() {
-    @has_approved_baselines()
+      and (was.baseline, was.approved_by) == (run.baseline, run.approved_by) {
+    (if (old self).has_approved_baselines() { @has_approved_baselines() })
+      and if (old self).has_baselines_in_use() { @has_baselines_in_use() }
   }
 
   counts = report.counts()

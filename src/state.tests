@@ -233,9 +233,19 @@ test "a run has its report's counts" {
   })
 }
 
-test "a run isn't deleted while it's queued, or once it's approved" {
-  expect is_allowed("ann", state => delete_run(edit state, "branch"))
-  expect breaks("isn't deleted", "ann", state => delete_run(edit state, each("main", "next")))
+test "a run isn't deleted while it's queued, or the baseline of one that isn't approved" {
+  expect is_allowed("ann", state => delete_run(edit state, each("branch", "replaced")))
+  expect breaks("isn't deleted", "ann", state => delete_run(edit state, "next"))
+  expect breaks("isn't deleted", "ann", state => {
+    state.main_lines.withdraw_baseline("web", "m1", "main")
+    delete_run(edit state, "main")
+  })
+}
+
+test "a commit loses its baseline just when that run is deleted" {
+  rule = "loses its baseline"
+  expect breaks(rule, "ann", state => state.main_lines.withdraw_baseline("web", "m1", "main"))
+  expect breaks(rule, "ann", state => delete_run(edit state, "main"))
 }
 
 test "snapshots only come and go with their run" {

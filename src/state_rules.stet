@@ -28,6 +28,12 @@ pub State is saved_state.Stored {
     )
     proved require kept_baselines
 
+    kept_baseline_stays = tx.keeps_rule(
+      "a commit loses its baseline just when that run is deleted",
+      baselines_go_with_runs(before, after),
+    )
+    proved require kept_baseline_stays
+
     kept_approvals = tx.keeps_rule("an approval is never withdrawn", approvals_stay(before, after))
     proved require kept_approvals
 
@@ -42,7 +48,7 @@ pub State is saved_state.Stored {
     proved require kept_runs
 
     kept_needed_runs = tx.keeps_rule(
-      "a run isn't deleted while it's queued, or once it's approved",
+      "a run isn't deleted while it's queued, or the baseline of one that isn't approved",
       needed_runs_stay(before, after),
     )
     proved require kept_needed_runs
@@ -113,6 +119,12 @@ pub State is saved_state.Stored {
     if not tx.skips_proof {
       proved require if before.main_lines.is_ordered() { after.main_lines.is_ordered() }
       proved require if before.has_approved_baselines() { after.has_approved_baselines() }
+      proved require if before.has_approved_baselines()
+          and before.has_baselines_in_use()
+          and deleted_runs_were_unused(before, after) {
+        after.has_baselines_in_use()
+      }
+
       proved require if before.passes_only_accepted_runs() { after.passes_only_accepted_runs() }
     }
   }
@@ -120,22 +132,40 @@ pub State is saved_state.Stored {
 
 pub proof fn a_new_store_is_valid() {
   claim State {}.main_lines.is_ordered()
-  claim State {}.has_approved_baselines() and State {}.passes_only_accepted_runs()
+  claim State {}.has_approved_baselines() and State {}.has_baselines_in_use()
+  claim State {}.passes_only_accepted_runs()
 
   State {}.main_lines.is_ordered_if_empty()
 }
 
-// Nothing is ever compared with a branch, or with a run that's unapproved or gone.
+// No new run is compared with a branch, or with a run that's unapproved or gone.
 spec fn State.has_approved_baselines(self) -> Bool {
   opaque
-  (every key: (Text, Text) {
+  every key: (Text, Text) {
     if @main_lines.baselines.row(key) is some(id) { @is_approved(key.0, id, key.1) }
-  })
-    and every key: (Text, Text) {
-      if opened(@runs.row(key), key.0)?.baseline is some(baseline) {
-        @is_approved(key.0, baseline.run_id, baseline.commit)
-      }
+  }
+}
+
+// A run's baseline is still there and approved, until the run itself is compared and approved.
+spec fn State.has_baselines_in_use(self) -> Bool {
+  opaque
+  every key: (Text, Text) {
+    if opened(@runs.row(key), key.0) is some(run)
+        and run.status() is not :approved
+        and run.baseline is some(baseline) {
+      @is_approved(key.0, baseline.run_id, baseline.commit)
     }
+  }
+}
+
+// `needed_runs_stay` looks for these very runs in the index `baseline_in_use`, and is proved. But a
+// proof doesn't know which rows an index on disk finds, so it's assumed that none is missed.
+spec fn deleted_runs_were_unused(before: State, after: State) -> Bool {
+  every key: (Text, Text) {
+    if opened(before.runs.row(key), key.0) is some(run) and run.baseline_in_use() is some(id) {
+      before.runs.row((key.0, id)) is none or after.runs.row((key.0, id)) is not none
+    }
+  }
 }
 
 spec fn State.is_approved(self, team: Text, id: Text, commit: Text) -> Bool {
@@ -169,8 +199,18 @@ fn is_approved_at(row: Private<Run>?, team: Str, commit: Str) -> Bool {
 
 fn baselines_are_approved(before: State, after: State) -> Bool {
   after.main_lines.baselines.all_changes(before.main_lines.baselines, ((team, commit), _, id) => {
-    is_approved_at(after.runs.get((team, id else return false)), team, commit)
+    is_approved_at(after.runs.get((team, id else return true)), team, commit)
   })
+}
+
+fn baselines_go_with_runs(before: State, after: State) -> Bool {
+  after.main_lines.baselines.all_changes(before.main_lines.baselines, ((team, _), was, now) => {
+    now is not none or not after.runs.has((team, was else return true))
+  })
+    and after.runs.all_changes(before.runs, ((team, id), old_row, new_row) => {
+      was = opened(old_row, team) else return true
+      new_row is not none or after.main_lines.baselines.get((team, was.commit)) != id
+    })
 }
 
 fn approvals_stay(before: State, after: State) -> Bool {
@@ -203,9 +243,9 @@ fn runs_are_fixed(before: State, after: State) -> Bool {
 }
 
 fn needed_runs_stay(before: State, after: State) -> Bool {
-  after.runs.all_changes(before.runs, ((team, _), old_row, new_row) => {
+  after.runs.all_changes(before.runs, ((team, id), old_row, new_row) => {
     was = opened(old_row, team) else return true
-    new_row is not none or (was.counts is not none and was.approved_by is none)
+    new_row is not none or (was.counts is not none and before.run_that_uses(team, id) is none)
   })
 }
 
@@ -286,10 +326,11 @@ fn reviews_are_by_people(before: State, after: State, user_id: Str, user_name: T
       or (before.seats.has((team, user_id)) and user_name == reviewer)
   })
 
+  // A baseline that's removed goes with its run, which only an owner can delete.
   accepts
     and approves
-    and after.main_lines.baselines.all_changes(before.main_lines.baselines, ((team, _), _, _) => {
-      before.seats.has((team, user_id)) and user_name is not none
+    and after.main_lines.baselines.all_changes(before.main_lines.baselines, ((team, _), _, id) => {
+      before.seats.has((team, user_id)) and (id is none or user_name is not none)
     })
 }
 
