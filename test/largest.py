@@ -50,6 +50,18 @@ with Server():
     timed("accepting more", lambda: team.owner.call("POST", f"{renamed}/accept", {"names": list(files)[:120]}))
     timed("deleting it", lambda: team.owner.call("DELETE", renamed, status=204))
 
+    # The same report on the main line, which outlasts its baseline once it's approved.
+    later = team.upload(commit(1), commit(1), snapshots("b", lambda: b"x"))
+    team.report(later)
+    team.owner.call("POST", f"{later}/approve", status=204)
+    assert same.split("/")[-1] in team.owner.call("DELETE", baseline, status=409)["message"]
+    team.owner.call("DELETE", same, status=204)
+    timed("deleting an approved run", lambda: team.owner.call("DELETE", baseline, status=204))
+    report = timed("a report without its baseline", lambda: team.report(later))
+    assert [change["before"] for change in report["report"]["removed"]] == [None] * 10_000
+    page = timed("its last page", lambda: team.owner.call("GET", report["run"]["review_path"] + "?from=19900"))
+    assert page.count(b"Removed: ") == page.count(b"was deleted") == 100
+
     large = os.urandom((128 << 20) - 1_000)
     run = timed("one large snapshot", lambda: team.upload("large", commit(1), {"large": large}))
     assert team.ci.call("GET", f"{run}/snapshot?name=large") == large
@@ -58,3 +70,13 @@ with Server():
     too_large.call("POST", f"{team.path}/runs", b"", 413, FORM_TYPE)
 
     timed("forgetting the history", lambda: team.owner.call("DELETE", f"{team.path}/main-line", status=204))
+
+    # A team may have 100 keys, and one person has made them all.
+    for _ in range(99):
+        team.owner.call("POST", f"{team.path}/keys", {"label": "x" * 200}, 201)
+    assert len(timed("listing the keys", lambda: team.owner.call("GET", f"{team.path}/keys"))["keys"]) == 100
+    heir = Client()
+    heir.call("POST", "/join", {"name": "heir", "password": "a long password"})
+    team.owner.call("PUT", f"{team.path}/members/heir", {"role": "owner"}, 204)
+    timed("removing their maker", lambda: heir.call("DELETE", f"{team.path}/members/web", status=204))
+    assert heir.call("GET", f"{team.path}/keys")["keys"] == []
