@@ -203,3 +203,42 @@ test "the server agrees with a plain model" (actions: Actions) with scenarios {
     for model in models { model.check() }
   })
 }
+
+// What becomes of a run before the deletions begin.
+type Review = leave | accept_all | approve
+
+// The test above seldom deletes a run that another was compared with.
+test "runs can be deleted in any order that leaves each unapproved run its baseline" (
+  runs: [(Sent, Review); 8],
+  picks: [u8; 8],
+) with scenarios {
+  set_time_limit(2m)
+  with_server(() => {
+    var model = Model { team: new_team("web") }
+    expect send_history(model.team, commit_ids.reversed().join(" ")).status() == 204
+    model.apply(:add_baseline(Sent {
+      is_main_line: true,
+      merge_base: 0,
+      files: [:one, :one, :absent],
+    }))
+
+    for (sent, review) in runs {
+      at = model.upload(Sent { ..sent, is_main_line: sent.is_main_line or review is :approve })
+      match review {
+        :leave => {}
+        :accept_all => for name_at in 0..3 { model.accept(at, name_at) }
+        :approve => model.approve(at)
+      }
+    }
+
+    // Each round tries the approved runs that `pick` has no bit for, and then one of any kind.
+    for pick in picks {
+      for at in reverse 0..model.runs.size {
+        if model.runs[at].is_approved and (pick >> (at % 8)) % 2 == 0 { model.delete(at) }
+      }
+
+      model.apply(:delete(pick))
+      model.check()
+    }
+  })
+}
