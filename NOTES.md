@@ -46,7 +46,8 @@ The rest:
 - An `approved` run whose baseline is deleted keeps its status, baseline commit, categories, counts
   and acceptances. Each `before` becomes null, and its page says that that version was deleted.
 - Deleting the baseline at a commit leaves that commit with none. A run that it had replaced only
-  comes back by being approved again. Deleting a replaced run leaves the commit's baseline as it is.
+  comes back by being approved again, through the API, since its page has no button for that.
+  Deleting a replaced run leaves the commit's baseline as it is.
 - A history has to share a commit with what's known, or it gets 409 `history_gap`. Send a longer one,
   from the main line's tip. One that gives a commit another parent gets `history_conflict`.
 - A rewritten main line becomes a fork, and baselines on the other fork aren't used.
