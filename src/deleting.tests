@@ -157,10 +157,17 @@ test "a replaced run only comes back by being approved again" {
 test "if a baseline is deleted during an upload, either it stays or the run isn't compared with it" {
   with_team(web => {
     baseline = approved(web, "m1", [("a", "1"), ("same", "shared")])
+
+    // The deletion comes before, during and after the upload's changes.
+    set_disk_fault(:slow(10ms))
+    delay = 20ms * each(0..8)
     (run, deletion) = simulate(only: [], () => {
       tasks.all(
         () => upload(web, "b1", "m2", [("a", "2"), ("same", "shared")]),
-        () => web.owner.delete(baseline),
+        () => {
+          wait(delay)
+          web.owner.delete(baseline)
+        },
       )
     })
 
