@@ -1,7 +1,11 @@
 # Notes
 
 ## Open questions about the spec
-None.
+- Does approving a run again end the acceptances that stand for its changes? It does here, even if
+  its baseline has been deleted. But for a run that was approved before acceptances carried over,
+  nothing records what a deleted baseline held, so only those of its added names end.
+- Does a run that's approved while it's queued carry acceptances? It does here. Its report begins
+  with those that stand, and they end as it's saved.
 
 ## Rules that must always hold
 1. My branch isn't blamed for what was merged after it began. It's compared with the baseline at its
@@ -10,15 +14,22 @@ None.
    of unchanged, changed, added and removed.
 3. A difference is never hidden. Two snapshots are unchanged only when their bytes are equal.
 4. Only a main-line run that one of the team's people approved is a baseline, at its own commit.
-5. An upload that was acknowledged gets its report, even after a crash, and the report then stays
-   as it is. Only an approved run's can lose its `before` versions, when its baseline is deleted.
+5. An upload that was acknowledged gets its report, even after a crash, and the report then only
+   changes as people accept and withdraw in that run. Only an approved run's can lose its `before`
+   versions, when its baseline is deleted.
 6. Another team's backlog doesn't starve my run.
-7. Nobody outside my team sees or changes its runs, and a CI key can't accept or approve anything.
+7. Nobody outside my team sees or changes its runs, and a CI key can't accept, withdraw or approve
+   anything.
 8. Once someone is removed from my team, neither their login nor a key that they made for it can see
    or change its runs. A key whose maker left under an older release works until it's revoked.
 9. Deleting a run never changes the report of another run that isn't approved, and both versions of
    each of its changes still download.
 10. No new run is compared with a deleted one.
+11. A change is only ever accepted because a person in my team accepted that very name, with those
+    very bytes before and after, and the report names that person.
+12. Once a change is withdrawn, no report saved afterward begins with it accepted, until a person
+    accepts it again.
+13. Carrying and withdrawing never change a category, a baseline or an approval.
 
 ## Other rules
 These were open questions, and the owner has settled them:
@@ -30,7 +41,7 @@ These were open questions, and the owner has settled them:
 - "Never one recorded later" rules out both later commits and later approvals. The baseline is chosen
   as the upload is saved, and uploading the run again picks up one that was approved afterward.
 - If no commit has a baseline, every snapshot is added, and the report's baseline commit is null.
-- Accepting a change marks that name in that report. It never changes a baseline.
+- Accepting a change never changes a baseline, or another report that already exists.
 - Approving a run again makes it the baseline again, and the run then names only the latest approver.
 - Bytes are taken to be equal if their size and SHA-256 are, which the server works out itself.
 - Runs are kept until an owner deletes them, so a busy team has to delete old ones to stay under its
@@ -54,7 +65,13 @@ The rest:
 - Main-line runs are compared too, by the same rule, and can be approved whatever their status.
 - Approving a second run at a commit replaces its baseline, for later uploads only.
 - An upload with the same commits, snapshots and baseline as an existing run gets that run, with 200.
-- Accepted changes don't carry over to another run, and an acceptance can't be withdrawn.
+- An acceptance only stands if the change wasn't accepted in that run, and the run isn't approved. It
+  replaces any that stood for the same change. One that has ended or been replaced never comes back,
+  even if its person rejoins the team. Changing their role ends nothing.
+- Acceptances from before they carried over don't stand, but a new one in an older run does.
+- Withdrawing a name that isn't accepted in that run still ends its standing acceptance. Withdrawing
+  gets 409 `still_queued` until the run has its report, and then `already_approved` if it's approved.
+- The page lists carried changes last. Once withdrawn, a change no longer counts as carried.
 - A team's count of unaccepted changes leaves out approved runs.
 - Names and commit ids are compared byte for byte. A snapshot's name has 1 to 512 bytes and no
   control characters. A commit id has up to 64 letters, digits, `-` and `_`, and so does a team's
@@ -62,7 +79,7 @@ The rest:
 - A name is read as browsers and curl send it, so `%22` in it is a quote. One that begins with `=?`,
   ends in a backslash, or has two backslashes in a row, U+FFFD, `%0A` or `%0D` is refused.
 - A part with `filename=""` and no bytes is a file input that was left empty, and isn't a snapshot.
-- One request to accept may have 64 KiB of names. Accepting all has no limit.
+- One request to accept or withdraw may have 64 KiB of names. Doing so for all has no limit.
 - An upload with a repeated name, or a field other than its two commits, is refused.
 - The page shows PNG, JPEG, GIF, WebP and UTF-8 text, and links to anything else.
 - A team may keep 100,000 commits of history, a million runs and 100 million snapshots, with 100 GiB
