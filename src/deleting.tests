@@ -97,6 +97,7 @@ test "a queued run keeps its baseline, even if it's already been approved" {
     expect web.owner.post("{queued}/approve", "").status() == 204
     expect_in_use(web.owner.delete(baseline), queued)
     expect web.owner.delete(queued).text_at("error") == "still_queued"
+    expect web.owner.post("{queued}/withdraw-all", "").text_at("error") == "still_queued"
 
     set_disk_fault(:ok)
     expect report_of(web, queued).text_at("report.changed.0.name") == "a"

@@ -19,6 +19,7 @@ fn set_up_customer(name: Str) -> Customer {
   page = report_of(team, branch).text_at("run.review_path")
   expect reviewer.get(page).status() == 200
   expect reviewer.post("{branch}/accept", "\{\"names\":[\"{name}.txt\"]\}").status() == 200
+  expect reviewer.post("{branch}/withdraw", "\{\"names\":[\"{name}.txt\"]\}").status() == 200
   expect reviewer.post("{page}/accept", "name={name}.txt", :form).status() == 303
   Customer {
     people: [team.owner, reviewer, team.ci],

@@ -42,13 +42,31 @@ pub fn Report.accept(edit self, names: [Text], reviewer: Str) -> Bool {
 
   claim every name, by in @accepted_by { by == ((old @accepted_by).get(name) else reviewer) }
 
-  changes = Set.of(@changes())
-  if not names.all(name => changes.has(name)) { return false }
+  if not @are_changes(names) { return false }
   for name in names {
     if not @accepted_by.has(name) { @accepted_by[name] = reviewer }
   }
 
   true
+}
+
+// Returns false, and withdraws nothing, if one of the names isn't a change.
+pub fn Report.withdraw(edit self, names: [Text]) -> Bool {
+  claim result == every name in names { (old self).is_change(name) }
+  claim @diff == old @diff
+  claim every name: Text {
+    @accepted_by.get(name)
+      == if result and names.has(name) { none } else { (old @accepted_by).get(name) }
+  }
+
+  if not @are_changes(names) { return false }
+  for name in names { @accepted_by.swap_remove(name) }
+  true
+}
+
+fn Report.are_changes(self, names: [Text]) -> Bool {
+  changes = Set.of(@changes())
+  names.all(name => changes.has(name))
 }
 
 // How many names are in each category, and how many changes nobody has accepted yet.

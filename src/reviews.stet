@@ -6,6 +6,7 @@ import server/private_rows { Private }
 import server/saved_state { Tx }
 import server/verbs { Verbs }
 import ./access
+import ./report { Report }
 import ./reports
 import ./runs { RunView }
 import ./state { State, TeamName, database }
@@ -14,6 +15,8 @@ pub fn add_routes(edit router: http.Router<Text>) {
   router.write("POST /teams/:team/runs/:id/approve", approve_route)
   router.write("POST /teams/:team/runs/:id/accept", accept_some)
   router.write("POST /teams/:team/runs/:id/accept-all", accept_all)
+  router.write("POST /teams/:team/runs/:id/withdraw", withdraw_some)
+  router.write("POST /teams/:team/runs/:id/withdraw-all", withdraw_all)
 }
 
 fn approve_route(caller: SignedIn<Text>, request: Request, team: TeamName, id: Str) -> Response {
@@ -36,17 +39,17 @@ pub fn approve(edit state: State, tx: Tx, caller: SignedIn<Text>, team: Str, id:
   state.runs.put((team, id), Private(team, run))
 }
 
-data Accepting is Json { names: List<Text> }
+data Chosen is Json { names: List<Text> }
 
 fn accept_some(
   caller: SignedIn<Text>,
   request: Request,
   team: TeamName,
   id: Str,
-  accepting: Accepting,
+  chosen: Chosen,
 ) -> Response {
   database.write(request, caller, (state, tx) => {
-    http.json_of(200, accept(edit state, tx, caller, team, id, :named(accepting.names)))
+    http.json_of(200, accept(edit state, tx, caller, team, id, :named(chosen.names)))
   })
 }
 
@@ -56,7 +59,36 @@ fn accept_all(caller: SignedIn<Text>, request: Request, team: TeamName, id: Str)
   })
 }
 
+fn withdraw_some(
+  caller: SignedIn<Text>,
+  request: Request,
+  team: TeamName,
+  id: Str,
+  chosen: Chosen,
+) -> Response {
+  database.write(request, caller, (state, tx) => {
+    http.json_of(200, withdraw(edit state, tx, caller, team, id, :named(chosen.names)))
+  })
+}
+
+fn withdraw_all(caller: SignedIn<Text>, request: Request, team: TeamName, id: Str) -> Response {
+  database.write(request, caller, (state, tx) => {
+    http.json_of(200, withdraw(edit state, tx, caller, team, id, :all))
+  })
+}
+
 pub type Selection = all | named(List<Text>)
+
+fn Selection.names_in(self, report: Report) -> List<Text> {
+  match self {
+    :all => report.changes()
+    :named(names) => names
+  }
+}
+
+fn not_a_change() -> error.Error {
+  error.bad_request("one of the names isn't changed, added or removed", code: "not_a_change")
+}
 
 // Marks changes as accepted in this run's report, and returns the run as it then is.
 pub fn accept(
@@ -70,19 +102,37 @@ pub fn accept(
   pass = access.admit_writer(state, tx, caller, team, :review)
   run = runs.find(state, pass, id)
   var report = reports.find(state, pass, id) else fail runs.still_queued()
-  names = match selection {
-    :all => report.changes()
-    :named(named) => named
-  }
+  names = selection.names_in(report)
 
   spec was = report
   reviewer = reviewer_name(tx)
-  if not report.accept(names, reviewer) {
-    fail error.bad_request("one of the names isn't changed, added or removed", code: "not_a_change")
-  }
+  if not report.accept(names, reviewer) { fail not_a_change() }
 
   // `State.rules` asks this, and its proof is slow to find without it.
   prove report.accepted_by.all((name, by) => was.accepted_by.has(name) or by == reviewer)
+
+  state.put_report(team, id, run, report)
+  runs.view(team, id, runs.find(state, pass, id))
+}
+
+// Makes changes unaccepted in this run's report, and returns the run as it then is.
+pub fn withdraw(
+  edit state: State,
+  tx: Tx,
+  caller: SignedIn<Text>,
+  team: Str,
+  id: Str,
+  selection: Selection,
+) -> RunView {
+  pass = access.admit_writer(state, tx, caller, team, :review)
+  run = runs.find(state, pass, id)
+  var report = reports.find(state, pass, id) else fail runs.still_queued()
+  if run.approved_by is not none {
+    fail error.conflict("the run has been approved", code: "already_approved")
+  }
+
+  names = selection.names_in(report)
+  if not report.withdraw(names) { fail not_a_change() }
 
   state.put_report(team, id, run, report)
   runs.view(team, id, runs.find(state, pass, id))

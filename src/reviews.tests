@@ -119,3 +119,45 @@ test "reviewers who accept at the same time don't undo each other" {
     expect report_of(web, run).text_at("run.status") == "passed"
   })
 }
+
+test "anyone in the team can withdraw an acceptance, and the status and the counts follow" {
+  with_server(() => {
+    web = new_team("web")
+    (run, bo) = (run_with_changes(web), add_member(web, "bo", "reviewer"))
+    unreviewed = web.ci.get(run).body
+    expect web.owner.post("{run}/accept-all", "").text_at("status") == "passed"
+
+    partly = bo.post("{run}/withdraw", `{"names":["edited","new","new"]}`)
+    expect partly.text_at("status") == "needs_review" and partly.int_at("counts.unaccepted") == 2
+    expect web.ci.get(run).json_at("report.changed.0.accepted_by") == "null"
+    expect web.ci.get(run).text_at("report.removed.0.accepted_by") == "web-owner"
+    totals = web.ci.get(web.path)
+    expect totals.int_at("runs.passed") == 0 and totals.int_at("runs.needs_review") == 1
+    expect totals.int_at("snapshots.unaccepted") == 2
+
+    expect bo.post("{run}/withdraw-all", "").int_at("counts.unaccepted") == 3
+    expect web.ci.get(run).body == unreviewed
+  })
+}
+
+test "withdrawing is refused as accepting is, and in an approved run" {
+  with_server(() => {
+    (web, app) = (new_team("web"), new_team("app"))
+    _ = send_history(web, "m1")
+    run = upload(web, "m1", "m1", [("a", "1")])
+    _ = report_of(web, run)
+    _ = web.owner.post("{run}/accept-all", "")
+    (route, body) = each(("withdraw", `{"names":["a"]}`), ("withdraw-all", ""))
+
+    expect web.owner.post("{run}/withdraw", `{"names":["a","b"]}`).text_at("error")
+      == "not_a_change"
+    expect web.ci.post("{run}/{route}", body).status() == 401
+    expect app.owner.post("{run}/{route}", body).status() == 404
+    expect web.owner.post("{web.path}/runs/missing/{route}", body).status() == 404
+
+    expect web.owner.post("{run}/approve", "").status() == 204
+    refused = web.owner.post("{run}/{route}", body)
+    expect refused.status() == 409 and refused.text_at("error") == "already_approved"
+    expect web.ci.get(run).text_at("report.added.0.accepted_by") == "web-owner"
+  })
+}

@@ -6,7 +6,8 @@ const baseline_at_m1 = Baseline { commit: "m1", run_id: "main", commits_behind: 
 const baseline_for_m2 = Baseline { ..baseline_at_m1, commits_behind: 1 }
 
 // The team web has an approved run "main" that's the baseline at m1, one that it "replaced", a
-// compared run "branch" whose one change isn't accepted, and a queued run "next".
+// compared run "branch" whose one change isn't accepted, one like it that has "passed", and a
+// queued run "next".
 fn sample_state() -> State {
   var state = State {}
   state.teams.put("web", Team { number: 1 })
@@ -28,11 +29,21 @@ fn sample_state() -> State {
     diff: Diff { unchanged: ["b"], changed: ["a"] },
   })
 
+  state.put_report(
+    "web",
+    "passed",
+    Run { ..branch, fingerprint: "b0" },
+    Report {
+      diff: Diff { unchanged: ["b"], changed: ["a"] },
+      accepted_by: Map.of_pairs([("a", "rae")]),
+    },
+  )
+
   put_run(edit state, "next", Run { ..run_of("m2", "m2"), baseline: baseline_for_m2 })
 
   for name in ["a", "b"] { put_snapshot(edit state, "main", name, "old") }
   for (name, contents) in [("a", "one"), ("b", "old")] {
-    put_snapshot(edit state, "branch", name, contents)
+    for id in ["branch", "passed"] { put_snapshot(edit state, id, name, contents) }
   }
 
   for name in ["a", "c"] { put_snapshot(edit state, "next", name, "new") }
@@ -260,11 +271,19 @@ test "snapshots only come and go with their run" {
   })
 }
 
-fn accept_as(edit state: State, reviewer: Str) {
-  row = state.reports.get(("web", "branch"))
+fn edit_report(edit state: State, id: Str, change: fn(edit Report)) {
+  row = state.reports.get(("web", id))
   var report = copy (opened(row, "web") else panic("the sample has it"))
-  report.accepted_by["a"] = reviewer
-  state.put_report("web", "branch", stored_run(state, "branch"), report)
+  change(edit report)
+  state.put_report("web", id, stored_run(state, id), report)
+}
+
+fn accept_as(edit state: State, reviewer: Str, id: Str = "branch") {
+  edit_report(edit state, id, report => report.accepted_by["a"] = reviewer)
+}
+
+fn withdraw_in(edit state: State, id: Str) {
+  edit_report(edit state, id, report => report.accepted_by.clear())
 }
 
 test "only a team's people accept, under their own names" {
@@ -296,10 +315,16 @@ test "only a team's people go back to a run that was approved earlier" {
   )
 }
 
-test "an acceptance is never withdrawn" {
-  withdrawn = Report { diff: Diff { added: ["a", "b"] } }
-  expect breaks("an acceptance", "ann", state => {
-    state.put_report("web", "main", stored_run(state, "main"), withdrawn)
+test "an acceptance is never rewritten, or withdrawn from an approved run" {
+  rule = "never rewritten"
+  expect breaks(rule, "ann", state => withdraw_in(edit state, "main"))
+  expect breaks(rule, "ann", state => accept_as(edit state, "ann", "passed"))
+}
+
+test "only a team's people withdraw" {
+  expect is_allowed(each("ann", "rae"), state => withdraw_in(edit state, "passed"))
+  expect breaks("only a team's people", each("bo", "root", "key:1", ""), state => {
+    withdraw_in(edit state, "passed")
   })
 }
 

@@ -75,12 +75,14 @@ pub State is saved_state.Stored {
     kept_counts = tx.keeps_rule("a run has its report's counts", counts_match(before, after))
     proved require kept_counts
 
-    kept_acceptances =
-      tx.keeps_rule("an acceptance is never withdrawn", acceptances_stay(before, after))
+    kept_acceptances = tx.keeps_rule(
+      "an acceptance is never rewritten, or withdrawn from an approved run",
+      acceptances_stay(before, after),
+    )
     proved require kept_acceptances
 
     kept_reviewers = tx.keeps_rule(
-      "only a team's people accept and approve, under their own names",
+      "only a team's people accept, withdraw and approve, under their own names",
       reviews_are_by_people(before, after, tx.user_id, tx.members.get(tx.user_id)?.name),
     )
     proved require kept_reviewers
@@ -302,10 +304,15 @@ fn counts_match(before: State, after: State) -> Bool {
 }
 
 fn acceptances_stay(before: State, after: State) -> Bool {
-  after.reports.all_changes(before.reports, ((team, _), old_row, new_row) => {
+  after.reports.all_changes(before.reports, ((team, id), old_row, new_row) => {
     was = opened(old_row, team) else return true
     report = opened(new_row, team) else return true
-    was.accepted_by.all((name, reviewer) => report.accepted_by.get(name) == reviewer)
+    run = after.runs.get((team, id))
+    is_approved = opened(run, team)?.approved_by is not none
+    was.accepted_by.all((name, reviewer) => match report.accepted_by.get(name) {
+      some(now) => now == reviewer
+      none => not is_approved
+    })
   })
 }
 
