@@ -7,10 +7,12 @@ import runtime
 import tasks
 import server/http
 import server/jobs
+import server/private_rows { Private }
 import server/saved_state { Tx }
 import server/store
 import server/work_queue
 import ./access { Pass }
+import ./change_id { ChangeIds }
 import ./diff { Diff }
 import ./report { Report }
 import ./runs
@@ -27,6 +29,8 @@ const max_in_memory_per_team = worker_count
 pub data Comparison { team: Text, team_number: Int, run_id: Text }
 pub Comparison is Json { is_saved = true }
 
+pub data Findings { diff: Diff, change_ids: ChangeIds }
+
 data SavedJobs {}
 
 SavedJobs is jobs.Queue {
@@ -34,10 +38,10 @@ SavedJobs is jobs.Queue {
   Value = Comparison
 }
 
-pub locked port Workers = work_queue.Queue<Comparison, Diff>
+pub locked port Workers = work_queue.Queue<Comparison, Findings>
 
 // It has twice the room that's needed, since a queue keeps its last places in reserve.
-pub fn new_queue() -> work_queue.Queue<Comparison, Diff> { work_queue.new(2 * max_in_memory) }
+pub fn new_queue() -> work_queue.Queue<Comparison, Findings> { work_queue.new(2 * max_in_memory) }
 
 pub fn add_background_work(edit router: http.Router<Text>) {
   options = jobs.Options {
@@ -64,22 +68,26 @@ pub fn schedule(state: State, edit tx: Tx, pass: Pass, run_id: Str) {
 }
 
 // A free worker goes to the tenant that has the fewest jobs running.
-fn take_turn(job: Comparison) -> Diff {
+fn take_turn(job: Comparison) -> Findings {
   runtime.set_tenant(job.team_number)
   work_queue.call(Workers, job)
 }
 
-fn compare(job: Comparison) -> Diff {
+fn compare(job: Comparison) -> Findings {
   store.read_state(database.state(), state => {
     pass = access.admit_job(job.team)
-    stored_diff.compare(state, pass.reader, job.run_id, runs.find(state, pass, job.run_id).baseline)
+    baseline = runs.find(state, pass, job.run_id).baseline
+    diff = stored_diff.compare(state, pass.reader, job.run_id, baseline)
+    change_ids = stored_diff.change_ids(state, pass.reader, job.run_id, baseline, diff)
+    Findings { diff, change_ids }
   })
 }
 
-fn save(edit state: State, edit tx: Tx, job: Comparison, found: Diff) {
+fn save(edit state: State, edit tx: Tx, job: Comparison, found: Findings) {
   if state.reports.has((job.team, job.run_id)) { panic("a job's answer is only saved once") }
 
   var run = runs.find(state, access.admit_job(job.team), job.run_id)
   run.compared_at = tx.now
-  state.put_report(job.team, job.run_id, run, Report { diff: found })
+  state.put_report(job.team, job.run_id, run, Report { diff: found.diff })
+  state.change_ids.insert((job.team, job.run_id), Private(job.team, found.change_ids))
 }

@@ -97,9 +97,9 @@ test "a small team's upload doesn't wait for a large team's files to be stored" 
   })
 }
 
-fn slow_comparison(_job: Comparison) -> Diff {
+fn slow_comparison(_job: Comparison) -> Findings {
   _ = tasks.sleep(1s)
-  Diff {}
+  Findings { diff: Diff {}, change_ids: ChangeIds() }
 }
 
 // Returns how long the job took from asking to the end.

@@ -130,6 +130,7 @@ fn delete(caller: SignedIn<Text>, request: Request, team: TeamName, id: Str) -> 
     state.main_lines.withdraw_baseline(team, run.commit, id)
     state.runs.remove((team, id))
     state.reports.remove((team, id))
+    state.change_ids.remove((team, id))
     _ = state.snapshots.remove_range(:under((team, id)))
     http.empty(204)
   })

@@ -7,6 +7,7 @@ import server/members
 import server/private_rows { Private }
 import server/saved_state { Tx }
 import server/store
+import ./change_id { ChangeIds }
 import ./main_line { Baseline, CommitId, MainLines }
 import ./report { Counts, Report }
 import ./stored_diff
@@ -110,6 +111,10 @@ pub type State {
   // By team and run id.
   pub runs: store.Table<(Text, Text), Private<Run>, store.OnDisk, RunIndexes> = store.Table(),
   pub reports: store.Table<(Text, Text), Private<Report>, store.OnDisk> = store.Table(),
+
+  // Likewise. These are apart from the reports, which are written again at each acceptance. A
+  // report that an older release saved may have none.
+  pub change_ids: store.Table<(Text, Text), Private<ChangeIds>, store.OnDisk> = store.Table(),
 
   // By team, run id and name.
   pub snapshots: store.Table<(Text, Text, Text), Private<Snapshot>, store.OnDisk, SnapshotIndexes> =

@@ -46,6 +46,8 @@ fn sample_state() -> State {
     for id in ["branch", "passed"] { put_snapshot(edit state, id, name, contents) }
   }
 
+  for id in ["branch", "passed"] { put_ids(edit state, id, true_ids(state, id)) }
+
   for name in ["a", "c"] { put_snapshot(edit state, "next", name, "new") }
   state
 }
@@ -111,6 +113,20 @@ fn put_snapshot(edit state: State, run_id: Str, name: Str, contents: Str) {
   state.snapshots.put(("web", run_id, name), Private("web", snapshot))
 }
 
+fn stored_report(state: State, id: Str) -> Report {
+  row = state.reports.get(("web", id))
+  opened(row, "web") else panic("the test names a report that's there")
+}
+
+fn true_ids(state: State, id: Str) -> ChangeIds {
+  (baseline, found) = (stored_run(state, id).baseline, stored_report(state, id).diff)
+  stored_diff.change_ids(state, private_rows.read_as("web"), id, baseline, found)
+}
+
+fn put_ids(edit state: State, id: Str, ids: ChangeIds) {
+  state.change_ids.put(("web", id), Private("web", ids))
+}
+
 fn make_baseline(edit state: State, id: Str, at: Str) {
   edit_run(edit state, id, run => run.approved_by = "ann")
   state.main_lines.set_baseline("web", at, id)
@@ -119,6 +135,7 @@ fn make_baseline(edit state: State, id: Str, at: Str) {
 fn delete_run(edit state: State, id: Str) {
   state.runs.remove(("web", id))
   state.reports.remove(("web", id))
+  state.change_ids.remove(("web", id))
   _ = state.snapshots.remove_range(:under(("web", id)))
 }
 
@@ -132,6 +149,10 @@ test "a row is stored under its own team" {
 
   expect breaks(rule, "ann", state => {
     state.reports.put(("web", "branch"), Private("app", Report { diff: Diff {} }))
+  })
+
+  expect breaks(rule, "ann", state => {
+    state.change_ids.put(("web", "main"), Private("app", ChangeIds()))
   })
 
   snapshot = Private("app", Snapshot { file: attachments.fake_file(), format: :text })
@@ -229,6 +250,25 @@ test "a new report is true of the stored snapshots" {
   expect breaks("is true of", "", state => report_on_next(edit state, Report { diff: wrong }))
 }
 
+test "a report's change ids stay as they are, and go with its run" {
+  rule = "change ids stay"
+  expect breaks(rule, "ann", state => put_ids(edit state, "branch", ChangeIds()))
+  expect breaks(rule, "ann", state => state.change_ids.remove(("web", "branch")))
+  expect breaks(rule, "ann", state => {
+    ids = true_ids(state, "branch")
+    delete_run(edit state, "branch")
+    put_ids(edit state, "branch", ids)
+  })
+}
+
+test "new change ids are those of the stored snapshots" {
+  rule = "new change ids"
+  expect is_allowed("ann", state => put_ids(edit state, "main", true_ids(state, "main")))
+  expect breaks(rule, "ann", state => {
+    put_ids(edit state, each("main", "next", "missing"), true_ids(state, "branch"))
+  })
+}
+
 test "a run has its report's counts" {
   rule = "its report's counts"
   counts: Counts? = each(
@@ -272,8 +312,7 @@ test "snapshots only come and go with their run" {
 }
 
 fn edit_report(edit state: State, id: Str, change: fn(edit Report)) {
-  row = state.reports.get(("web", id))
-  var report = copy (opened(row, "web") else panic("the sample has it"))
+  var report = stored_report(state, id)
   change(edit report)
   state.put_report("web", id, stored_run(state, id), report)
 }

@@ -9,7 +9,7 @@ pub State is saved_state.Stored {
 
   fn rules(before: State, after: State, edit tx: Tx) {
     // A new table won't compile until it's listed here.
-    State { teams, seats, main_lines: _, staged: _, runs, reports, snapshots } = after
+    State { teams, seats, main_lines: _, staged: _, runs, reports, change_ids, snapshots } = after
 
     teams_are_fixed = teams.all_old_rows(before.teams, _ => false)
     kept_teams = tx.keeps_rule("a team is never changed or removed", teams_are_fixed)
@@ -18,6 +18,7 @@ pub State is saved_state.Stored {
     // The other rules couldn't read a row that had another owner.
     is_own_team = runs.all_changes(before.runs, ((team, _), _, row) => is_owned_by(row, team))
       and reports.all_changes(before.reports, ((team, _), _, row) => is_owned_by(row, team))
+      and change_ids.all_changes(before.change_ids, ((team, _), _, row) => is_owned_by(row, team))
       and snapshots.all_changes(before.snapshots, ((team, _, _), _, row) => is_owned_by(row, team))
     kept_own_team = tx.keeps_rule("a row is stored under its own team", is_own_team)
     proved require kept_own_team
@@ -70,6 +71,17 @@ pub State is saved_state.Stored {
     tx.guard_rule(
       "a new report is true of the stored snapshots",
       new_reports_are_true(before, after),
+    )
+
+    kept_ids = tx.keeps_rule(
+      "a report's change ids stay as they are, and go with its run",
+      change_ids_follow_runs(before, after),
+    )
+    proved require kept_ids
+
+    tx.guard_rule(
+      "new change ids are those of the stored snapshots",
+      new_change_ids_are_true(before, after),
     )
 
     kept_counts = tx.keeps_rule("a run has its report's counts", counts_match(before, after))
@@ -286,6 +298,25 @@ fn new_reports_are_true(before: State, after: State) -> Bool {
     row = after.runs.get((team, id))
     run = opened(row, team) else return false
     report.diff == stored_diff.compare(after, private_rows.read_as(team), id, run.baseline)
+  })
+}
+
+fn change_ids_follow_runs(before: State, after: State) -> Bool {
+  after.change_ids.all_changes(before.change_ids, (key, was, now) => {
+    was is none or (now is none and not after.runs.has(key))
+  })
+    and after.runs.all_changes(before.runs, (key, _, run) => {
+      run is not none or not after.change_ids.has(key)
+    })
+}
+
+fn new_change_ids_are_true(before: State, after: State) -> Bool {
+  after.change_ids.all_changes(before.change_ids, ((team, id), _, new_row) => {
+    ids = opened(new_row, team) else return true
+    (run_row, report_row) = (after.runs.get((team, id)), after.reports.get((team, id)))
+    run = opened(run_row, team) else return false
+    report = opened(report_row, team) else return false
+    ids == stored_diff.change_ids(after, private_rows.read_as(team), id, run.baseline, report.diff)
   })
 }
 

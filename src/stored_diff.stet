@@ -1,5 +1,6 @@
 // Compares the snapshots that are stored for a run with those of its baseline.
 import server/private_rows { Reader }
+import ./change_id { ChangeIds }
 import ./diff { Diff, Digest, Outputs, times_listed }
 import ./main_line { Baseline }
 import ./state { State }
@@ -29,12 +30,29 @@ pub fn compare(state: State, reader: Reader, run_id: Str, baseline: Baseline?) -
     }
   }
 
-  earlier = match baseline {
+  diff.compare(outputs_of(state, reader, run_id), outputs_in(state, reader, baseline))
+}
+
+// `found` is what `compare` gave for this run.
+pub fn change_ids(
+  state: State,
+  reader: Reader,
+  run_id: Str,
+  baseline: Baseline?,
+  found: Diff,
+) -> ChangeIds {
+  change_id.of_changes(
+    found,
+    outputs_of(state, reader, run_id),
+    outputs_in(state, reader, baseline),
+  )
+}
+
+fn outputs_in(state: State, reader: Reader, baseline: Baseline?) -> Outputs {
+  match baseline {
     some(chosen) => outputs_of(state, reader, chosen.run_id)
     none => Outputs()
   }
-
-  diff.compare(outputs_of(state, reader, run_id), earlier)
 }
 
 fn outputs_of(state: State, reader: Reader, run_id: Str) -> Outputs {
