@@ -16,6 +16,7 @@ import ./change_id { ChangeIds }
 import ./diff { Diff }
 import ./report { Report }
 import ./runs
+import ./standing
 import ./state { State, database }
 import ./stored_diff
 
@@ -86,8 +87,12 @@ fn compare(job: Comparison) -> Findings {
 fn save(edit state: State, edit tx: Tx, job: Comparison, found: Findings) {
   if state.reports.has((job.team, job.run_id)) { panic("a job's answer is only saved once") }
 
-  var run = runs.find(state, access.admit_job(job.team), job.run_id)
+  pass = access.admit_job(job.team)
+  var run = runs.find(state, pass, job.run_id)
   run.compared_at = tx.now
-  state.put_report(job.team, job.run_id, run, Report { diff: found.diff })
+
+  // The worker doesn't look these up, since one may be withdrawn before this change.
+  accepted = standing.carried(state, pass.reader, found.change_ids)
+  state.put_report(job.team, job.run_id, run, Report { diff: found.diff, accepted })
   state.change_ids.insert((job.team, job.run_id), Private(job.team, found.change_ids))
 }

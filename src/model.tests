@@ -2,7 +2,7 @@
 // compares the bytes themselves, so it covers what the proofs leave out: reading an upload, hashes,
 // shared files and replies.
 import json { Json }
-import server/scenarios { kill, start }
+import server/scenarios { becomes_true, kill, start }
 import ./scenes { TestTeam, new_team, report_of, send_history, send_run, with_server }
 
 // There are few of each, so that runs and teams often share them. Ids don't sort as positions do.
@@ -21,29 +21,44 @@ type Action =
   | add_baseline(Sent)
   | approve(u8)
   | accept(u8, Position)
+  | withdraw(u8, Position)
   | delete(u8)
   | restart
 
 // A generated list is usually too short for one run to meet another that it could be taken for.
 type Actions = [(Side, Action); 40]
 
+// A name's position, and its contents before and after.
+type Change = (Int, Contents, Contents)
+
+// Who accepted a change, and the path of the run where they did.
+data Accepted { by: Text, in_run: Text }
+
 data ModelRun {
   path: Text,
   sent: Sent,
   baseline: (Text, Sent)?,  // its path, and what it has
-  accepted: Set<Text> = Set(),
+  accepted: Map<Text, Accepted> = Map(),
   is_approved: Bool = false,
 }
 
-data Model { team: TestTeam, runs: List<ModelRun> = [], approvals: List<(Text, Sent)> = [] }
+data Model {
+  team: TestTeam,
+  runs: List<ModelRun> = [],
+  approvals: List<(Text, Sent)> = [],
+  standing: Map<Change, Accepted> = Map(),
+}
+
+fn ModelRun.change(self, at: Position) -> Change {
+  (at, @baseline.map(((_, sent)) => sent.files[at]) else :absent, @sent.files[at])
+}
 
 fn ModelRun.category(self, at: Position) -> Str? {
-  was: Contents = @baseline.map(((_, sent)) => sent.files[at]) else :absent
-  match (was, @sent.files[at]) {
-    (:absent, :absent) => none
-    (:absent, _) => "added"
-    (_, :absent) => "removed"
-    (_, now) => if now == was { "unchanged" } else { "changed" }
+  match @change(at) {
+    (_, :absent, :absent) => none
+    (_, :absent, _) => "added"
+    (_, _, :absent) => "removed"
+    (_, was, now) => if now == was { "unchanged" } else { "changed" }
   }
 }
 
@@ -88,7 +103,14 @@ fn Model.upload(edit self, sent: Sent) -> Int {
   }
 
   expect reply.status() == 201
-  @runs.push(ModelRun { path, sent, baseline })
+  var run = ModelRun { path, sent, baseline }
+  for at in 0..3 {
+    if @standing.get(run.change(at)) is some(accepted) { run.accepted[names[at]] = accepted }
+  }
+
+  // Otherwise its report could be saved before or after the next change to what stands.
+  if not @standing.is_empty() { _ = report_of(@team, path) }
+  @runs.push(run)
   @runs.size - 1
 }
 
@@ -101,13 +123,33 @@ fn Model.approve(edit self, at: Int) {
   @runs[at].is_approved = true
 }
 
+fn naming(name_at: Position) -> Text { json.object().put("names", [names[name_at]]).finish() }
+
+fn Model.wait_for_reports(self) {
+  expect becomes_true(1m, () => @team.ci.get(@team.path).int_at("runs.queued") == 0)
+}
+
 fn Model.accept(edit self, at: Int, name_at: Position) {
   run = @runs[at]
-  _ = report_of(@team, run.path)
-  reply =
-    @team.owner.post("{run.path}/accept", json.object().put("names", [names[name_at]]).finish())
+  @wait_for_reports()
+  reply = @team.owner.post("{run.path}/accept", naming(name_at))
   expect reply.status() == if run.is_change(name_at) { 200 } else { 400 }
-  if run.is_change(name_at) { @runs[at].accepted.add(names[name_at]) }
+  if not run.is_change(name_at) or run.accepted.has(names[name_at]) { return }
+
+  accepted = Accepted { by: @team.owner.name, in_run: run.path }
+  @runs[at].accepted[names[name_at]] = accepted
+  if not run.is_approved { @standing[run.change(name_at)] = accepted }
+}
+
+fn Model.withdraw(edit self, at: Int, name_at: Position) {
+  run = @runs[at]
+  @wait_for_reports()
+  status = if run.is_approved { 409 } else if run.is_change(name_at) { 200 } else { 400 }
+  expect @team.owner.post("{run.path}/withdraw", naming(name_at)).status() == status
+  if status != 200 { return }
+
+  @runs[at].accepted.swap_remove(names[name_at])
+  @standing.swap_remove(run.change(name_at))
 }
 
 fn Model.delete(edit self, at: Int) {
@@ -140,9 +182,10 @@ fn Model.apply(edit self, action: Action) {
       kill()
       start([])
     }
-    :approve(_) | :accept(_, _) | :delete(_) if @runs.is_empty() => {}
+    :approve(_) | :accept(_, _) | :withdraw(_, _) | :delete(_) if @runs.is_empty() => {}
     :approve(pick) => @approve(pick % @runs.size)
     :accept(pick, name_at) => @accept(pick % @runs.size, name_at)
+    :withdraw(pick, name_at) => @withdraw(pick % @runs.size, name_at)
     :delete(pick) => @delete(pick % @runs.size)
   }
 }
@@ -163,7 +206,15 @@ fn Model.check_report(self, run: ModelRun) {
       expect reply.text_at(if category == "unchanged" { item } else { "{item}.name" }) == names[at]
       if category == "unchanged" { continue }
 
-      expect (reply.json_at("{item}.accepted_by") != "null") == run.accepted.has(names[at])
+      accepted = run.accepted.get(names[at])
+      carried_from: Text? = if accepted is some(found) and found.in_run != run.path {
+        found.in_run.trim_prefix("{@team.path}/runs/")
+      } else {
+        none
+      }
+
+      expect reply.json_at("{item}.accepted_by") == json.encode(accepted?.by)
+      expect reply.json_at("{item}.carried_from") == json.encode(carried_from)
       if category != "removed" {
         expect @team.ci.get(reply.text_at("{item}.after")).body == run.sent.files[at].name
       }

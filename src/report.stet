@@ -1,9 +1,28 @@
 // A run's report, and which of its changes have been accepted.
 import json { Json }
+import server/store
 import ./diff { Diff }
 
-// `accepted_by` has a reviewer's name for each change that's been accepted.
-pub data Report { diff: Diff, accepted_by: Map<Text, Text> = Map() }
+// `carried_from` is the id of the run where the reviewer accepted the change, if that was another.
+pub data Acceptance { reviewer: Text, carried_from: Text? = none }
+
+// `accepted` has each change that's accepted, by name.
+pub data Report { diff: Diff, accepted: Map<Text, Acceptance> = Map() }
+
+pub Report is store.Row {
+  version = 2
+  fn upgrade(take old: ReportV1) -> Report { upgraded(old) }
+}
+
+// A report from before acceptances were carried over.
+data ReportV1 { diff: Diff, accepted_by: Map<Text, Text> = Map() }
+pub ReportV1 is store.Row
+
+fn upgraded(take saved: ReportV1) -> Report {
+  var report = Report { diff: saved.diff }
+  for name, reviewer in saved.accepted_by { report.accepted[name] = Acceptance { reviewer } }
+  report
+}
 
 // The names that a reviewer has to accept.
 pub fn Report.changes(self) -> List<Text> { @diff.changed + @diff.added + @diff.removed }
@@ -27,24 +46,26 @@ spec fn Report.is_change(self, name: Text) -> Bool {
 pub spec fn Report.is_all_accepted(self) -> Bool {
   opaque
   every name: Text {
-    if @is_change(name) { @accepted_by.has(name) }
+    if @is_change(name) { @accepted.has(name) }
   }
 }
 
 // Returns false, and accepts nothing, if one of the names isn't a change. A change that's already
-// accepted keeps its first reviewer.
+// accepted, or was carried, stays as it is.
 pub fn Report.accept(edit self, names: [Text], reviewer: Str) -> Bool {
   claim result == every name in names { (old self).is_change(name) }
   claim @diff == old @diff
   claim every name: Text {
-    @accepted_by.has(name) == ((old @accepted_by).has(name) or (result and names.has(name)))
+    @accepted.has(name) == ((old @accepted).has(name) or (result and names.has(name)))
   }
 
-  claim every name, by in @accepted_by { by == ((old @accepted_by).get(name) else reviewer) }
+  claim every name, acceptance in @accepted {
+    acceptance == ((old @accepted).get(name) else Acceptance { reviewer })
+  }
 
   if not @are_changes(names) { return false }
   for name in names {
-    if not @accepted_by.has(name) { @accepted_by[name] = reviewer }
+    if not @accepted.has(name) { @accepted[name] = Acceptance { reviewer } }
   }
 
   true
@@ -55,12 +76,11 @@ pub fn Report.withdraw(edit self, names: [Text]) -> Bool {
   claim result == every name in names { (old self).is_change(name) }
   claim @diff == old @diff
   claim every name: Text {
-    @accepted_by.get(name)
-      == if result and names.has(name) { none } else { (old @accepted_by).get(name) }
+    @accepted.get(name) == if result and names.has(name) { none } else { (old @accepted).get(name) }
   }
 
   if not @are_changes(names) { return false }
-  for name in names { @accepted_by.swap_remove(name) }
+  for name in names { @accepted.swap_remove(name) }
   true
 }
 
@@ -92,6 +112,4 @@ pub fn Report.counts(self) -> Counts {
   }
 }
 
-fn Report.unaccepted(self, names: [Text]) -> Size {
-  names.count(name => not @accepted_by.has(name))
-}
+fn Report.unaccepted(self, names: [Text]) -> Size { names.count(name => not @accepted.has(name)) }

@@ -18,7 +18,7 @@ pub fn find(state: State, pass: Pass, id: Str) -> Report? {
 
 // `before` and `after` are where to download the baseline's version and the run's. `before` is also
 // none once the baseline has been deleted.
-pub data Change { name: Text, before: Text?, after: Text?, accepted_by: Text? }
+pub data Change { name: Text, before: Text?, after: Text?, accepted_by: Text?, carried_from: Text? }
 pub Change is Json { writes_null = true }
 
 pub data ReportView {
@@ -59,7 +59,8 @@ fn changes(team: Str, report: Report, names: [Text], before: Str?, after: Str?) 
     name,
     before: before.map(id => runs.snapshot_path(team, id, name).text()),
     after: after.map(id => runs.snapshot_path(team, id, name).text()),
-    accepted_by: report.accepted_by.get(name),
+    accepted_by: report.accepted.get(name)?.reviewer,
+    carried_from: report.accepted.get(name)?.carried_from,
   })
 }
 

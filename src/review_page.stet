@@ -74,8 +74,8 @@ fn report_html(state: State, pass: Pass, id: Str, run: Run, report: Report, from
     category = report.category_at(from + at)
     before: Html? = if category is :added { none } else { before_html(state, pass, run, name) }
     after = version_html(state, pass, id, name, "This run")
-    decision: Html = match report.accepted_by.get(name) {
-      some(reviewer) => "<p>Accepted by {reviewer}</p>"
+    decision: Html = match report.accepted.get(name) {
+      some(acceptance) => "<p>Accepted by {acceptance.reviewer}</p>"
       none => """
         <form method="post" action="/review/{pass.team()}/{id}/accept">
         <input type="hidden" name="name" value="{name}"><input type="hidden" name="from" value="{from}">

@@ -6,10 +6,11 @@ import server/private_rows { Private }
 import server/saved_state { Tx }
 import server/verbs { Verbs }
 import ./access
-import ./report { Report }
+import ./report { Acceptance, Report }
 import ./reports
 import ./runs { RunView }
-import ./state { State, TeamName, database }
+import ./standing
+import ./state { StandingAcceptance, State, TeamName, database }
 
 pub fn add_routes(edit router: http.Router<Text>) {
   router.write("POST /teams/:team/runs/:id/approve", approve_route)
@@ -105,11 +106,20 @@ pub fn accept(
   names = selection.names_in(report)
 
   spec was = report
+  newly_accepted = names.filter(name => not report.accepted.has(name))
   reviewer = reviewer_name(tx)
   if not report.accept(names, reviewer) { fail not_a_change() }
 
   // `State.rules` asks this, and its proof is slow to find without it.
-  prove report.accepted_by.all((name, by) => was.accepted_by.has(name) or by == reviewer)
+  prove report.accepted.all((name, now) => was.accepted.has(name) or now == Acceptance { reviewer })
+
+  if run.approved_by is none {
+    ids = standing.ids_for(edit state, pass.reader, id, run, report)
+    standing.begin(edit state, team, ids, newly_accepted, StandingAcceptance {
+      reviewer,
+      run_id: id,
+    })
+  }
 
   state.put_report(team, id, run, report)
   runs.view(team, id, runs.find(state, pass, id))
@@ -134,6 +144,8 @@ pub fn withdraw(
   names = selection.names_in(report)
   if not report.withdraw(names) { fail not_a_change() }
 
+  ids = standing.ids_for(edit state, pass.reader, id, run, report)
+  standing.end(edit state, team, ids, names)
   state.put_report(team, id, run, report)
   runs.view(team, id, runs.find(state, pass, id))
 }

@@ -89,7 +89,8 @@ test "a run passes once each of its changes is accepted, and the baseline stays 
     expect reply.text_at("report.removed.0.accepted_by") == "web-owner"
 
     again = upload(web, "b2", "m1", [("same", "1"), ("edited", "2"), ("new", "1")])
-    expect report_of(web, again).int_at("run.counts.unaccepted") == 3
+    counts = report_of(web, again).json_at("run.counts")
+    expect counts == `{"unchanged":1,"changed":1,"added":1,"removed":1,"unaccepted":0}`
   })
 }
 

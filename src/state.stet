@@ -9,7 +9,7 @@ import server/saved_state { Tx }
 import server/store
 import ./change_id { ChangeIds }
 import ./main_line { Baseline, CommitId, MainLines }
-import ./report { Counts, Report }
+import ./report { Acceptance, Counts, Report }
 import ./stored_diff
 import ./upload_form { Format }
 
@@ -93,6 +93,9 @@ pub SnapshotIndexes is store.Indexes<(Text, Text, Text), Private<Snapshot>> {
   }
 }
 
+// An acceptance that later reports begin with, and the run that it was made in.
+pub data StandingAcceptance { reviewer: Text, run_id: Text }
+
 // Files of an upload that's under way.
 pub data Batch { files: List<attachments.File>, abandoned_at: Moment }
 
@@ -115,6 +118,10 @@ pub type State {
   // Likewise. These are apart from the reports, which are written again at each acceptance. A
   // report that an older release saved may have none.
   pub change_ids: store.Table<(Text, Text), Private<ChangeIds>, store.OnDisk> = store.Table(),
+
+  // By team and change id.
+  pub standing: store.Table<(Text, Text), Private<StandingAcceptance>, store.OnDisk> =
+    store.Table(),
 
   // By team, run id and name.
   pub snapshots: store.Table<(Text, Text, Text), Private<Snapshot>, store.OnDisk, SnapshotIndexes> =

@@ -6,15 +6,15 @@ const baseline_at_m1 = Baseline { commit: "m1", run_id: "main", commits_behind: 
 const baseline_for_m2 = Baseline { ..baseline_at_m1, commits_behind: 1 }
 
 // The team web has an approved run "main" that's the baseline at m1, one that it "replaced", a
-// compared run "branch" whose one change isn't accepted, one like it that has "passed", and a
-// queued run "next".
+// compared run "branch" whose one change isn't accepted, one like it that has "passed" by an
+// acceptance that stands, and a queued run "next".
 fn sample_state() -> State {
   var state = State {}
   state.teams.put("web", Team { number: 1 })
   state.main_lines.record("web", ["m2", "m1", "m0"]) catch _ { panic("it's the first history") }
 
   on_main = Run { ..run_of("m1", "m1"), approved_by: "ann" }
-  report = Report { diff: Diff { added: ["a", "b"] }, accepted_by: Map.of_pairs([("a", "ann")]) }
+  report = Report { diff: Diff { added: ["a", "b"] }, accepted: a_accepted_by("ann") }
   state.put_report("web", "main", on_main, report)
   state.put_report(
     "web",
@@ -33,10 +33,7 @@ fn sample_state() -> State {
     "web",
     "passed",
     Run { ..branch, fingerprint: "b0" },
-    Report {
-      diff: Diff { unchanged: ["b"], changed: ["a"] },
-      accepted_by: Map.of_pairs([("a", "rae")]),
-    },
+    Report { diff: Diff { unchanged: ["b"], changed: ["a"] }, accepted: a_accepted_by("rae") },
   )
 
   put_run(edit state, "next", Run { ..run_of("m2", "m2"), baseline: baseline_for_m2 })
@@ -46,10 +43,23 @@ fn sample_state() -> State {
     for id in ["branch", "passed"] { put_snapshot(edit state, id, name, contents) }
   }
 
-  for id in ["branch", "passed"] { put_ids(edit state, id, true_ids(state, id)) }
-
   for name in ["a", "c"] { put_snapshot(edit state, "next", name, "new") }
+
+  for id in ["branch", "passed"] { put_ids(edit state, id, true_ids(state, id)) }
+  stand(edit state, "rae", in_run: "passed")
   state
+}
+
+fn a_accepted_by(reviewer: Str, carried_from: Text? = none) -> Map<Text, Acceptance> {
+  Map.of_pairs([("a", Acceptance { reviewer, carried_from })])
+}
+
+// The key of the standing acceptance for the change that this run makes to "a".
+fn change_key(state: State, id: Str) -> (Text, Text) { ("web", true_ids(state, id)["a"]) }
+
+fn stand(edit state: State, reviewer: Str, in_run: Str) {
+  acceptance = StandingAcceptance { reviewer, run_id: in_run }
+  state.standing.put(change_key(state, in_run), Private("web", acceptance))
 }
 
 // Returns the first rule that `user` would break by making this edit to the sample. Ann owns the
@@ -318,11 +328,12 @@ fn edit_report(edit state: State, id: Str, change: fn(edit Report)) {
 }
 
 fn accept_as(edit state: State, reviewer: Str, id: Str = "branch") {
-  edit_report(edit state, id, report => report.accepted_by["a"] = reviewer)
+  edit_report(edit state, id, report => report.accepted["a"] = Acceptance { reviewer })
 }
 
 fn withdraw_in(edit state: State, id: Str) {
-  edit_report(edit state, id, report => report.accepted_by.clear())
+  edit_report(edit state, id, report => report.accepted.clear())
+  state.standing.remove(change_key(state, id))
 }
 
 test "only a team's people accept, under their own names" {
@@ -333,8 +344,60 @@ test "only a team's people accept, under their own names" {
   outsider = each("bo", "root", "key:1", "")
   expect breaks(rule, outsider, state => accept_as(edit state, each(outsider, "ann")))
 
-  accepted = Report { diff: diff_of_next, accepted_by: Map.of_pairs([("a", "ann")]) }
+  expect breaks(rule, "rae", state => {
+    edit_report(edit state, "branch", report => report.accepted = a_accepted_by("rae", "passed"))
+  })
+}
+
+// Adds a run with its report. Its "a" has these contents, and it's otherwise like "passed".
+fn add_report(edit state: State, contents: Str, accepted: Map<Text, Acceptance>) {
+  put_snapshot(edit state, "new", "a", contents)
+  put_snapshot(edit state, "new", "b", "old")
+  run = Run { ..run_of("b2", "m1"), baseline: baseline_at_m1 }
+  state.put_report("web", "new", run, Report { ..stored_report(state, "passed"), accepted })
+  put_ids(edit state, "new", true_ids(state, "new"))
+}
+
+test "a new report begins with no acceptance but those that stand for its changes" {
+  rule = "a new report begins"
+  carried = a_accepted_by("rae", carried_from: "passed")
+  expect needs_only_a_key("", state => add_report(edit state, "one", carried))
+  expect breaks(rule, "", state => add_report(edit state, "two", carried))
+
+  wrong = each(a_accepted_by("ann", "passed"), a_accepted_by("rae", "branch"), a_accepted_by("rae"))
+  expect breaks(rule, "", state => add_report(edit state, "one", wrong))
+
+  accepted = Report { diff: diff_of_next, accepted: a_accepted_by("ann") }
   expect breaks(rule, "", state => report_on_next(edit state, accepted))
+}
+
+test "an acceptance only begins to stand as its person accepts that change in an unapproved run" {
+  rule = "only begins to stand"
+  expect is_allowed("ann", state => {
+    accept_as(edit state, "ann")
+    stand(edit state, "ann", in_run: "branch")
+  })
+
+  expect breaks(rule, "ann", state => stand(edit state, "ann", in_run: each("branch", "passed")))
+  expect breaks(rule, "ann", state => {
+    accept_as(edit state, "ann")
+    (reviewer, in_run) = each(("rae", "branch"), ("ann", "passed"), ("ann", "main"))
+    stand(edit state, reviewer, in_run)
+  })
+
+  expect breaks(rule, "ann", state => {
+    edit_report(edit state, "main", report => report.accepted["b"] = Acceptance { reviewer: "ann" })
+    ids = true_ids(state, "main")
+    put_ids(edit state, "main", ids)
+    acceptance = StandingAcceptance { reviewer: "ann", run_id: "main" }
+    state.standing.put(("web", ids["b"]), Private("web", acceptance))
+  })
+}
+
+test "no acceptance stands for a change that's just been withdrawn" {
+  expect breaks("just been withdrawn", "ann", state => {
+    edit_report(edit state, "passed", report => report.accepted.clear())
+  })
 }
 
 test "only a team's people approve, under their own names" {

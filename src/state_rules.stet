@@ -9,7 +9,17 @@ pub State is saved_state.Stored {
 
   fn rules(before: State, after: State, edit tx: Tx) {
     // A new table won't compile until it's listed here.
-    State { teams, seats, main_lines: _, staged: _, runs, reports, change_ids, snapshots } = after
+    State {
+      teams,
+      seats,
+      main_lines: _,
+      staged: _,
+      runs,
+      reports,
+      change_ids,
+      standing,
+      snapshots,
+    } = after
 
     teams_are_fixed = teams.all_old_rows(before.teams, _ => false)
     kept_teams = tx.keeps_rule("a team is never changed or removed", teams_are_fixed)
@@ -19,6 +29,7 @@ pub State is saved_state.Stored {
     is_own_team = runs.all_changes(before.runs, ((team, _), _, row) => is_owned_by(row, team))
       and reports.all_changes(before.reports, ((team, _), _, row) => is_owned_by(row, team))
       and change_ids.all_changes(before.change_ids, ((team, _), _, row) => is_owned_by(row, team))
+      and standing.all_changes(before.standing, ((team, _), _, row) => is_owned_by(row, team))
       and snapshots.all_changes(before.snapshots, ((team, _, _), _, row) => is_owned_by(row, team))
     kept_own_team = tx.keeps_rule("a row is stored under its own team", is_own_team)
     proved require kept_own_team
@@ -98,6 +109,23 @@ pub State is saved_state.Stored {
       reviews_are_by_people(before, after, tx.user_id, tx.members.get(tx.user_id)?.name),
     )
     proved require kept_reviewers
+
+    kept_carried = tx.keeps_rule(
+      "a new report begins with no acceptance but those that stand for its changes",
+      new_reports_only_carry(before, after),
+    )
+    proved require kept_carried
+
+    tx.guard_rule(
+      "an acceptance only begins to stand as its person accepts that change in an unapproved run",
+      standing_begins_by_accepting(before, after),
+    )
+
+    kept_withdrawals = tx.keeps_rule(
+      "no acceptance stands for a change that's just been withdrawn",
+      withdrawals_end_standing(before, after),
+    )
+    proved require kept_withdrawals
 
     kept_deleters = tx.keeps_rule(
       "only a team's owners delete its runs or forget its history",
@@ -340,8 +368,8 @@ fn acceptances_stay(before: State, after: State) -> Bool {
     report = opened(new_row, team) else return true
     run = after.runs.get((team, id))
     is_approved = opened(run, team)?.approved_by is not none
-    was.accepted_by.all((name, reviewer) => match report.accepted_by.get(name) {
-      some(now) => now == reviewer
+    was.accepted.all((name, acceptance) => match report.accepted.get(name) {
+      some(now) => now == acceptance
       none => not is_approved
     })
   })
@@ -351,11 +379,11 @@ fn acceptances_stay(before: State, after: State) -> Bool {
 fn reviews_are_by_people(before: State, after: State, user_id: Str, user_name: Text?) -> Bool {
   accepts = after.reports.all_changes(before.reports, ((team, _), old_row, new_row) => {
     report = opened(new_row, team) else return true
-    was = opened(old_row, team) else return report.accepted_by.is_empty()
-    before.seats.has((team, user_id))
-      and report.accepted_by.all(
-        (name, reviewer) => was.accepted_by.has(name) or user_name == reviewer
-      )
+    was = opened(old_row, team) else return true  // `new_reports_only_carry` has that case.
+    before.seats.has((team, user_id)) and report.accepted.all((name, acceptance) => {
+      was.accepted.has(name)
+        or (user_name == acceptance.reviewer and acceptance.carried_from is none)
+    })
   })
 
   approves = after.runs.all_changes(before.runs, ((team, _), old_row, new_row) => {
@@ -370,6 +398,53 @@ fn reviews_are_by_people(before: State, after: State, user_id: Str, user_name: T
     and after.main_lines.baselines.all_changes(before.main_lines.baselines, ((team, _), _, id) => {
       before.seats.has((team, user_id)) and (id is none or user_name is not none)
     })
+}
+
+fn new_reports_only_carry(before: State, after: State) -> Bool {
+  after.reports.all_changes(before.reports, ((team, id), old_row, new_row) => {
+    if old_row is not none { return true }
+    report = opened(new_row, team) else return true
+    ids = after.change_ids.get((team, id))
+    report.accepted.all((name, acceptance) => {
+      row = before.standing.get((team, opened(ids, team)?.get(name) else return false))
+      stood = opened(row, team) else return false
+      acceptance == Acceptance { reviewer: stood.reviewer, carried_from: stood.run_id }
+    })
+  })
+}
+
+// `reviews_are_by_people` says whose these acceptances have to be.
+fn standing_begins_by_accepting(before: State, after: State) -> Bool {
+  var made = Map<(Text, Text), StandingAcceptance>()
+  _ = after.reports.all_changes(before.reports, ((team, id), old_row, new_row) => {
+    was = opened(old_row, team) else return true
+    report = opened(new_row, team) else return true
+    (run, ids) = (after.runs.get((team, id)), after.change_ids.get((team, id)))
+    if opened(run, team)?.approved_by is not none { return true }
+    for name, acceptance in report.accepted {
+      if not was.accepted.has(name) and opened(ids, team)?.get(name) is some(change) {
+        made[(team, change)] = StandingAcceptance { reviewer: acceptance.reviewer, run_id: id }
+      }
+    }
+
+    true
+  })
+
+  after.standing.all_changes(before.standing, (key, _, row) => {
+    row is none or opened(row, key.0) == made.get(key)
+  })
+}
+
+fn withdrawals_end_standing(before: State, after: State) -> Bool {
+  after.reports.all_changes(before.reports, ((team, id), old_row, new_row) => {
+    was = opened(old_row, team) else return true
+    report = opened(new_row, team) else return true
+    ids = after.change_ids.get((team, id))
+    was.accepted.all((name, _) => {
+      report.accepted.has(name)
+        or (opened(ids, team)?.get(name) is some(change) and not after.standing.has((team, change)))
+    })
+  })
 }
 
 fn removals_are_by_owners(before: State, after: State, user_id: Str) -> Bool {

@@ -1,0 +1,59 @@
+// The acceptances that stand throughout a team, and are carried over to its later reports.
+import server/private_rows { Private, Reader }
+import ./change_id { ChangeIds }
+import ./report { Acceptance, Report }
+import ./state { Run, StandingAcceptance, State }
+import ./stored_diff
+
+// The acceptances that a new report with these changes begins with.
+pub fn carried(state: State, reader: Reader, ids: ChangeIds) -> Map<Text, Acceptance> {
+  var accepted = Map<Text, Acceptance>()
+  for name, change in ids {
+    found = find(state, reader, change) else continue
+    accepted[name] = Acceptance { reviewer: found.reviewer, carried_from: found.run_id }
+  }
+
+  accepted
+}
+
+// Makes this acceptance stand for each of these names' changes, in place of any other.
+pub fn begin(
+  edit state: State,
+  team: Str,
+  ids: ChangeIds,
+  names: [Text],
+  acceptance: StandingAcceptance,
+) {
+  for name in names {
+    state.standing.put((team, id_of(ids, name)), Private(team, acceptance))
+  }
+}
+
+// Ends the acceptances that stand for these names' changes, whichever runs they were made in.
+pub fn end(edit state: State, team: Str, ids: ChangeIds, names: [Text]) {
+  for name in names { state.standing.remove((team, id_of(ids, name))) }
+}
+
+// Returns the ids of a report's changes. If an older release saved it, this saves them too.
+pub fn ids_for(edit state: State, reader: Reader, id: Str, run: Run, report: Report) -> ChangeIds {
+  team = reader.owner
+  if state.change_ids.get((team, id)) is some(stored) { return opened(stored, reader) }
+
+  ids = stored_diff.change_ids(state, reader, id, run.baseline, report.diff)
+  state.change_ids.insert((team, id), Private(team, ids))
+  ids
+}
+
+fn id_of(ids: ChangeIds, name: Str) -> Text {
+  ids.get(name) else panic("a run that isn't approved has its baseline, so each change has an id")
+}
+
+fn find(state: State, reader: Reader, change: Str) -> StandingAcceptance? {
+  opened(try state.standing.get((reader.owner, change)), reader)
+}
+
+fn opened<T>(stored: Private<T>, reader: Reader) -> read T {
+  from stored
+
+  stored.read(reader) else panic("a row is stored under its own team")
+}

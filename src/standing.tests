@@ -1,0 +1,248 @@
+// Carrying an acceptance over to later runs, and what ends that.
+import json
+import server/scenarios { Reply, TestClient, kill, start }
+import ./scenes {
+  TestTeam, log_in, report_of, send_history, send_run, set_role, set_up_team, sign_up, upload,
+  with_server,
+}
+
+with scenarios
+
+// The team's owner is Ann, and Bob reviews for it.
+data Scene {
+  team: TestTeam,
+  ann: TestClient,
+  bob: TestClient,
+  first_baseline: Text,
+  pushes: Int = 0,
+}
+
+// "a=1 b=2" is a run whose snapshot a holds "1", and b "2".
+fn files_of(snapshots: Str) -> List<(Text, Text)> {
+  snapshots.words().map(word => {
+    (name, contents) = word.cut('=')
+    (name, contents else panic("each snapshot has contents"))
+  })
+}
+
+fn with_scene(play: fn(edit Scene)) {
+  with_server(() => {
+    var scene = new_scene("web", sign_up("ann"), sign_up("bob"))
+    play(edit scene)
+  })
+}
+
+fn new_scene(name: Str, ann: TestClient, bob: TestClient) -> Scene {
+  team = set_up_team(log_in("root"), ann, name)
+  expect set_role(team, "bob", "reviewer").status() == 204
+  expect send_history(team, "m3 m2 m1").status() == 204
+  Scene { team, ann, bob, first_baseline: approved(team, "m1", "a=1 b=1") }
+}
+
+// These return the run's path, once it has its report.
+fn compared(team: TestTeam, commit: Str, merge_base: Str, snapshots: Str) -> Text {
+  run = upload(team, commit, merge_base, files_of(snapshots))
+  _ = report_of(team, run)
+  run
+}
+
+fn approved(team: TestTeam, commit: Str, snapshots: Str) -> Text {
+  run = compared(team, commit, commit, snapshots)
+  expect team.owner.post("{run}/approve", "").status() == 204
+  run
+}
+
+fn Scene.push(edit self, snapshots: Str = "a=2 b=1", from: Str = "m1") -> Text {
+  @pushes += 1
+  compared(@team, "b{@pushes}", from, snapshots)
+}
+
+// Pushes the usual run, and has Bob accept its one change.
+fn Scene.push_and_accept(edit self) -> Text {
+  run = @push()
+  expect decide(@bob, run, "accept", "a").text_at("status") == "passed"
+  run
+}
+
+fn decide(person: TestClient, run: Str, route: Str, names: Str) -> Reply {
+  listed: List<Text> = names.words().map(name => name)
+  person.post("{run}/{route}", json.object().put("names", listed).finish())
+}
+
+fn Scene.status(self, run: Str) -> Text { @ann.get(run).text_at("run.status") }
+
+fn Scene.next_status(edit self, snapshots: Str = "a=2 b=1", from: Str = "m1") -> Text {
+  run = @push(snapshots, from)
+  @status(run)
+}
+
+// `change` is its place in the report, such as "changed.0". `from` is a run's path.
+fn Scene.expect_change(self, run: Str, change: Str, name: Str, by: Text?, from: Text? = none) {
+  reply = @ann.get(run)
+  from_id: Text? = from.map(path => path.trim_prefix("{@team.path}/runs/"))
+  expect reply.text_at("report.{change}.name") == name
+  expect reply.json_at("report.{change}.accepted_by") == json.encode(by)
+  expect reply.json_at("report.{change}.carried_from") == json.encode(from_id)
+}
+
+fn restart() {
+  kill()
+  start([])
+}
+
+test "changed, added and removed names all carry, and a new change doesn't" {
+  with_scene(scene => {
+    x = scene.push("a=2 c=1")
+    expect scene.bob.post("{x}/accept-all", "").status() == 200
+    restart()
+
+    y = scene.push("a=2 c=1")
+    expect scene.status(y) == "passed"
+    for (change, name) in [("changed.0", "a"), ("added.0", "c"), ("removed.0", "b")] {
+      scene.expect_change(y, change, name, by: "bob", from: x)
+      scene.expect_change(x, change, name, by: "bob")
+    }
+
+    z = scene.push("a=2 c=2")
+    expect scene.status(z) == "needs_review"
+    scene.expect_change(z, "changed.0", "a", by: "bob", from: x)
+    scene.expect_change(z, "added.0", "c", by: none)
+    scene.expect_change(z, "removed.0", "b", by: "bob", from: x)
+
+    totals = scene.ann.get("/teams/web")
+    expect totals.int_at("runs.passed") == 2 and totals.int_at("runs.needs_review") == 1
+    expect totals.int_at("snapshots.unaccepted") == 1
+  })
+}
+
+test "a main-line run carries, but isn't approved by that" {
+  with_scene(scene => {
+    x = scene.push_and_accept()
+    on_main = compared(scene.team, "m2", "m2", "a=2 b=1")
+    expect scene.status(on_main) == "passed"
+    scene.expect_change(on_main, "changed.0", "a", by: "bob", from: x)
+    expect scene.ann.get(on_main).json_at("run.approved_by") == "null"
+
+    later = scene.push("a=2 b=2", from: "m2")
+    expect scene.ann.get(later).text_at("run.baseline_commit") == "m1"
+    scene.expect_change(later, "changed.0", "a", by: "bob", from: x)
+    scene.expect_change(later, "changed.1", "b", by: none)
+  })
+}
+
+test "the name, the bytes before and the team have to match, but the baseline needn't" {
+  with_scene(scene => {
+    x = scene.push_and_accept()
+    expect scene.next_status("a=1 b=2") == "needs_review"
+    _ = approved(scene.team, "m2", "a=5 b=1")
+    expect scene.next_status(from: "m2") == "needs_review"
+
+    _ = approved(scene.team, "m3", "a=1 b=7")
+    same = scene.push("a=2 b=7", from: "m3")
+    expect scene.status(same) == "passed"
+    scene.expect_change(same, "changed.0", "a", by: "bob", from: x)
+
+    var api = new_scene("api", scene.ann, scene.bob)
+    expect api.next_status() == "needs_review"
+  })
+}
+
+test "having no version differs from having an empty one" {
+  with_scene(scene => {
+    _ = approved(scene.team, "m2", "a=1 b=1 c=")
+    changes = [("a= b=1", "m1"), ("b=1", "m1"), ("a=1 b=1 c=1", "m1"), ("a=1 b=1 c=1", "m2")]
+    for (snapshots, from) in changes {
+      run = scene.push(snapshots, from)
+      expect scene.status(run) == "needs_review"
+      expect scene.bob.post("{run}/accept-all", "").status() == 200
+      expect scene.next_status(snapshots, from) == "passed"
+    }
+  })
+}
+
+test "withdrawing a carried change ends its acceptance for later runs only" {
+  with_scene(scene => {
+    (x, y) = (scene.push_and_accept(), scene.push())
+    reply = decide(scene.ann, y, "withdraw", "a")
+    expect reply.status() == 200 and reply.text_at("status") == "needs_review"
+    scene.expect_change(y, "changed.0", "a", by: none)
+    expect scene.status(x) == "passed"
+    expect scene.ann.delete(y).status() == 204
+    restart()
+
+    z = scene.push()
+    expect scene.status(z) == "needs_review"
+    expect decide(scene.ann, z, "accept", "a").status() == 200
+    next = scene.push()
+    expect scene.status(next) == "passed"
+    scene.expect_change(next, "changed.0", "a", by: "ann", from: z)
+  })
+}
+
+test "a withdrawal that's refused ends nothing" {
+  with_scene(scene => {
+    x = scene.push_and_accept()
+    unknown = decide(scene.bob, x, "withdraw", "a b")
+    expect unknown.status() == 400 and unknown.text_at("error") == "not_a_change"
+    too_late = decide(scene.bob, scene.first_baseline, "withdraw", "a")
+    expect too_late.status() == 409 and too_late.text_at("error") == "already_approved"
+    for (caller, status) in [(scene.team.ci, 401), (sign_up("outsider"), 404)] {
+      for route in ["accept", "withdraw"] {
+        expect decide(caller, x, route, "a").status() == status
+      }
+    }
+
+    expect scene.next_status() == "passed"
+    reply = scene.bob.post("{x}/withdraw-all", "")
+    expect reply.status() == 200 and reply.text_at("status") == "needs_review"
+    expect scene.next_status() == "needs_review"
+  })
+}
+
+test "withdrawing a change where it isn't accepted still ends its standing acceptance" {
+  with_scene(scene => {
+    earlier = scene.push()
+    _ = scene.push_and_accept()
+    expect decide(scene.ann, earlier, "withdraw", "a").status() == 200
+    expect scene.next_status() == "needs_review"
+  })
+}
+
+test "accepting what's already accepted in a run neither replaces nor revives an acceptance" {
+  with_scene(scene => {
+    (x, y, z) = (scene.push_and_accept(), scene.push(), scene.push())
+    for run in [x, y] { expect decide(scene.ann, run, "accept", "a").status() == 200 }
+    for run in [y, scene.push()] {
+      scene.expect_change(run, "changed.0", "a", by: "bob", from: x)
+    }
+
+    expect decide(scene.ann, z, "withdraw", "a").status() == 200
+    for run in [x, y] {
+      expect scene.ann.post("{run}/accept-all", "").status() == 200
+    }
+
+    expect scene.next_status() == "needs_review"
+  })
+}
+
+test "an acceptance in an approved run doesn't stand" {
+  with_scene(scene => {
+    on_main = approved(scene.team, "m2", "a=2 b=1")
+    expect decide(scene.bob, on_main, "accept", "a").status() == 200
+    expect scene.next_status() == "needs_review"
+  })
+}
+
+test "a report that exists doesn't change, and a later acceptance replaces the one that stood" {
+  with_scene(scene => {
+    (x, y) = (scene.push(), scene.push())
+    expect decide(scene.bob, x, "accept", "a").status() == 200
+    expect scene.status(y) == "needs_review"
+    again = send_run(scene.team, "b2", "m1", files_of("a=2 b=1"))
+    expect again.status() == 200 and again.text_at("status") == "needs_review"
+
+    expect decide(scene.ann, y, "accept", "a").status() == 200
+    next = scene.push()
+    scene.expect_change(next, "changed.0", "a", by: "ann", from: y)
+  })
+}
