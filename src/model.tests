@@ -121,6 +121,7 @@ fn Model.approve(edit self, at: Int) {
   if not run.sent.is_main_line { return }
   @approvals.push((run.path, run.sent))
   @runs[at].is_approved = true
+  for name_at in 0..3 { @standing.swap_remove(run.change(name_at)) }
 }
 
 fn naming(name_at: Position) -> Text { json.object().put("names", [names[name_at]]).finish() }
@@ -171,6 +172,7 @@ fn Model.delete(edit self, at: Int) {
     @approvals.retain(((_, sent)) => sent.merge_base != position)
   }
 
+  @standing.retain((_, accepted) => accepted.in_run != run.path)
   _ = @runs.remove(at)
 }
 

@@ -38,6 +38,12 @@ pub fn approve(edit state: State, tx: Tx, caller: SignedIn<Text>, team: Str, id:
   run.approved_by = reviewer_name(tx)
   state.main_lines.set_baseline(team, run.commit, id)
   state.runs.put((team, id), Private(team, run))
+
+  // A run that's still queued does this as its report is saved.
+  if run.status() is :approved {
+    ids = standing.ids_for(edit state, pass.reader, id, run)
+    standing.end_landed(edit state, team, ids)
+  }
 }
 
 data Chosen is Json { names: List<Text> }
@@ -114,7 +120,7 @@ pub fn accept(
   prove report.accepted.all((name, now) => was.accepted.has(name) or now == Acceptance { reviewer })
 
   if run.approved_by is none {
-    ids = standing.ids_for(edit state, pass.reader, id, run, report)
+    ids = standing.ids_for(edit state, pass.reader, id, run)
     standing.begin(edit state, team, ids, newly_accepted, StandingAcceptance {
       reviewer,
       run_id: id,
@@ -144,7 +150,7 @@ pub fn withdraw(
   names = selection.names_in(report)
   if not report.withdraw(names) { fail not_a_change() }
 
-  ids = standing.ids_for(edit state, pass.reader, id, run, report)
+  ids = standing.ids_for(edit state, pass.reader, id, run)
   standing.end(edit state, team, ids, names)
   state.put_report(team, id, run, report)
   runs.view(team, id, runs.find(state, pass, id))

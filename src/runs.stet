@@ -6,6 +6,7 @@ import server/http { Request, Response, SignedIn }
 import server/verbs { Verbs }
 import ./access { Pass }
 import ./report { Counts }
+import ./standing
 import ./state { Run, Snapshot, State, Status, TeamName, database }
 
 pub fn add_routes(edit router: http.Router<Text>) {
@@ -128,6 +129,7 @@ fn delete(caller: SignedIn<Text>, request: Request, team: TeamName, id: Str) -> 
     if state.run_that_uses(team, id) is some(other_id) { return in_use_by(other_id) }
 
     state.main_lines.withdraw_baseline(team, run.commit, id)
+    standing.end_those_made_in(edit state, pass.reader, id)
     state.runs.remove((team, id))
     state.reports.remove((team, id))
     state.change_ids.remove((team, id))

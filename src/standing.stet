@@ -1,7 +1,7 @@
 // The acceptances that stand throughout a team, and are carried over to its later reports.
 import server/private_rows { Private, Reader }
 import ./change_id { ChangeIds }
-import ./report { Acceptance, Report }
+import ./report { Acceptance }
 import ./state { Run, StandingAcceptance, State }
 import ./stored_diff
 
@@ -34,12 +34,30 @@ pub fn end(edit state: State, team: Str, ids: ChangeIds, names: [Text]) {
   for name in names { state.standing.remove((team, id_of(ids, name))) }
 }
 
-// Returns the ids of a report's changes. If an older release saved it, this saves them too.
-pub fn ids_for(edit state: State, reader: Reader, id: Str, run: Run, report: Report) -> ChangeIds {
+// Call this once a run is both approved and compared. If one of its changes is reverted and
+// returns, people want to see it again.
+pub fn end_landed(edit state: State, team: Str, ids: ChangeIds) {
+  for _, change in ids { state.standing.remove((team, change)) }
+}
+
+// Call this as a run is deleted. Its changes may have acceptances from other runs, which stay.
+pub fn end_those_made_in(edit state: State, reader: Reader, run_id: Str) {
+  ids = state.change_ids.get((reader.owner, run_id)) else return  // Then it has made none.
+  for _, change in opened(ids, reader) {
+    if find(state, reader, change)?.run_id == run_id {
+      state.standing.remove((reader.owner, change))
+    }
+  }
+}
+
+// Returns the ids of a compared run's changes. If an older release compared it, this saves them
+// too.
+pub fn ids_for(edit state: State, reader: Reader, id: Str, run: Run) -> ChangeIds {
   team = reader.owner
   if state.change_ids.get((team, id)) is some(stored) { return opened(stored, reader) }
 
-  ids = stored_diff.change_ids(state, reader, id, run.baseline, report.diff)
+  report = state.reports.get((team, id)) else panic("the run has been compared")
+  ids = stored_diff.change_ids(state, reader, id, run.baseline, opened(report, reader).diff)
   state.change_ids.insert((team, id), Private(team, ids))
   ids
 }

@@ -1,6 +1,7 @@
 // Carrying an acceptance over to later runs, and what ends that.
 import json
-import server/scenarios { Reply, TestClient, kill, start }
+import tasks
+import server/scenarios { Reply, TestClient, kill, set_disk_fault, start }
 import ./scenes {
   TestTeam, log_in, report_of, send_history, send_run, set_role, set_up_team, sign_up, upload,
   with_server,
@@ -244,5 +245,71 @@ test "a report that exists doesn't change, and a later acceptance replaces the o
     expect decide(scene.ann, y, "accept", "a").status() == 200
     next = scene.push()
     scene.expect_change(next, "changed.0", "a", by: "ann", from: y)
+    expect scene.ann.delete(y).status() == 204
+    expect scene.next_status() == "needs_review"
+  })
+}
+
+test "a change that landed and was reverted needs review when it returns" {
+  with_scene(scene => {
+    x = scene.push_and_accept()
+    _ = approved(scene.team, "m2", "a=2 b=1")
+    _ = approved(scene.team, "m3", "a=1 b=1")
+    returned = scene.push(from: "m3")
+    expect scene.status(returned) == "needs_review"
+    scene.expect_change(returned, "changed.0", "a", by: none)
+    expect scene.status(x) == "passed"
+  })
+}
+
+// Queues a run at this commit, behind a backlog that keeps it there for a while.
+fn Scene.queue_behind_backlog(self, commit: Str, snapshots: Str = "a=2 b=1") -> Text {
+  set_disk_fault(:slow(1s))
+  _ = tasks.map_index(40, number => upload(@team, "backlog{number}", "m1", []))
+  upload(@team, commit, "m2", files_of(snapshots))
+}
+
+test "a run that's approved while it's queued carries an acceptance, and then ends it" {
+  with_scene(scene => {
+    x = scene.push_and_accept()
+    on_main = scene.queue_behind_backlog("m2")
+    expect scene.ann.post("{on_main}/approve", "").status() == 204
+    expect scene.status(on_main) == "queued"
+
+    set_disk_fault(:ok)
+    expect report_of(scene.team, on_main).text_at("run.status") == "approved"
+    scene.expect_change(on_main, "changed.0", "a", by: "bob", from: x)
+    expect scene.next_status() == "needs_review"
+  })
+}
+
+test "approving a run again ends just its own changes' acceptances, even without its baseline" {
+  with_scene(scene => {
+    on_main = approved(scene.team, "m2", "a=2 b=1")
+    expect scene.ann.delete(scene.first_baseline).status() == 204
+    _ = approved(scene.team, "m1", "a=1 b=1")
+    _ = approved(scene.team, "m3", "a=5 b=1")
+    for from in ["m1", "m3"] {
+      run = scene.push(from: from)
+      expect decide(scene.bob, run, "accept", "a").status() == 200
+    }
+
+    expect scene.ann.post("{on_main}/approve", "").status() == 204
+    expect scene.next_status(from: "m1") == "needs_review"
+    expect scene.next_status(from: "m3") == "passed"
+  })
+}
+
+test "deleting a run ends the acceptances that were made in it, but not where they were carried" {
+  with_scene(scene => {
+    (x, y) = (scene.push_and_accept(), scene.push())
+    expect scene.ann.delete(scene.push()).status() == 204
+    expect scene.next_status() == "passed"
+
+    was = scene.ann.get(y).body
+    expect scene.ann.delete(x).status() == 204
+    expect scene.ann.get(y).body == was
+    scene.expect_change(y, "changed.0", "a", by: "bob", from: x)
+    expect scene.next_status() == "needs_review"
   })
 }

@@ -400,6 +400,18 @@ test "no acceptance stands for a change that's just been withdrawn" {
   })
 }
 
+test "no acceptance stands for a change that's just landed" {
+  is_ended = each(false, true)
+  expect is_ended != breaks("just landed", "ann", state => {
+    edit_run(edit state, "branch", run => run.approved_by = "ann")
+    if is_ended { state.standing.remove(change_key(state, "branch")) }
+  })
+}
+
+test "an acceptance doesn't stand once its run is deleted" {
+  expect breaks("once its run is deleted", "ann", state => delete_run(edit state, "passed"))
+}
+
 test "only a team's people approve, under their own names" {
   rule = "only a team's people"
   user = each("rae", "bo", "root", "key:1", "")

@@ -127,6 +127,18 @@ pub State is saved_state.Stored {
     )
     proved require kept_withdrawals
 
+    kept_landings = tx.keeps_rule(
+      "no acceptance stands for a change that's just landed",
+      landings_end_standing(before, after),
+    )
+    proved require kept_landings
+
+    kept_deletions = tx.keeps_rule(
+      "an acceptance doesn't stand once its run is deleted",
+      deletions_end_standing(before, after),
+    )
+    proved require kept_deletions
+
     kept_deleters = tx.keeps_rule(
       "only a team's owners delete its runs or forget its history",
       removals_are_by_owners(before, after, tx.user_id),
@@ -443,6 +455,25 @@ fn withdrawals_end_standing(before: State, after: State) -> Bool {
     was.accepted.all((name, _) => {
       report.accepted.has(name)
         or (opened(ids, team)?.get(name) is some(change) and not after.standing.has((team, change)))
+    })
+  })
+}
+
+fn landings_end_standing(before: State, after: State) -> Bool {
+  after.runs.all_changes(before.runs, ((team, id), _, run) => {
+    if opened(run, team)?.status() != :approved { return true }
+    row = after.change_ids.get((team, id))
+    ids = opened(row, team) else return true
+    ids.all((_, change) => not after.standing.has((team, change)))
+  })
+}
+
+fn deletions_end_standing(before: State, after: State) -> Bool {
+  after.change_ids.all_changes(before.change_ids, ((team, id), old_row, _) => {
+    ids = opened(old_row, team) else return true
+    ids.all((_, change) => {
+      row = after.standing.get((team, change))
+      opened(row, team)?.run_id != id
     })
   })
 }
