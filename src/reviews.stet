@@ -121,10 +121,13 @@ pub fn accept(
 
   if run.approved_by is none {
     ids = standing.ids_for(edit state, pass.reader, id, run)
-    standing.begin(edit state, team, ids, newly_accepted, StandingAcceptance {
+    acceptance = StandingAcceptance {
       reviewer,
+      term: state.current_term(team, tx.user_id),
       run_id: id,
-    })
+    }
+
+    standing.begin(edit state, team, ids, newly_accepted, acceptance)
   }
 
   state.put_report(team, id, run, report)

@@ -10,6 +10,7 @@ pub fn carried(state: State, reader: Reader, ids: ChangeIds) -> Map<Text, Accept
   var accepted = Map<Text, Acceptance>()
   for name, change in ids {
     found = find(state, reader, change) else continue
+    if found.term != state.current_term(reader.owner, found.term.account_id) { continue }
     accepted[name] = Acceptance { reviewer: found.reviewer, carried_from: found.run_id }
   }
 
@@ -48,6 +49,11 @@ pub fn end_those_made_in(edit state: State, reader: Reader, run_id: Str) {
       state.standing.remove((reader.owner, change))
     }
   }
+}
+
+// Call this in the change that removes them from the team.
+pub fn end_those_made_by(edit state: State, team: Str, account_id: Str) {
+  state.times_removed.put((team, account_id), state.current_term(team, account_id).number + 1)
 }
 
 // Returns the ids of a compared run's changes. If an older release compared it, this saves them

@@ -313,3 +313,37 @@ test "deleting a run ends the acceptances that were made in it, but not where th
     expect scene.next_status() == "needs_review"
   })
 }
+
+fn Scene.remove_and_add_bob(self) {
+  expect @ann.delete("{@team.path}/members/bob").status() == 204
+  expect set_role(@team, "bob", "reviewer").status() == 204
+}
+
+test "removing someone ends their acceptances for good, each time" {
+  with_scene(scene => {
+    for _ in 0..2 {
+      z = scene.push_and_accept()
+      expect scene.next_status() == "passed"
+      scene.remove_and_add_bob()
+      restart()
+      expect scene.status(z) == "passed"
+      expect scene.next_status() == "needs_review"
+    }
+  })
+}
+
+test "changing a role ends nothing, and nor does removing someone else, or from another team" {
+  with_scene(scene => {
+    by_ann = scene.push("a=1 b=2")
+    expect decide(scene.ann, by_ann, "accept", "b").status() == 200
+    _ = scene.push_and_accept()
+    new_scene("api", scene.ann, scene.bob).remove_and_add_bob()
+    expect set_role(scene.team, "bob", "owner").status() == 204
+    expect scene.next_status("a=2 b=2") == "passed"
+
+    scene.remove_and_add_bob()
+    last = scene.push("a=2 b=2")
+    scene.expect_change(last, "changed.0", "a", by: none)
+    scene.expect_change(last, "changed.1", "b", by: "ann", from: by_ann)
+  })
+}

@@ -93,8 +93,12 @@ pub SnapshotIndexes is store.Indexes<(Text, Text, Text), Private<Snapshot>> {
   }
 }
 
-// An acceptance that later reports begin with, and the run that it was made in.
-pub data StandingAcceptance { reviewer: Text, run_id: Text }
+// One person's time in a team, which ends when they're removed. Their first is number 0.
+pub data Term { account_id: Text, number: Int }
+
+// An acceptance that later reports begin with, and the run that it was made in. It only stands
+// during its reviewer's `term`, since they may have made too many to remove in one change.
+pub data StandingAcceptance { reviewer: Text, term: Term, run_id: Text }
 
 // Files of an upload that's under way.
 pub data Batch { files: List<attachments.File>, abandoned_at: Moment }
@@ -106,8 +110,9 @@ pub BatchIndexes is store.Indexes<Text, Batch> {
 }
 
 pub type State {
-  pub teams: store.Table<Text, Team> = store.Table(),          // by name
-  pub seats: store.Table<(Text, Text), Role> = store.Table(),  // by team and account id
+  pub teams: store.Table<Text, Team> = store.Table(),                 // by name
+  pub seats: store.Table<(Text, Text), Role> = store.Table(),         // by team and account id
+  pub times_removed: store.Table<(Text, Text), Int> = store.Table(),  // likewise
   pub main_lines: MainLines = MainLines.new(),
   pub staged: store.Table<Text, Batch, store.InMemory, BatchIndexes> = store.Table(),
 
@@ -134,6 +139,10 @@ pub fn State.has_owner(self, team: Str) -> Bool {
   claim result == any key: (Text, Text) { key.0 == team and @seats.row(key) == :owner }
 
   @seats.all().under(team).values().has(:owner)
+}
+
+pub fn State.current_term(self, team: Str, account_id: Str) -> Term {
+  Term { account_id, number: @times_removed.get((team, account_id)) else 0 }
 }
 
 // Returns the id of one of the runs that still need this one as their baseline.

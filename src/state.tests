@@ -6,8 +6,8 @@ const baseline_at_m1 = Baseline { commit: "m1", run_id: "main", commits_behind: 
 const baseline_for_m2 = Baseline { ..baseline_at_m1, commits_behind: 1 }
 
 // The team web has an approved run "main" that's the baseline at m1, one that it "replaced", a
-// compared run "branch" whose one change isn't accepted, one like it that has "passed" by an
-// acceptance that stands, and a queued run "next".
+// compared run "branch" whose one change isn't accepted, one like it that has "passed", and a
+// queued run "next".
 fn sample_state() -> State {
   var state = State {}
   state.teams.put("web", Team { number: 1 })
@@ -46,7 +46,6 @@ fn sample_state() -> State {
   for name in ["a", "c"] { put_snapshot(edit state, "next", name, "new") }
 
   for id in ["branch", "passed"] { put_ids(edit state, id, true_ids(state, id)) }
-  stand(edit state, "rae", in_run: "passed")
   state
 }
 
@@ -57,14 +56,31 @@ fn a_accepted_by(reviewer: Str, carried_from: Text? = none) -> Map<Text, Accepta
 // The key of the standing acceptance for the change that this run makes to "a".
 fn change_key(state: State, id: Str) -> (Text, Text) { ("web", true_ids(state, id)["a"]) }
 
+// The id of one of the accounts that `broken_by` adds. Each has its own role or team.
+fn account_with(state: State, role: Role) -> Text {
+  seat = state.seats.all().under("web").to_list().first_where(((_, held)) => held == role)
+  (seat else panic("the sample has both roles")).0.1
+}
+
+fn acceptance_by(state: State, reviewer: Str, in_run: Str) -> StandingAcceptance {
+  account_id = account_with(state, if reviewer == "ann" { :owner } else { :reviewer })
+  StandingAcceptance { reviewer, term: Term { account_id, number: 0 }, run_id: in_run }
+}
+
 fn stand(edit state: State, reviewer: Str, in_run: Str) {
-  acceptance = StandingAcceptance { reviewer, run_id: in_run }
+  acceptance = acceptance_by(state, reviewer, in_run)
   state.standing.put(change_key(state, in_run), Private("web", acceptance))
 }
 
 // Returns the first rule that `user` would break by making this edit to the sample. Ann owns the
-// team web, Rae reviews for it, and Bo owns another. A `user` of "" is a job.
+// team web, Rae reviews for it, and Bo owns another. Rae's acceptance in "passed" stands. A `user`
+// of "" is a job.
 fn broken_by(user: Str, make_edit: fn(edit State)) -> Text? {
+  broken_after(_ => {}, user, make_edit)
+}
+
+// The same, for a sample that `prepare` has edited first.
+fn broken_after(prepare: fn(edit State), user: Str, make_edit: fn(edit State)) -> Text? {
   var before = sample_state()
   var tx = saved_state.fake_tx(user, Moment.epoch(), if user == "root" { admin_role } else { 0 })
   for (name, team, role) in [
@@ -79,6 +95,9 @@ fn broken_by(user: Str, make_edit: fn(edit State)) -> Text? {
     before.seats.put((team, account.id), role)
     if name == user { saved_state.act_as(edit tx, account.id) }
   }
+
+  stand(edit before, "rae", in_run: "passed")
+  prepare(edit before)
 
   var after = copy before
   make_edit(edit after)
@@ -389,7 +408,7 @@ test "an acceptance only begins to stand as its person accepts that change in an
     edit_report(edit state, "main", report => report.accepted["b"] = Acceptance { reviewer: "ann" })
     ids = true_ids(state, "main")
     put_ids(edit state, "main", ids)
-    acceptance = StandingAcceptance { reviewer: "ann", run_id: "main" }
+    acceptance = acceptance_by(state, "ann", in_run: "main")
     state.standing.put(("web", ids["b"]), Private("web", acceptance))
   })
 }
@@ -410,6 +429,34 @@ test "no acceptance stands for a change that's just landed" {
 
 test "an acceptance doesn't stand once its run is deleted" {
   expect breaks("once its run is deleted", "ann", state => delete_run(edit state, "passed"))
+}
+
+fn count_removal_of_rae(edit state: State, times: Int) {
+  state.times_removed.put(("web", account_with(state, :reviewer)), times)
+}
+
+test "an acceptance from someone's earlier term isn't carried" {
+  broken = broken_after(state => count_removal_of_rae(edit state, 1), "", state => {
+    add_report(edit state, "one", a_accepted_by("rae", carried_from: "passed"))
+  })
+
+  expect broken is some(rule) and rule.contains("a new report begins")
+}
+
+test "someone's term ends for good just when they're removed" {
+  rule = "term ends"
+  times: Int? = each(none, some(0), some(1))
+  expect (times != 1) == breaks(rule, "ann", state => {
+    if times is some(count) { count_removal_of_rae(edit state, count) }
+    state.seats.remove(("web", account_with(state, :reviewer)))
+  })
+
+  expect breaks(rule, "ann", state => count_removal_of_rae(edit state, 1))
+  forgotten = broken_after(state => count_removal_of_rae(edit state, 1), "ann", state => {
+    state.times_removed.clear()
+  })
+
+  expect forgotten is some(broken) and broken.contains(rule)
 }
 
 test "only a team's people approve, under their own names" {

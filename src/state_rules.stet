@@ -12,6 +12,7 @@ pub State is saved_state.Stored {
     State {
       teams,
       seats,
+      times_removed,
       main_lines: _,
       staged: _,
       runs,
@@ -118,7 +119,7 @@ pub State is saved_state.Stored {
 
     tx.guard_rule(
       "an acceptance only begins to stand as its person accepts that change in an unapproved run",
-      standing_begins_by_accepting(before, after),
+      standing_begins_by_accepting(before, after, tx.user_id),
     )
 
     kept_withdrawals = tx.keeps_rule(
@@ -149,6 +150,16 @@ pub State is saved_state.Stored {
       seats.all_changes(before.seats, ((team, _), was, _) => was != :owner or after.has_owner(team))
     kept_owners = tx.keeps_rule("a team never loses its last owner", has_owners)
     proved require kept_owners
+
+    terms_end = times_removed.all_changes(before.times_removed, (key, was, now) => {
+      now == (was else 0) + 1 and not seats.has(key)
+    })
+      and seats.all_changes(before.seats, (key, _, role) => {
+        role is not none or times_removed.get(key) == (before.times_removed.get(key) else 0) + 1
+      })
+
+    kept_terms = tx.keeps_rule("someone's term ends for good just when they're removed", terms_end)
+    proved require kept_terms
 
     // A proof doesn't know an admin's role or a team's keys, so these three are only checked.
     set_by_owner = seats.all_changes(before.seats, ((team, _), _, _) => {
@@ -420,22 +431,28 @@ fn new_reports_only_carry(before: State, after: State) -> Bool {
     report.accepted.all((name, acceptance) => {
       row = before.standing.get((team, opened(ids, team)?.get(name) else return false))
       stood = opened(row, team) else return false
-      acceptance == Acceptance { reviewer: stood.reviewer, carried_from: stood.run_id }
+      stood.term.number == (before.times_removed.get((team, stood.term.account_id)) else 0)
+        and acceptance == Acceptance { reviewer: stood.reviewer, carried_from: stood.run_id }
     })
   })
 }
 
 // `reviews_are_by_people` says whose these acceptances have to be.
-fn standing_begins_by_accepting(before: State, after: State) -> Bool {
+fn standing_begins_by_accepting(before: State, after: State, user_id: Str) -> Bool {
   var made = Map<(Text, Text), StandingAcceptance>()
   _ = after.reports.all_changes(before.reports, ((team, id), old_row, new_row) => {
     was = opened(old_row, team) else return true
     report = opened(new_row, team) else return true
     (run, ids) = (after.runs.get((team, id)), after.change_ids.get((team, id)))
     if opened(run, team)?.approved_by is not none { return true }
+    term = before.current_term(team, user_id)
     for name, acceptance in report.accepted {
       if not was.accepted.has(name) and opened(ids, team)?.get(name) is some(change) {
-        made[(team, change)] = StandingAcceptance { reviewer: acceptance.reviewer, run_id: id }
+        made[(team, change)] = StandingAcceptance {
+          reviewer: acceptance.reviewer,
+          term,
+          run_id: id,
+        }
       }
     }
 
