@@ -20,6 +20,7 @@ fn set_up_customer(name: Str) -> Customer {
   expect reviewer.get(page).status() == 200
   expect reviewer.post("{branch}/accept", "\{\"names\":[\"{name}.txt\"]\}").status() == 200
   expect reviewer.post("{branch}/withdraw", "\{\"names\":[\"{name}.txt\"]\}").status() == 200
+  expect reviewer.post("{page}/withdraw", "name={name}.txt", :form).status() == 303
   expect reviewer.post("{page}/accept", "name={name}.txt", :form).status() == 303
   Customer {
     people: [team.owner, reviewer, team.ci],

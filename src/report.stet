@@ -33,10 +33,16 @@ pub table Category | title: Str {
   removed          | "Removed"
 }
 
-// The category of the name at this position in `changes`.
-pub fn Report.category_at(self, position: Size) -> Category {
-  if position < @diff.changed.size { return :changed }
-  if position < @diff.changed.size + @diff.added.size { :added } else { :removed }
+// The changes in the order that a reviewer sees them, which has the carried ones last.
+pub fn Report.in_review_order(self) -> List<(Category, Text)> {
+  changes = @diff.changed.map(name => (Category.changed, name))
+    + @diff.added.map(name => (Category.added, name))
+    + @diff.removed.map(name => (Category.removed, name))
+  changes.sorted_by(((_, name)) => @accepted.get(name)?.carried_from is not none)
+}
+
+pub fn Report.carried_count(self) -> Int {
+  @accepted.count((_, acceptance) => acceptance.carried_from is not none)
 }
 
 spec fn Report.is_change(self, name: Text) -> Bool {

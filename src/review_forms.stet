@@ -14,6 +14,8 @@ pub fn add_routes(edit router: http.Router<Text>) {
   router.with(members.slow, group => group.write("POST /review/:team/:id/login", log_in))
   router.write("POST /review/:team/:id/accept", accept)
   router.write("POST /review/:team/:id/accept-all", accept_all)
+  router.write("POST /review/:team/:id/withdraw", withdraw)
+  router.write("POST /review/:team/:id/withdraw-all", withdraw_all)
   router.write("POST /review/:team/:id/approve", approve)
 }
 
@@ -64,14 +66,14 @@ fn log_in(
 }
 
 // `from` is the page to go back to.
-data AcceptForm is http.Form { name: Text, from: Size = 0 }
+data ChangeForm is http.Form { name: Text, from: Size = 0 }
 
 fn accept(
   caller: SignedIn<Text>,
   request: Request,
   team: TeamName,
   id: Str,
-  form: AcceptForm,
+  form: ChangeForm,
 ) -> Response {
   database.write(request, caller, (state, tx) => {
     _ = reviews.accept(edit state, tx, caller, team, id, :named([form.name]))
@@ -82,6 +84,26 @@ fn accept(
 fn accept_all(caller: SignedIn<Text>, request: Request, team: TeamName, id: Str) -> Response {
   database.write(request, caller, (state, tx) => {
     _ = reviews.accept(edit state, tx, caller, team, id, :all)
+    http.redirect(review_page.path(team, id))
+  })
+}
+
+fn withdraw(
+  caller: SignedIn<Text>,
+  request: Request,
+  team: TeamName,
+  id: Str,
+  form: ChangeForm,
+) -> Response {
+  database.write(request, caller, (state, tx) => {
+    _ = reviews.withdraw(edit state, tx, caller, team, id, :named([form.name]))
+    http.redirect(review_page.path(team, id, form.from))
+  })
+}
+
+fn withdraw_all(caller: SignedIn<Text>, request: Request, team: TeamName, id: Str) -> Response {
+  database.write(request, caller, (state, tx) => {
+    _ = reviews.withdraw(edit state, tx, caller, team, id, :all)
     http.redirect(review_page.path(team, id))
   })
 }

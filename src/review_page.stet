@@ -6,7 +6,7 @@ import server/http { Request, Response, SignedIn }
 import server/page
 import server/verbs { Verbs }
 import ./access { Pass }
-import ./report { Category, Counts, Report }
+import ./report { Acceptance, Category, Counts, Report }
 import ./reports
 import ./runs
 import ./state { Run, State, TeamName, database }
@@ -65,22 +65,21 @@ fn baseline_html(run: Run) -> Html {
 }
 
 fn report_html(state: State, pass: Pass, id: Str, run: Run, report: Report, from: Size) -> Html {
-  changes = report.changes()
+  changes = report.in_review_order()
   if from > changes.size { fail error.not_found() }
   shown = changes[from..].first_items(changes_per_page)
 
   var sections = List<Html>()
-  for at, name in shown {
-    category = report.category_at(from + at)
+  for (category, name) in shown {
     before: Html? = if category is :added { none } else { before_html(state, pass, run, name) }
     after = version_html(state, pass, id, name, "This run")
     decision: Html = match report.accepted.get(name) {
-      some(acceptance) => "<p>Accepted by {acceptance.reviewer}</p>"
-      none => """
-        <form method="post" action="/review/{pass.team()}/{id}/accept">
-        <input type="hidden" name="name" value="{name}"><input type="hidden" name="from" value="{from}">
-        <button>Accept</button></form>
-        """
+      some(acceptance) if run.approved_by is not none => acceptance_html(state, pass, acceptance)
+      some(acceptance) => {
+        withdraw = change_button("/review/{pass.team()}/{id}/withdraw", "Withdraw", name, from)
+        "{acceptance_html(state, pass, acceptance)}{withdraw}"
+      }
+      none => change_button("/review/{pass.team()}/{id}/accept", "Accept", name, from)
     }
 
     sections.push(change_html(category, name, before, after, decision))
@@ -96,28 +95,61 @@ fn report_html(state: State, pass: Pass, id: Str, run: Run, report: Report, from
   }
 
   counts = report.counts()
-  "{counts_html(counts)}{status_html(pass.team(), id, run, counts.unaccepted)}{sections}{more}"
+  status = status_html(pass.team(), id, run, counts)
+  "{counts_html(counts)}{carried_html(report.carried_count())}{status}{sections}{more}"
 }
 
-fn status_html(team: Str, id: Str, run: Run, unaccepted: Size) -> Html {
+fn acceptance_html(state: State, pass: Pass, acceptance: Acceptance) -> Html {
+  source_id = acceptance.carried_from else return "<p>Accepted by {acceptance.reviewer}</p>"
+  source: Html = if state.runs.has((pass.team(), source_id)) {
+    """
+      <a href="/review/{pass.team()}/{source_id}">another run</a>
+      """
+  } else {
+    "a run that's been deleted"
+  }
+
+  "<p>Accepted by {acceptance.reviewer}, and carried from {source}</p>"
+}
+
+fn carried_html(count: Int) -> Html {
+  if count == 0 { return "" }
+  "<p>{count} {if count == 1 { "was" } else { "were" }} carried over from other runs, and listed last.</p>"
+}
+
+fn status_html(team: Str, id: Str, run: Run, counts: Counts) -> Html {
   if run.approved_by is some(reviewer) {
     return "<p>{reviewer} approved this run as a baseline.</p>"
   }
 
-  review: Html = if unaccepted == 0 {
+  review: Html = if counts.unaccepted == 0 {
     "<p>Nothing is left to review.</p>"
   } else {
-    button("/review/{team}/{id}/accept-all", "Accept all {unaccepted} that are left")
+    button("/review/{team}/{id}/accept-all", "Accept all {counts.unaccepted} that are left")
   }
 
-  if not run.is_main_line() { return review }
+  withdraw: Html = if counts.changed + counts.added + counts.removed == 0 {
+    ""
+  } else {
+    button("/review/{team}/{id}/withdraw-all", "Withdraw all")
+  }
+
+  if not run.is_main_line() { return "{review}{withdraw}" }
   approve = button("/review/{team}/{id}/approve", "Approve as the baseline at this commit")
-  "{review}{approve}"
+  "{review}{withdraw}{approve}"
 }
 
 fn button(action: Href, label: Str) -> Html {
   """
     <form method="post" action="{action}"><p><button>{label}</button></p></form>
+    """
+}
+
+fn change_button(action: Href, label: Str, name: Str, from: Size) -> Html {
+  """
+    <form method="post" action="{action}">
+    <input type="hidden" name="name" value="{name}"><input type="hidden" name="from" value="{from}">
+    <button>{label}</button></form>
     """
 }
 

@@ -1,5 +1,7 @@
 import server/scenarios
-import ./scenes { add_baseline, new_team, report_of, send_history, upload, with_server }
+import ./scenes {
+  add_baseline, headings_in, new_team, report_of, send_history, upload, with_server,
+}
 
 with scenarios
 
@@ -50,5 +52,48 @@ test "each change has its own category, wherever the page begins" {
       html = web.owner.get("{first_page}?from={from}").body
       for at, heading in headings { expect html.contains(heading) == (at >= from) }
     }
+  })
+}
+
+test "carried changes come after all the others, across the pages" {
+  with_server(() => {
+    web = new_team("web")
+    _ = send_history(web, "m1")
+    _ = add_baseline(web, "m1", [("a", "1"), ("b", "1"), ("y", "1"), ("z", "1")])
+    earlier = upload(web, "b1", "m1", [("a", "2"), ("b", "1"), ("c", "1"), ("z", "1")])
+    _ = report_of(web, earlier)
+    expect web.owner.post("{earlier}/accept-all", "").status() == 200
+
+    new_files: List<(Text, Text)> = List.filled_by(99, number => ("n{number.zero_pad(2)}", ""))
+    run = upload(web, "b2", "m1", new_files + [("a", "2"), ("b", "2"), ("c", "1")])
+    link = report_of(web, run).text_at("run.review_path")
+
+    // One that's accepted in this run keeps its place.
+    expect web.owner.post("{run}/accept", `{"names":["b"]}`).status() == 200
+    (first, second) = (web.owner.get(link).body, web.owner.get("{link}?from=100").body)
+    expect headings_in(first) == ["Changed: b"] + new_files.map(((name, _)) => "Added: {name}")
+    expect headings_in(second) == ["Removed: z", "Changed: a", "Added: c", "Removed: y"]
+    for html in [first, second] { expect html.contains("3 were carried") }
+  })
+}
+
+test "a carried change names its reviewer, and links to their run until that's deleted" {
+  with_server(() => {
+    web = new_team("web")
+    _ = send_history(web, "m1")
+    earlier = upload(web, "b1", "m1", [("a", "1")])
+    earlier_link = report_of(web, earlier).text_at("run.review_path")
+    expect web.owner.post("{earlier}/accept-all", "").status() == 200
+    expect not web.owner.get(earlier_link).body.contains("carried")
+
+    link = report_of(web, upload(web, "b2", "m1", [("a", "1")])).text_at("run.review_path")
+    html = web.owner.get(link).body
+    expect html.contains("1 was carried")
+    expect html.contains("Accepted by web-owner, and carried from <a href=\"{earlier_link}\">")
+
+    expect web.owner.delete(earlier).status() == 204
+    later = web.owner.get(link).body
+    expect later.contains("Accepted by web-owner, and carried from a run that's been deleted")
+    expect not later.contains(earlier_link)
   })
 }

@@ -79,3 +79,8 @@ pub fn report_of(team: TestTeam, run: Str) -> Reply {
   expect becomes_true(1m, () => team.ci.get(run).json_at("report") != "null")
   team.ci.get(run)
 }
+
+// The heading of each change on a review page, in order.
+pub fn headings_in(html: Str) -> List<Text> {
+  html.split_text("<h3>").list()[1..].map(rest => rest.cut('<').0)
+}

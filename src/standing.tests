@@ -3,8 +3,8 @@ import json
 import tasks
 import server/scenarios { Reply, TestClient, kill, set_disk_fault, start }
 import ./scenes {
-  TestTeam, log_in, report_of, send_history, send_run, set_role, set_up_team, sign_up, upload,
-  with_server,
+  TestTeam, headings_in, log_in, report_of, send_history, send_run, set_role, set_up_team, sign_up,
+  upload, with_server,
 }
 
 with scenarios
@@ -109,6 +109,10 @@ test "changed, added and removed names all carry, and a new change doesn't" {
     scene.expect_change(z, "changed.0", "a", by: "bob", from: x)
     scene.expect_change(z, "added.0", "c", by: none)
     scene.expect_change(z, "removed.0", "b", by: "bob", from: x)
+
+    html = scene.ann.get(scene.ann.get(z).text_at("run.review_path")).body
+    expect headings_in(html) == ["Added: c", "Changed: a", "Removed: b"]
+    expect html.contains("2 were carried")
 
     totals = scene.ann.get("/teams/web")
     expect totals.int_at("runs.passed") == 2 and totals.int_at("runs.needs_review") == 1
