@@ -96,5 +96,5 @@ fn save(edit state: State, edit tx: Tx, job: Comparison, found: Findings) {
   if run.approved_by is not none { standing.end_landed(edit state, job.team, found.change_ids) }
 
   state.put_report(job.team, job.run_id, run, Report { diff: found.diff, accepted })
-  state.change_ids.insert((job.team, job.run_id), Private(job.team, found.change_ids))
+  state.change_ids.insert((job.team, job.run_id), Private(job.team, Frozen.of(found.change_ids)))
 }

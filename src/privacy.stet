@@ -6,7 +6,7 @@ import server/http { SignedIn }
 import server/members { Members }
 import server/private_rows { Private }
 import ./access
-import ./report { Report }
+import ./report { SavedReport }
 import ./reports { RunReport }
 import ./runs
 import ./state { Run, Snapshot, State }
@@ -31,7 +31,7 @@ fn outcome_of(state: State, accounts: Members, caller: SignedIn<Text>, get: Get)
 // Any one of a team's private rows, which is removed if it's none.
 pub type Secret =
   | run(Text, Private<Run>?)
-  | report(Text, Private<Report>?)
+  | report(Text, Private<SavedReport>?)
   | snapshot(Text, Text, Private<Snapshot>?)
 
 // `fails nothing` makes sure that refusals are compared too.

@@ -9,9 +9,17 @@ pub data Acceptance { reviewer: Text, carried_from: Text? = none }
 // `accepted` has each change that's accepted, by name.
 pub data Report { diff: Diff, accepted: Map<Text, Acceptance> = Map() }
 
-pub Report is store.Row {
+// Each rule on saved data gets its own copy of a row, and a report can take 20 MB. Copies of this
+// share one report.
+pub data SavedReport { report: Frozen<Report> }
+
+pub fn SavedReport.new(take report: Report) -> SavedReport {
+  SavedReport { report: Frozen.of(report) }
+}
+
+pub SavedReport is store.Row {
   version = 2
-  fn upgrade(take old: ReportV1) -> Report { upgraded(old) }
+  fn upgrade(take old: ReportV1) -> SavedReport { SavedReport(upgraded(old)) }
 }
 
 // A report from before acceptances were carried over.

@@ -13,7 +13,7 @@ pub fn add_routes(edit router: http.Router<Text>) {
 
 // Returns none while the run is waiting to be compared.
 pub fn find(state: State, pass: Pass, id: Str) -> Report? {
-  pass.open(try state.reports.get((pass.team(), id)))
+  pass.open(try state.reports.get((pass.team(), id))).report.value
 }
 
 // `before` and `after` are where to download the baseline's version and the run's. `before` is also

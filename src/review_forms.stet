@@ -12,11 +12,13 @@ import ./state { TeamName, database }
 
 pub fn add_routes(edit router: http.Router<Text>) {
   router.with(members.slow, group => group.write("POST /review/:team/:id/login", log_in))
-  router.write("POST /review/:team/:id/accept", accept)
-  router.write("POST /review/:team/:id/accept-all", accept_all)
-  router.write("POST /review/:team/:id/withdraw", withdraw)
-  router.write("POST /review/:team/:id/withdraw-all", withdraw_all)
-  router.write("POST /review/:team/:id/approve", approve)
+  router.with(reviews.options, group => {
+    group.write("POST /review/:team/:id/accept", accept)
+    group.write("POST /review/:team/:id/accept-all", accept_all)
+    group.write("POST /review/:team/:id/withdraw", withdraw)
+    group.write("POST /review/:team/:id/withdraw-all", withdraw_all)
+    group.write("POST /review/:team/:id/approve", approve)
+  })
 }
 
 // Makes the response for every failure, which is a page under /review and JSON elsewhere.

@@ -12,12 +12,17 @@ import ./runs { RunView }
 import ./standing
 import ./state { StandingAcceptance, State, TeamName, database }
 
+// The longest report has 20,000 changes, which come close to the usual limit for one request.
+pub const options = http.Options { cpu: 5s }
+
 pub fn add_routes(edit router: http.Router<Text>) {
-  router.write("POST /teams/:team/runs/:id/approve", approve_route)
-  router.write("POST /teams/:team/runs/:id/accept", accept_some)
-  router.write("POST /teams/:team/runs/:id/accept-all", accept_all)
-  router.write("POST /teams/:team/runs/:id/withdraw", withdraw_some)
-  router.write("POST /teams/:team/runs/:id/withdraw-all", withdraw_all)
+  router.with(options, group => {
+    group.write("POST /teams/:team/runs/:id/approve", approve_route)
+    group.write("POST /teams/:team/runs/:id/accept", accept_some)
+    group.write("POST /teams/:team/runs/:id/accept-all", accept_all)
+    group.write("POST /teams/:team/runs/:id/withdraw", withdraw_some)
+    group.write("POST /teams/:team/runs/:id/withdraw-all", withdraw_all)
+  })
 }
 
 fn approve_route(caller: SignedIn<Text>, request: Request, team: TeamName, id: Str) -> Response {

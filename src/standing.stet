@@ -58,12 +58,14 @@ pub fn end_those_made_by(edit state: State, team: Str, account_id: Str) {
 
 // Returns the ids of a compared run's changes. If an older release compared it, this saves them
 // too.
-pub fn ids_for(edit state: State, reader: Reader, id: Str, run: Run) -> ChangeIds {
+pub fn ids_for(edit state: State, reader: Reader, id: Str, run: Run) -> Frozen<ChangeIds> {
   team = reader.owner
   if state.change_ids.get((team, id)) is some(stored) { return opened(stored, reader) }
 
   report = state.reports.get((team, id)) else panic("the run has been compared")
-  ids = stored_diff.change_ids(state, reader, id, run.baseline, opened(report, reader).diff)
+  ids = Frozen.of(
+    stored_diff.change_ids(state, reader, id, run.baseline, opened(report, reader).report.diff)
+  )
   state.change_ids.insert((team, id), Private(team, ids))
   ids
 }

@@ -9,7 +9,7 @@ import server/saved_state { Tx }
 import server/store
 import ./change_id { ChangeIds }
 import ./main_line { Baseline, CommitId, MainLines }
-import ./report { Acceptance, Counts, Report }
+import ./report { Acceptance, Counts, Report, SavedReport }
 import ./stored_diff
 import ./upload_form { Format }
 
@@ -118,11 +118,12 @@ pub type State {
 
   // By team and run id.
   pub runs: store.Table<(Text, Text), Private<Run>, store.OnDisk, RunIndexes> = store.Table(),
-  pub reports: store.Table<(Text, Text), Private<Report>, store.OnDisk> = store.Table(),
+  pub reports: store.Table<(Text, Text), Private<SavedReport>, store.OnDisk> = store.Table(),
 
   // Likewise. These are apart from the reports, which are written again at each acceptance. A
   // report that an older release saved may have none.
-  pub change_ids: store.Table<(Text, Text), Private<ChangeIds>, store.OnDisk> = store.Table(),
+  pub change_ids: store.Table<(Text, Text), Private<Frozen<ChangeIds>>, store.OnDisk> =
+    store.Table(),
 
   // By team and change id.
   pub standing: store.Table<(Text, Text), Private<StandingAcceptance>, store.OnDisk> =
@@ -162,7 +163,7 @@ pub fn State.put_report(edit self, team: Str, id: Str, take run: Run, take repor
 
   counts = report.counts()
   @runs.put((team, id), Private(team, Run { ..run, counts }))
-  @reports.put((team, id), Private(team, report))
+  @reports.put((team, id), Private(team, SavedReport(report)))
 }
 
 pub const database = saved_state.Database<State>.new()

@@ -144,7 +144,7 @@ fn put_snapshot(edit state: State, run_id: Str, name: Str, contents: Str) {
 
 fn stored_report(state: State, id: Str) -> Report {
   row = state.reports.get(("web", id))
-  opened(row, "web") else panic("the test names a report that's there")
+  report_in(row, "web") else panic("the test names a report that's there")
 }
 
 fn true_ids(state: State, id: Str) -> ChangeIds {
@@ -153,7 +153,7 @@ fn true_ids(state: State, id: Str) -> ChangeIds {
 }
 
 fn put_ids(edit state: State, id: Str, ids: ChangeIds) {
-  state.change_ids.put(("web", id), Private("web", ids))
+  state.change_ids.put(("web", id), Private("web", Frozen.of(ids)))
 }
 
 fn make_baseline(edit state: State, id: Str, at: Str) {
@@ -177,11 +177,11 @@ test "a row is stored under its own team" {
   })
 
   expect breaks(rule, "ann", state => {
-    state.reports.put(("web", "branch"), Private("app", Report { diff: Diff {} }))
+    state.reports.put(("web", "branch"), Private("app", SavedReport(Report { diff: Diff {} })))
   })
 
   expect breaks(rule, "ann", state => {
-    state.change_ids.put(("web", "main"), Private("app", ChangeIds()))
+    state.change_ids.put(("web", "main"), Private("app", Frozen.of(ChangeIds())))
   })
 
   snapshot = Private("app", Snapshot { file: attachments.fake_file(), format: :text })
@@ -249,7 +249,7 @@ test "a report only goes with its run" {
   rule = "only goes with its run"
   expect breaks(rule, "ann", state => state.reports.remove(("web", "branch")))
   expect breaks(rule, "", state => {
-    state.reports.put(("web", "no such run"), Private("web", Report { diff: Diff {} }))
+    state.reports.put(("web", "no such run"), Private("web", SavedReport(Report { diff: Diff {} })))
   })
 
   expect breaks(rule, "ann", state => {
@@ -309,7 +309,7 @@ test "a run has its report's counts" {
   expect breaks(rule, "ann", state => edit_run(edit state, id, run => run.counts = counts))
   expect breaks(rule, "ann", state => edit_run(edit state, "branch", run => run.counts = none))
   expect breaks(rule, "", state => {
-    state.reports.put(("web", "next"), Private("web", Report { diff: diff_of_next }))
+    state.reports.put(("web", "next"), Private("web", SavedReport(Report { diff: diff_of_next })))
   })
 }
 

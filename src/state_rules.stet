@@ -245,7 +245,7 @@ spec fn State.passes_only_accepted_runs(self) -> Bool {
   opaque
   every key: (Text, Text) {
     if opened(@runs.row(key), key.0) is some(run) and run.status() is :passed {
-      opened(@reports.row(key), key.0) is some(report) and report.is_all_accepted()
+      report_in(@reports.row(key), key.0) is some(report) and report.is_all_accepted()
     }
   }
 }
@@ -256,6 +256,10 @@ fn is_owned_by<T>(row: Private<T>?, team: Str) -> Bool {
 
 // main.stet's claim keeps routes from calling this.
 fn opened<T>(row: Private<T>?, team: Str) -> read T? { row?.read(private_rows.read_as(team)) }
+
+fn report_in(row: Private<SavedReport>?, team: Str) -> read Report? {
+  opened(row, team)?.report.value
+}
 
 fn is_approved_at(row: Private<Run>?, team: Str, commit: Str) -> Bool {
   run = opened(row, team) else return false
@@ -327,8 +331,8 @@ fn snapshots_follow_runs(before: State, after: State) -> Bool {
 
 fn reports_are_fixed(before: State, after: State) -> Bool {
   after.reports.all_changes(before.reports, ((team, _), old_row, new_row) => {
-    was = opened(old_row, team) else return true
-    report = opened(new_row, team) else return true
+    was = report_in(old_row, team) else return true
+    report = report_in(new_row, team) else return true
     report.diff == was.diff
   })
 }
@@ -345,7 +349,7 @@ fn reports_go_with_runs(before: State, after: State) -> Bool {
 fn new_reports_are_true(before: State, after: State) -> Bool {
   after.reports.all_changes(before.reports, ((team, id), old_row, new_row) => {
     if old_row is not none { return true }
-    report = opened(new_row, team) else return true
+    report = report_in(new_row, team) else return true
     row = after.runs.get((team, id))
     run = opened(row, team) else return false
     report.diff == stored_diff.compare(after, private_rows.read_as(team), id, run.baseline)
@@ -366,8 +370,9 @@ fn new_change_ids_are_true(before: State, after: State) -> Bool {
     ids = opened(new_row, team) else return true
     (run_row, report_row) = (after.runs.get((team, id)), after.reports.get((team, id)))
     run = opened(run_row, team) else return false
-    report = opened(report_row, team) else return false
-    ids == stored_diff.change_ids(after, private_rows.read_as(team), id, run.baseline, report.diff)
+    report = report_in(report_row, team) else return false
+    ids.value
+      == stored_diff.change_ids(after, private_rows.read_as(team), id, run.baseline, report.diff)
   })
 }
 
@@ -375,20 +380,20 @@ fn new_change_ids_are_true(before: State, after: State) -> Bool {
 fn counts_match(before: State, after: State) -> Bool {
   after.reports.all_changes(before.reports, ((team, id), _, report) => {
     run = after.runs.get((team, id))
-    opened(run, team)?.counts == opened(report, team)?.counts()
+    opened(run, team)?.counts == report_in(report, team)?.counts()
   })
     and after.runs.all_changes(before.runs, ((team, id), old_row, new_row) => {
       run = opened(new_row, team) else return true
       if run.counts == opened(old_row, team)?.counts { return true }
       report = after.reports.get((team, id))
-      run.counts == opened(report, team)?.counts()
+      run.counts == report_in(report, team)?.counts()
     })
 }
 
 fn acceptances_stay(before: State, after: State) -> Bool {
   after.reports.all_changes(before.reports, ((team, id), old_row, new_row) => {
-    was = opened(old_row, team) else return true
-    report = opened(new_row, team) else return true
+    was = report_in(old_row, team) else return true
+    report = report_in(new_row, team) else return true
     run = after.runs.get((team, id))
     is_approved = opened(run, team)?.approved_by is not none
     was.accepted.all((name, acceptance) => match report.accepted.get(name) {
@@ -401,8 +406,8 @@ fn acceptances_stay(before: State, after: State) -> Bool {
 // `user_name` is none for a key or a job, since only people have accounts.
 fn reviews_are_by_people(before: State, after: State, user_id: Str, user_name: Text?) -> Bool {
   accepts = after.reports.all_changes(before.reports, ((team, _), old_row, new_row) => {
-    report = opened(new_row, team) else return true
-    was = opened(old_row, team) else return true  // `new_reports_only_carry` has that case.
+    report = report_in(new_row, team) else return true
+    was = report_in(old_row, team) else return true  // `new_reports_only_carry` has that case.
     before.seats.has((team, user_id)) and report.accepted.all((name, acceptance) => {
       was.accepted.has(name)
         or (user_name == acceptance.reviewer and acceptance.carried_from is none)
@@ -426,7 +431,7 @@ fn reviews_are_by_people(before: State, after: State, user_id: Str, user_name: T
 fn new_reports_only_carry(before: State, after: State) -> Bool {
   after.reports.all_changes(before.reports, ((team, id), old_row, new_row) => {
     if old_row is not none { return true }
-    report = opened(new_row, team) else return true
+    report = report_in(new_row, team) else return true
     ids = after.change_ids.get((team, id))
     report.accepted.all((name, acceptance) => {
       row = before.standing.get((team, opened(ids, team)?.get(name) else return false))
@@ -441,8 +446,8 @@ fn new_reports_only_carry(before: State, after: State) -> Bool {
 fn standing_begins_by_accepting(before: State, after: State, user_id: Str) -> Bool {
   var made = Map<(Text, Text), StandingAcceptance>()
   _ = after.reports.all_changes(before.reports, ((team, id), old_row, new_row) => {
-    was = opened(old_row, team) else return true
-    report = opened(new_row, team) else return true
+    was = report_in(old_row, team) else return true
+    report = report_in(new_row, team) else return true
     (run, ids) = (after.runs.get((team, id)), after.change_ids.get((team, id)))
     if opened(run, team)?.approved_by is not none { return true }
     term = before.current_term(team, user_id)
@@ -466,8 +471,8 @@ fn standing_begins_by_accepting(before: State, after: State, user_id: Str) -> Bo
 
 fn withdrawals_end_standing(before: State, after: State) -> Bool {
   after.reports.all_changes(before.reports, ((team, id), old_row, new_row) => {
-    was = opened(old_row, team) else return true
-    report = opened(new_row, team) else return true
+    was = report_in(old_row, team) else return true
+    report = report_in(new_row, team) else return true
     ids = after.change_ids.get((team, id))
     was.accepted.all((name, _) => {
       report.accepted.has(name)

@@ -2,18 +2,10 @@
 """Sends the largest input that the limits allow through each route of the built server."""
 import os
 import sys
-import time
 
 sys.dont_write_bytecode = True
 sys.path.insert(0, os.path.join(os.path.dirname(os.path.abspath(__file__)), "support"))
-from service import FORM_TYPE, Client, Server, Team
-
-
-def timed(step, function):
-    began = time.monotonic()
-    result = function()
-    print(f"{step}: {time.monotonic() - began:.2f} s")
-    return result
+from service import FORM_TYPE, Client, Server, Team, timed
 
 
 def commit(number):

@@ -9,6 +9,13 @@ BOUNDARY = "2f1c9a7be04d4c58a6d3"
 FORM_TYPE = f"multipart/form-data; boundary={BOUNDARY}"
 
 
+def timed(step, function):
+    began = time.monotonic()
+    result = function()
+    print(f"{step}: {time.monotonic() - began:.2f} s")
+    return result
+
+
 def form(commit, merge_base, files):
     parts = [('name="commit"', commit.encode()), ('name="merge_base"', merge_base.encode())]
     parts += [(f'name="{name}"; filename="f"', contents) for name, contents in files.items()]
