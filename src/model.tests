@@ -2,8 +2,10 @@
 // compares the bytes themselves, so it covers what the proofs leave out: reading an upload, hashes,
 // shared files and replies.
 import json { Json }
-import server/scenarios { becomes_true, kill, start }
-import ./scenes { TestTeam, new_team, report_of, send_history, send_run, with_server }
+import server/scenarios { TestClient, becomes_true, kill, start }
+import ./scenes {
+  TestTeam, add_member, new_team, report_of, send_history, send_run, set_role, with_server,
+}
 
 // There are few of each, so that runs and teams often share them. Ids don't sort as positions do.
 const commit_ids: List<Text> = ["m9", "m10", "m1"]
@@ -130,14 +132,14 @@ fn Model.wait_for_reports(self) {
   expect becomes_true(1m, () => @team.ci.get(@team.path).int_at("runs.queued") == 0)
 }
 
-fn Model.accept(edit self, at: Int, name_at: Position) {
+fn Model.accept(edit self, person: TestClient, at: Int, name_at: Position) {
   run = @runs[at]
   @wait_for_reports()
-  reply = @team.owner.post("{run.path}/accept", naming(name_at))
+  reply = person.post("{run.path}/accept", naming(name_at))
   expect reply.status() == if run.is_change(name_at) { 200 } else { 400 }
   if not run.is_change(name_at) or run.accepted.has(names[name_at]) { return }
 
-  accepted = Accepted { by: @team.owner.name, in_run: run.path }
+  accepted = Accepted { by: person.name, in_run: run.path }
   @runs[at].accepted[names[name_at]] = accepted
   if not run.is_approved { @standing[run.change(name_at)] = accepted }
 }
@@ -176,6 +178,13 @@ fn Model.delete(edit self, at: Int) {
   _ = @runs.remove(at)
 }
 
+fn Model.remove_and_add(edit self, name: Str) {
+  @wait_for_reports()
+  expect @team.owner.delete("{@team.path}/members/{name}").status() == 204
+  expect set_role(@team, name, "reviewer").status() == 204
+  @standing.retain((_, accepted) => accepted.by != name)
+}
+
 fn Model.apply(edit self, action: Action) {
   match action {
     :upload(sent) => _ = @upload(sent)
@@ -186,7 +195,7 @@ fn Model.apply(edit self, action: Action) {
     }
     :approve(_) | :accept(_, _) | :withdraw(_, _) | :delete(_) if @runs.is_empty() => {}
     :approve(pick) => @approve(pick % @runs.size)
-    :accept(pick, name_at) => @accept(pick % @runs.size, name_at)
+    :accept(pick, name_at) => @accept(@team.owner, pick % @runs.size, name_at)
     :withdraw(pick, name_at) => @withdraw(pick % @runs.size, name_at)
     :delete(pick) => @delete(pick % @runs.size)
   }
@@ -279,7 +288,7 @@ test "runs can be deleted in any order that leaves each unapproved run its basel
       at = model.upload(Sent { ..sent, is_main_line: sent.is_main_line or review is :approve })
       match review {
         :leave => {}
-        :accept_all => for name_at in 0..3 { model.accept(at, name_at) }
+        :accept_all => for name_at in 0..3 { model.accept(model.team.owner, at, name_at) }
         :approve => model.approve(at)
       }
     }
@@ -293,5 +302,42 @@ test "runs can be deleted in any order that leaves each unapproved run its basel
       model.apply(:delete(pick))
       model.check()
     }
+  })
+}
+
+// What happens to one of the runs, or to the team, between two uploads.
+type Event = owner_accepts | bo_accepts | withdraw | approve | delete | bo_leaves | restart
+
+// The first test seldom has a change come back after it was accepted. Here each round begins with
+// an upload that shows what stands, and about half of them end with Bo accepting all of it.
+test "a report begins with just the acceptances that stand" (
+  rounds: [(Sent, Event, u8, Position, Bool); 16],
+) with scenarios {
+  set_time_limit(2m)
+  with_server(() => {
+    var model = Model { team: new_team("web") }
+    (owner, bo) = (copy model.team.owner, add_member(model.team, "bo", "reviewer"))
+    expect send_history(model.team, commit_ids.reversed().join(" ")).status() == 204
+
+    for (sent, event, pick, name_at, is_reviewed) in rounds {
+      newest = model.upload(sent)
+      model.check_report(model.runs[newest])
+      at = pick % model.runs.size
+      match event {
+        :owner_accepts => model.accept(owner, at, name_at)
+        :bo_accepts => for each_name in 0..3 { model.accept(bo, at, each_name) }
+        :withdraw => model.withdraw(at, name_at)
+        :approve => model.approve(at)
+        :delete => model.delete(at)
+        :bo_leaves => model.remove_and_add("bo")
+        :restart => model.apply(:restart)
+      }
+
+      if is_reviewed and event is not :delete {
+        for each_name in 0..3 { model.accept(bo, newest, each_name) }
+      }
+    }
+
+    model.check()
   })
 }

@@ -1,7 +1,7 @@
 // Carrying an acceptance over to later runs, and what ends that.
 import json
 import tasks
-import server/scenarios { Reply, TestClient, kill, set_disk_fault, start }
+import server/scenarios { Reply, TestClient, kill, set_disk_fault, start, wait }
 import ./scenes {
   TestTeam, headings_in, log_in, report_of, send_history, send_run, set_role, set_up_team, sign_up,
   upload, with_server,
@@ -284,6 +284,67 @@ test "a run that's approved while it's queued carries an acceptance, and then en
     expect report_of(scene.team, on_main).text_at("run.status") == "approved"
     scene.expect_change(on_main, "changed.0", "a", by: "bob", from: x)
     expect scene.next_status() == "needs_review"
+  })
+}
+
+test "what stands when a report is saved counts, and not what stood at its upload" {
+  with_scene(scene => {
+    x = scene.push("a=2 b=2")
+    expect decide(scene.bob, x, "accept", "a").status() == 200
+    queued = scene.queue_behind_backlog("late", "a=2 b=2")
+    _ = tasks.all(
+      () => decide(scene.ann, x, "withdraw", "a"),
+      () => decide(scene.bob, x, "accept", "b"),
+    )
+    expect scene.status(queued) == "queued"
+
+    set_disk_fault(:ok)
+    _ = report_of(scene.team, queued)
+    scene.expect_change(queued, "changed.0", "a", by: none)
+    scene.expect_change(queued, "changed.1", "b", by: "bob", from: x)
+  })
+}
+
+test "a report that's saved after a withdrawal doesn't carry, however closely they race" {
+  with_scene(scene => {
+    x = scene.push_and_accept()
+
+    // The withdrawal comes before, between and after the runs' comparisons and their saves.
+    set_disk_fault(:slow(10ms))
+    delay = 20ms * each(0..8)
+    (runs, totals) = simulate(only: [], () => {
+      tasks.all(
+        () => tasks.map_index(3, at => upload(scene.team, "race{at}", "m1", files_of("a=2 b=1"))),
+        () => {
+          wait(delay)
+          expect decide(scene.ann, x, "withdraw", "a").status() == 200
+          scene.ann.get(scene.team.path)
+        },
+      )
+    })
+
+    statuses = runs.map(run => report_of(scene.team, run).text_at("run.status"))
+    expect statuses.count(status => status == "passed") == totals.int_at("runs.passed")
+    expect scene.next_status() == "needs_review"
+  })
+}
+
+test "whatever fails, an acceptance stands just if the run that it was made in still has it" {
+  with_scene(scene => {
+    x = scene.push("a=2 b=2")
+    expect decide(scene.bob, x, "accept", "a").status() == 200
+    (withdrawal, acceptance) = simulate(() => {
+      tasks.all(
+        () => decide(scene.ann, x, "withdraw", "a"),
+        () => decide(scene.bob, x, "accept", "b"),
+      )
+    })
+
+    (source, next) = (scene.ann.get(x), scene.ann.get(scene.push("a=2 b=2")))
+    (a, b) = ("report.changed.0.accepted_by", "report.changed.1.accepted_by")
+    for change in [a, b] { expect next.json_at(change) == source.json_at(change) }
+    if withdrawal.end is :status(200) { expect next.json_at(a) == "null" }
+    if acceptance.end is :status(200) { expect next.text_at(b) == "bob" }
   })
 }
 
