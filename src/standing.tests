@@ -238,6 +238,16 @@ test "an acceptance in an approved run doesn't stand" {
   })
 }
 
+test "an acceptance in an approved run leaves alone the one that stands" {
+  with_scene(scene => {
+    on_main = approved(scene.team, "m2", "a=2 b=1")
+    x = scene.push_and_accept()
+    expect decide(scene.ann, on_main, "accept", "a").status() == 200
+    next = scene.push()
+    scene.expect_change(next, "changed.0", "a", by: "bob", from: x)
+  })
+}
+
 test "a report that exists doesn't change, and a later acceptance replaces the one that stood" {
   with_scene(scene => {
     (x, y) = (scene.push(), scene.push())

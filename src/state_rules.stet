@@ -482,8 +482,9 @@ fn withdrawals_end_standing(before: State, after: State) -> Bool {
 }
 
 fn landings_end_standing(before: State, after: State) -> Bool {
-  after.runs.all_changes(before.runs, ((team, id), _, run) => {
-    if opened(run, team)?.status() != :approved { return true }
+  after.runs.all_changes(before.runs, ((team, id), old_row, new_row) => {
+    was_approved = opened(old_row, team)?.status() == :approved
+    if was_approved or opened(new_row, team)?.status() != :approved { return true }
     row = after.change_ids.get((team, id))
     ids = opened(row, team) else return true
     ids.all((_, change) => not after.standing.has((team, change)))
