@@ -85,6 +85,23 @@ fn compare(job: Comparison) -> Findings {
 }
 
 fn save(edit state: State, edit tx: Tx, job: Comparison, found: Findings) {
+  claim if succeeds {
+    identical(state.ids_row(job.team, job.run_id), some(found.change_ids))
+      and state.report_row(job.team, job.run_id) is some(report)
+      and every name: Text {
+        report.accepted.get(name)
+          == if found.change_ids.get(name) is some(change) {
+            (old state).stands_for(job.team, change)
+          } else {
+            none
+          }
+      }
+  }
+
+  claim if succeeds and state.run_row(job.team, job.run_id)?.status() == :approved {
+    state.has_none_standing_for(job.team, job.run_id)
+  }
+
   if state.reports.has((job.team, job.run_id)) { panic("a job's answer is only saved once") }
 
   pass = access.admit_job(job.team)

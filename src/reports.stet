@@ -13,6 +13,8 @@ pub fn add_routes(edit router: http.Router<Text>) {
 
 // Returns none while the run is waiting to be compared.
 pub fn find(state: State, pass: Pass, id: Str) -> Report? {
+  claim identical(result, state.report_row(pass.team(), id))
+
   pass.open(try state.reports.get((pass.team(), id))).report.value
 }
 

@@ -34,6 +34,10 @@ fn approve_route(caller: SignedIn<Text>, request: Request, team: TeamName, id: S
 
 // Makes a main-line run the baseline at its commit, in place of any that's there.
 pub fn approve(edit state: State, tx: Tx, caller: SignedIn<Text>, team: Str, id: Str) {
+  claim if succeeds and state.run_row(team, id)?.status() == :approved {
+    state.has_none_standing_for(team, id)
+  }
+
   pass = access.admit_writer(state, tx, caller, team, :review)
   var run = runs.find(state, pass, id)
   if not run.is_main_line() {
@@ -111,18 +115,34 @@ pub fn accept(
   id: Str,
   selection: Selection,
 ) -> RunView {
+  claim if succeeds {
+    state.has_only_reviewed(old state, team, id) and state.seats.row((team, tx.user_id)) is not none
+  }
+
+  claim if succeeds {
+    state.run_row(team, id)?.counts == state.report_row(team, id)?.counts()
+  }
+
+  // What was accepted stays as it was, and the rest are accepted under the caller's own name.
+  claim if succeeds
+      and (old state).report_row(team, id) is some(was)
+      and state.report_row(team, id) is some(now) {
+    (every name, acceptance in was.accepted { now.accepted.get(name) == acceptance })
+      and every name, acceptance in now.accepted {
+        was.accepted.has(name)
+          or (tx.members.get(tx.user_id)?.name == acceptance.reviewer
+            and acceptance.carried_from is none)
+      }
+  }
+
   pass = access.admit_writer(state, tx, caller, team, :review)
   run = runs.find(state, pass, id)
   var report = reports.find(state, pass, id) else fail runs.still_queued()
   names = selection.names_in(report)
 
-  spec was = report
   newly_accepted = names.filter(name => not report.accepted.has(name))
   reviewer = reviewer_name(tx)
   if not report.accept(names, reviewer) { fail not_a_change() }
-
-  // `State.rules` asks this, and its proof is slow to find without it.
-  prove report.accepted.all((name, now) => was.accepted.has(name) or now == Acceptance { reviewer })
 
   if run.approved_by is none {
     ids = standing.ids_for(edit state, pass.reader, id, run)
@@ -148,6 +168,28 @@ pub fn withdraw(
   id: Str,
   selection: Selection,
 ) -> RunView {
+  claim if succeeds {
+    state.has_only_reviewed(old state, team, id) and state.seats.row((team, tx.user_id)) is not none
+  }
+
+  claim if succeeds {
+    state.run_row(team, id)?.counts == state.report_row(team, id)?.counts()
+  }
+
+  claim if succeeds { state.run_row(team, id)?.approved_by is none }
+
+  // Nothing becomes accepted, and no acceptance stands for a change that was withdrawn.
+  claim if succeeds
+      and (old state).report_row(team, id) is some(was)
+      and state.report_row(team, id) is some(now) {
+    (every name, acceptance in now.accepted { was.accepted.get(name) == acceptance })
+      and every name, _ in was.accepted {
+        now.accepted.has(name)
+          or (state.ids_row(team, id)?.get(name) is some(change)
+            and state.standing.row((team, change)) is none)
+      }
+  }
+
   pass = access.admit_writer(state, tx, caller, team, :review)
   run = runs.find(state, pass, id)
   var report = reports.find(state, pass, id) else fail runs.still_queued()

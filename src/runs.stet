@@ -22,6 +22,8 @@ pub fn add_routes(edit router: http.Router<Text>) {
 }
 
 pub fn find(state: State, pass: Pass, id: Str) -> Run {
+  claim if succeeds { identical(state.run_row(pass.team(), id), some(result)) }
+
   pass.open(error.found(state.runs.get((pass.team(), id))))
 }
 

@@ -153,6 +153,13 @@ pub fn State.run_that_uses(self, team: Str, id: Str) -> Text? {
 
 // Saves a report, and brings its run's counts up to date.
 pub fn State.put_report(edit self, team: Str, id: Str, take run: Run, take report: Report) {
+  claim @runs.differs_only_at(old @runs, (team, id))
+  claim @reports.differs_only_at(old @reports, (team, id))
+  claim identical(@report_row(team, id), some(old report))
+  claim @run_row(team, id) is some(saved)
+    and identical(saved, Run { ..old run, counts: saved.counts })
+
+  claim @run_row(team, id)?.counts == @report_row(team, id)?.counts()
   claim if (old self).passes_only_accepted_runs() { @passes_only_accepted_runs() }
   claim if opened((old @runs).row((team, id)), team) is some(was)
       and (was.commit, was.merge_base) == (run.commit, run.merge_base)

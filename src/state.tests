@@ -185,6 +185,11 @@ test "a row is stored under its own team" {
     state.change_ids.put(("web", "main"), Private("app", Frozen.of(ChangeIds())))
   })
 
+  expect breaks(rule, "ann", state => {
+    acceptance = acceptance_by(state, "rae", in_run: "passed")
+    state.standing.put(change_key(state, "passed"), Private("app", acceptance))
+  })
+
   snapshot = Private("app", Snapshot { file: attachments.fake_file(), format: :text })
   expect breaks(rule, "ann", state => state.snapshots.put(("web", "new", "a"), snapshot))
 }

@@ -250,6 +250,41 @@ spec fn State.passes_only_accepted_runs(self) -> Bool {
   }
 }
 
+pub spec fn State.run_row(self, team: Str, id: Str) -> Run? { opened(@runs.row((team, id)), team) }
+
+pub spec fn State.report_row(self, team: Str, id: Str) -> Report? {
+  report_in(@reports.row((team, id)), team)
+}
+
+pub spec fn State.ids_row(self, team: Str, id: Str) -> ChangeIds? {
+  opened(@change_ids.row((team, id)), team)?.value
+}
+
+// What a report with this change should begin with.
+pub spec fn State.stands_for(self, team: Str, change: Str) -> Acceptance? {
+  found = try opened(@standing.row((team, change)), team)
+  if found.term.number != (@times_removed.row((team, found.term.account_id)) else 0) { return none }
+  Acceptance { reviewer: found.reviewer, carried_from: found.run_id }
+}
+
+pub spec fn State.has_none_standing_for(self, team: Str, id: Str) -> Bool {
+  @ids_row(team, id) is some(ids)
+    and every _, change in ids { @standing.row((team, change)) is none }
+}
+
+// All that accepting or withdrawing does to runs and reports is to change which of this report's
+// names are accepted, and its run's counts.
+pub spec fn State.has_only_reviewed(self, before: State, team: Str, id: Str) -> Bool {
+  @runs.differs_only_at(before.runs, (team, id))
+    and @reports.differs_only_at(before.reports, (team, id))
+    and before.run_row(team, id) is some(old_run)
+    and before.report_row(team, id) is some(old_report)
+    and @run_row(team, id) is some(run)
+    and @report_row(team, id) is some(report)
+    and identical(run, Run { ..old_run, counts: run.counts })
+    and identical(report.diff, old_report.diff)
+}
+
 fn is_owned_by<T>(row: Private<T>?, team: Str) -> Bool {
   if row is some(stored) { stored.owner == team } else { true }
 }
@@ -483,10 +518,12 @@ fn withdrawals_end_standing(before: State, after: State) -> Bool {
 
 fn landings_end_standing(before: State, after: State) -> Bool {
   after.runs.all_changes(before.runs, ((team, id), old_row, new_row) => {
-    was_approved = opened(old_row, team)?.status() == :approved
-    if was_approved or opened(new_row, team)?.status() != :approved { return true }
+    if opened(new_row, team)?.status() != :approved { return true }
+    had_landed = opened(old_row, team)?.approved_by is not none and before.reports.has((team, id))
+    if had_landed { return true }
+
     row = after.change_ids.get((team, id))
-    ids = opened(row, team) else return true
+    ids = opened(row, team) else return false
     ids.all((_, change) => not after.standing.has((team, change)))
   })
 }
