@@ -1,11 +1,10 @@
 # Notes
 
 ## Open questions about the spec
-- Does approving a run again end the acceptances that stand for its changes? It does here, even if
-  its baseline has been deleted. But for a run that was approved before acceptances carried over,
-  nothing records what a deleted baseline held, so only those of its added names end.
-- Does a run that's approved while it's queued carry acceptances? It does here. Its report begins
-  with those that stand, and they end as it's saved.
+- May pruning delete an old run that's queued, or the baseline of a run that stays and isn't
+  approved? It doesn't here, as that would break rules 5 and 9, so more than `keep` runs may be left.
+  Pruning doesn't wait for a queued run either. So even straight after `more` is false, a call can
+  delete one that's been compared meanwhile, and then its baseline.
 
 ## Rules that must always hold
 1. My branch isn't blamed for what was merged after it began. It's compared with the baseline at its
@@ -22,14 +21,17 @@
    anything.
 8. Once someone is removed from my team, neither their login nor a key that they made for it can see
    or change its runs. A key whose maker left under an older release works until it's revoked.
-9. Deleting a run never changes the report of another run that isn't approved, and both versions of
-   each of its changes still download.
+9. Deleting or pruning a run never changes the report of another run that isn't approved, and both
+   versions of each of its changes still download.
 10. No new run is compared with a deleted one.
 11. A change is only ever accepted because a person in my team accepted that very name, with those
     very bytes before and after, and the report names that person.
 12. Once a change is withdrawn, no report saved afterward begins with it accepted, until a person
     accepts it again.
 13. Carrying and withdrawing never change a category, a baseline or an approval.
+14. Pruning never deletes one of my team's newest `keep` runs.
+15. A prune's `deleted` is exactly how many runs that call deleted, and they stay deleted after a
+    restart.
 
 ## Other rules
 These were open questions, and the owner has settled them:
@@ -44,10 +46,15 @@ These were open questions, and the owner has settled them:
 - Accepting a change never changes a baseline, or another report that already exists.
 - Approving a run again makes it the baseline again, and the run then names only the latest approver.
 - Bytes are taken to be equal if their size and SHA-256 are, which the server works out itself.
-- Runs are kept until an owner deletes them, so a busy team has to delete old ones to stay under its
-  quotas.
+- Runs are kept until an owner deletes or prunes them, so a busy team has to clear out old ones to
+  stay under its quotas.
 - People see the counts of their own teams, and the admin sees all.
 - A team has one main line. One with two repositories is set up as two teams.
+- Approving a run again ends the acceptances that stand for its changes, even if its baseline has
+  been deleted. But for a run that was approved before acceptances carried over, nothing records
+  what a deleted baseline held, so only those of its added names end.
+- A run that's approved while it's queued begins its report with the acceptances that stand, and
+  they end as it's saved.
 
 The rest:
 - Removing a team's last owner, or making them a reviewer, gets 409 `last_owner`.
@@ -59,6 +66,9 @@ The rest:
 - Deleting the baseline at a commit leaves that commit with none. A run that it had replaced only
   comes back by being approved again, through the API, since its page has no button for that.
   Deleting a replaced run leaves the commit's baseline as it is.
+- Pruning goes from the oldest run on, and a baseline goes in a later call than the runs that need
+  it. `more` is true if the call deleted a run and over `keep` are left, so the last may delete none.
+- Someone who may not prune gets their 403 or 404 even if `keep` is bad.
 - A history has to share a commit with what's known, or it gets 409 `history_gap`. Send a longer one,
   from the main line's tip. One that gives a commit another parent gets `history_conflict`.
 - A rewritten main line becomes a fork, and baselines on the other fork aren't used.
