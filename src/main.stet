@@ -18,6 +18,7 @@ import ./comparing
 import ./history
 import ./keys
 import ./privacy
+import ./pruning
 import ./reports
 import ./review_forms
 import ./review_page
@@ -38,6 +39,7 @@ fn add_routes(edit router: http.Router<Text>) {
   history.add_routes(edit router)
   uploads.add_routes(edit router)
   runs.add_routes(edit router)
+  pruning.add_routes(edit router)
   reviews.add_routes(edit router)
   reports.add_routes(edit router)
   totals.add_routes(edit router)

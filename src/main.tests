@@ -3,7 +3,8 @@ import server/access_test { Customer }
 import server/request_search
 import server/scenarios
 import ./scenes {
-  add_baseline, add_member, log_in, new_team, report_of, send_history, upload, with_server,
+  add_baseline, add_member, log_in, new_team, prune_once, report_of, send_history, upload,
+  with_server,
 }
 
 fn set_up_customer(name: Str) -> Customer {
@@ -22,6 +23,7 @@ fn set_up_customer(name: Str) -> Customer {
   expect reviewer.post("{branch}/withdraw", "\{\"names\":[\"{name}.txt\"]\}").status() == 200
   expect reviewer.post("{page}/withdraw", "name={name}.txt", :form).status() == 303
   expect reviewer.post("{page}/accept", "name={name}.txt", :form).status() == 303
+  expect prune_once(team.owner, team, 2).status() == 200
   Customer {
     people: [team.owner, reviewer, team.ci],
     staff: [log_in("root")],
@@ -30,7 +32,9 @@ fn set_up_customer(name: Str) -> Customer {
       (reviewer, "/teams/:team/members/*"),
       (reviewer, "/teams/:team/keys/*"),
       (reviewer, "DELETE /teams/:team/*"),
+      (reviewer, "POST /teams/:team/prune"),
       (team.ci, "DELETE /teams/:team/*"),
+      (team.ci, "POST /teams/:team/prune"),
       (team.ci, "/teams/:team/members/*"),
       (team.ci, "/teams/:team/keys/*"),
     ],

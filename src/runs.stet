@@ -130,12 +130,18 @@ fn delete(caller: SignedIn<Text>, request: Request, team: TeamName, id: Str) -> 
     if run.status() is :queued { fail still_queued() }
     if state.run_that_uses(team, id) is some(other_id) { return in_use_by(other_id) }
 
-    state.main_lines.withdraw_baseline(team, run.commit, id)
-    standing.end_those_made_in(edit state, pass.reader, id)
-    state.runs.remove((team, id))
-    state.reports.remove((team, id))
-    state.change_ids.remove((team, id))
-    _ = state.snapshots.remove_range(:under((team, id)))
+    remove(edit state, pass, id, run)
     http.empty(204)
   })
+}
+
+// Removes a run with all that goes with it. It mustn't be queued, or a baseline that's in use.
+pub fn remove(edit state: State, pass: Pass, id: Str, run: Run) {
+  team = pass.team()
+  state.main_lines.withdraw_baseline(team, run.commit, id)
+  standing.end_those_made_in(edit state, pass.reader, id)
+  state.runs.remove((team, id))
+  state.reports.remove((team, id))
+  state.change_ids.remove((team, id))
+  _ = state.snapshots.remove_range(:under((team, id)))
 }

@@ -80,6 +80,30 @@ pub fn report_of(team: TestTeam, run: Str) -> Reply {
   team.ci.get(run)
 }
 
+pub fn prune_once(by: TestClient, team: TestTeam, keep: Int) -> Reply {
+  by.post("{team.path}/prune", json.object().put("keep", keep).finish())
+}
+
+// Calls until `more` is false, and returns how many runs were deleted in all.
+pub fn prune(team: TestTeam, keep: Int) -> Int {
+  var deleted = 0
+  loop {
+    reply = prune_once(team.owner, team, keep)
+    expect reply.status() == 200
+    deleted += reply.int_at("deleted")
+    if reply.json_at("more") == "false" { return deleted }
+    expect reply.int_at("deleted") > 0
+  }
+}
+
+// The paths of the team's newest 200 runs, newest first.
+pub fn listed(team: TestTeam) -> List<Text> {
+  reply = team.owner.get("{team.path}/runs?limit=200")
+  List.filled_by(reply.int_at("runs.size"), at => {
+    "{team.path}/runs/{reply.text_at("runs.{at}.id")}"
+  })
+}
+
 // The heading of each change on a review page, in order.
 pub fn headings_in(html: Str) -> List<Text> {
   html.split_text("<h3>").list()[1..].map(rest => rest.cut('<').0)

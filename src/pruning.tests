@@ -1,0 +1,216 @@
+// Clearing out a team's old runs.
+import tasks
+import server/scenarios {
+  TestClient, anonymous, count_files_containing, kill, set_disk_fault, start, wait,
+}
+import ./scenes {
+  TestTeam, listed, log_in, prune_once, report_of, send_history, set_role, set_up_team, sign_up,
+  upload, with_server,
+}
+
+with scenarios
+
+const nothing_left = `{"deleted":0,"more":false}`
+
+// The team's owner is Ann, and Bob reviews for it.
+data Scene { team: TestTeam, ann: TestClient, bob: TestClient, pushes: Int = 0 }
+
+fn with_scene(play: fn(edit Scene)) {
+  with_server(() => {
+    var scene = new_scene("web", sign_up("ann"), sign_up("bob"))
+    play(edit scene)
+  })
+}
+
+fn new_scene(name: Str, ann: TestClient, bob: TestClient) -> Scene {
+  team = set_up_team(log_in("root"), ann, name)
+  expect set_role(team, "bob", "reviewer").status() == 204
+  expect send_history(team, "m3 m2 m1").status() == 204
+  Scene { team, ann, bob }
+}
+
+// These return the path of a run whose one snapshot is "a", once it has its report.
+fn Scene.push(edit self, contents: Text = "1", from: Str = "m1") -> Text {
+  @pushes += 1
+  run = upload(@team, "b{@pushes}", from, [("a", contents)])
+  _ = report_of(@team, run)
+  run
+}
+
+fn Scene.approve(self, commit: Str, contents: Text) -> Text {
+  run = upload(@team, commit, commit, [("a", contents)])
+  _ = report_of(@team, run)
+  expect @ann.post("{run}/approve", "").status() == 204
+  run
+}
+
+fn Scene.prune(self, keep: Int) -> Int { scenes.prune(@team, keep) }
+
+fn Scene.prune_once(self, keep: Int) -> Text { prune_once(@ann, @team, keep).body }
+
+test "old runs go from the list and the counts, and stay gone after a restart" {
+  with_scene(scene => {
+    pushed = List.filled_by(5, _ => scene.push())
+    page = scene.ann.get(pushed[2]).text_at("run.review_path")
+    expect scene.prune(2) == 3
+
+    for _ in 0..2 {
+      expect listed(scene.team) == [pushed[4], pushed[3]]
+      totals = scene.ann.get("/teams/web")
+      for count in ["runs.needs_review", "snapshots.added", "snapshots.unaccepted"] {
+        expect totals.int_at(count) == 2
+      }
+
+      for path in [pushed[2], page, "{pushed[2]}/snapshot?name=a"] {
+        expect scene.ann.get(path).status() == 404
+      }
+
+      expect scene.prune_once(2) == nothing_left
+      kill()
+      start([])
+    }
+  })
+}
+
+test "pruning every run leaves the history, and other teams' runs" {
+  with_scene(web => {
+    // One's name sorts before web, and the other's begins with it.
+    var api = new_scene(each("api", "web2"), web.ann, web.bob)
+    for _ in 0..3 { _ = (web.push(), api.push()) }
+    for keep in [3, 1_000_000] { expect web.prune_once(keep) == nothing_left }
+
+    expect web.prune(0) == 3
+    totals = web.ann.get("/teams/web")
+    expect totals.json_at("runs") == `{"queued":0,"needs_review":0,"passed":0,"approved":0}`
+    expect totals.json_at("snapshots")
+      == `{"unchanged":0,"changed":0,"added":0,"removed":0,"unaccepted":0}`
+    expect listed(api.team).size == 3
+    _ = web.push()
+  })
+}
+
+test "an old baseline goes once the runs that needed it have" {
+  with_scene(scene => {
+    _ = (scene.approve("m1", "1"), scene.push("2"))
+    b = scene.approve("m2", "3")
+    y = scene.push("4", from: "m2")
+    expect scene.prune(2) == 2
+    expect listed(scene.team) == [y, b]
+
+    kept = scene.ann.get(b)
+    expect kept.text_at("run.status") == "approved" and kept.text_at("report.changed.0.name") == "a"
+    expect kept.json_at("report.changed.0.before") == "null"
+    expect scene.ann.get(scene.push()).json_at("run.baseline_commit") == "null"
+    expect scene.ann.get(scene.push(from: "m2")).text_at("run.baseline_commit") == "m2"
+  })
+}
+
+test "pruning a run ends the acceptances that were made in it, but not where they were carried" {
+  with_scene(scene => {
+    x = scene.push()
+    expect scene.bob.post("{x}/accept-all", "").status() == 200
+    y = scene.push()
+    expect scene.ann.get(y).text_at("run.status") == "passed"
+    expect scene.prune(1) == 1
+
+    kept = scene.ann.get(y)
+    expect kept.text_at("run.status") == "passed"
+    expect x == "/teams/web/runs/{kept.text_at("report.added.0.carried_from")}"
+    wait(1m)
+    expect scene.ann.get(kept.text_at("report.added.0.after")).body == "1"
+    expect scene.ann.get(scene.push()).text_at("run.status") == "needs_review"
+  })
+}
+
+test "only an owner may prune, and only with a whole number in range" {
+  with_scene(scene => {
+    (first, second) = (scene.push(), scene.push())
+    bad_bodies: List<Text> = [
+      "",
+      `{}`,
+      `{"keep":-1}`,
+      `{"keep":1.5}`,
+      `{"keep":"2"}`,
+      `{"keep":1000001}`,
+      `{"keep":null}`,
+    ]
+
+    for body in bad_bodies {
+      expect scene.ann.post("/teams/web/prune", body).status() == 400
+    }
+
+    for (caller, status) in [
+      (scene.bob, 403),
+      (scene.team.ci, 401),
+      (anonymous(), 401),
+      (sign_up("outsider"), 404),
+      (log_in("root"), 404),
+    ] {
+      for body in bad_bodies + [`{"keep":0}`] {
+        refusal = caller.post("/teams/web/prune", body)
+        expect refusal.status() == status
+        expect refusal.text_at("error") == caller.delete(first).text_at("error")
+      }
+    }
+
+    expect listed(scene.team) == [second, first]
+  })
+}
+
+test "300 runs of 100 snapshots are pruned to the last ten" {
+  set_time_limit(5m)
+  with_scene(scene => {
+    files: List<(Text, Text)> = List.filled_by(100, number => ("s{number}", "1"))
+    pushed = List.filled_by(300, number => upload(scene.team, "b{number}", "m1", files))
+    for run in pushed { _ = report_of(scene.team, run) }
+    expect scene.prune(10) == 290
+    expect listed(scene.team) == pushed[290..].reversed()
+  })
+}
+
+test "an old baseline stays while a run that's kept and isn't approved has it" {
+  with_scene(scene => {
+    baseline = scene.approve("m1", "an old baseline")
+    _ = scene.push("an old branch")
+    kept = scene.push("2")
+    if each(false, true) {
+      expect scene.bob.post("{kept}/accept-all", "").status() == 200
+    }
+
+    was = scene.ann.get(kept)
+
+    expect scene.prune(1) == 1
+    expect scene.prune_once(1) == nothing_left
+    expect listed(scene.team) == [kept, baseline] and scene.ann.get(kept).body == was.body
+    wait(1m)
+    expect scene.ann.get(was.text_at("report.changed.0.before")).body == "an old baseline"
+    expect count_files_containing("an old branch") == 0
+
+    expect scene.prune(0) == 2
+    wait(1m)
+    expect count_files_containing("an old baseline") == 0
+  })
+}
+
+test "a queued run and its baseline stay, even if it's been approved, and it gets its report" {
+  with_scene(scene => {
+    baseline = scene.approve("m2", "1")
+
+    // These hold up the workers, and have no baseline.
+    set_disk_fault(:slow(1s))
+    _ = tasks.map_index(100, number => upload(scene.team, "b{number}", "m1", []))
+    queued = upload(scene.team, "m3", "m3", [("a", "2")])
+    if each(false, true) {
+      expect scene.ann.post("{queued}/approve", "").status() == 204
+    }
+
+    deleted = prune_once(scene.ann, scene.team, 0).int_at("deleted")
+    expect deleted > 0 and scene.ann.get(queued).text_at("run.status") == "queued"
+
+    set_disk_fault(:ok)
+    expect report_of(scene.team, queued).text_at("report.changed.0.before")
+      == "{baseline}/snapshot?name=a"
+    wait(1m)
+    expect deleted + scene.prune(0) == 102
+  })
+}
