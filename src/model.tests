@@ -4,7 +4,7 @@
 import json { Json }
 import server/scenarios { TestClient, becomes_true, kill, start }
 import ./scenes {
-  TestTeam, add_member, new_team, report_of, send_history, send_run, set_role, with_server,
+  TestTeam, add_member, listed, new_team, report_of, send_history, send_run, set_role, with_server,
 }
 
 // There are few of each, so that runs and teams often share them. Ids don't sort as positions do.
@@ -169,6 +169,11 @@ fn Model.delete(edit self, at: Int) {
   }
 
   expect reply.status() == 204
+  @forget(at)
+}
+
+fn Model.forget(edit self, at: Int) {
+  run = @runs[at]
   position = run.sent.merge_base
   if @baseline_for(position) is some((path, _)) and path == run.path {
     @approvals.retain(((_, sent)) => sent.merge_base != position)
@@ -176,6 +181,21 @@ fn Model.delete(edit self, at: Int) {
 
   @standing.retain((_, accepted) => accepted.in_run != run.path)
   _ = @runs.remove(at)
+}
+
+// Of the runs before the newest `keep`, only the baselines of those that aren't approved are left.
+fn Model.prune(edit self, keep: Int) {
+  @wait_for_reports()
+  newest = copy @runs.last_items(keep)
+  had = @runs.size
+  for at in reverse 0..had - newest.size {
+    path = @runs[at].path
+    if not newest.any(run => not run.is_approved and run.baseline?.0 == path) { @forget(at) }
+  }
+
+  expect scenes.prune(@team, keep) == had - @runs.size
+  expect listed(@team) == @runs.map(run => run.path).reversed()
+  expect scenes.prune(@team, keep) == 0
 }
 
 fn Model.remove_and_add(edit self, name: Str) {
@@ -269,6 +289,15 @@ test "the server agrees with a plain model" (actions: Actions) with scenarios {
 // What becomes of a run before the deletions begin.
 type Review = leave | accept_all | approve
 
+fn Model.upload_and_review(edit self, sent: Sent, review: Review) {
+  at = @upload(Sent { ..sent, is_main_line: sent.is_main_line or review is :approve })
+  match review {
+    :leave => {}
+    :accept_all => for name_at in 0..3 { @accept(copy @team.owner, at, name_at) }
+    :approve => @approve(at)
+  }
+}
+
 // The test above seldom deletes a run that another was compared with.
 test "runs can be deleted in any order that leaves each unapproved run its baseline" (
   runs: [(Sent, Review); 8],
@@ -284,14 +313,7 @@ test "runs can be deleted in any order that leaves each unapproved run its basel
       files: [:one, :one, :absent],
     }))
 
-    for (sent, review) in runs {
-      at = model.upload(Sent { ..sent, is_main_line: sent.is_main_line or review is :approve })
-      match review {
-        :leave => {}
-        :accept_all => for name_at in 0..3 { model.accept(model.team.owner, at, name_at) }
-        :approve => model.approve(at)
-      }
-    }
+    for (sent, review) in runs { model.upload_and_review(sent, review) }
 
     // Each round tries the approved runs that `pick` has no bit for, and then one of any kind.
     for pick in picks {
@@ -300,6 +322,24 @@ test "runs can be deleted in any order that leaves each unapproved run its basel
       }
 
       model.apply(:delete(pick))
+      model.check()
+    }
+  })
+}
+
+type Keep = Int where 0 <= it <= 6
+
+// Each round's uploads show which baselines and acceptances the last one's pruning left.
+test "pruning leaves just the newest runs, and the baselines that they need" (
+  rounds: [([(Sent, Review); 5], Keep); 3],
+) with scenarios {
+  set_time_limit(2m)
+  with_server(() => {
+    var model = Model { team: new_team("web") }
+    expect send_history(model.team, commit_ids.reversed().join(" ")).status() == 204
+    for (runs, keep) in rounds {
+      for (sent, review) in runs { model.upload_and_review(sent, review) }
+      model.prune(keep)
       model.check()
     }
   })

@@ -1,7 +1,7 @@
 // Clearing out a team's old runs.
 import tasks
 import server/scenarios {
-  TestClient, anonymous, count_files_containing, kill, set_disk_fault, start, wait,
+  TestClient, anonymous, count_files_containing, kill, power_loss, set_disk_fault, start, wait,
 }
 import ./scenes {
   TestTeam, listed, log_in, prune_once, report_of, send_history, set_role, set_up_team, sign_up,
@@ -212,5 +212,89 @@ test "a queued run and its baseline stay, even if it's been approved, and it get
       == "{baseline}/snapshot?name=a"
     wait(1m)
     expect deleted + scene.prune(0) == 102
+  })
+}
+
+// Prunes while `other` is saving a change, so the batch is planned without that change, and
+// deleted after it.
+fn Scene.prune_just_after(self, keep: Int, other: fn()) -> Text {
+  set_disk_fault(:slow(1s))
+  (_, reply) = tasks.all(other, () => {
+    wait(100ms)
+    @prune_once(keep)
+  })
+
+  set_disk_fault(:ok)
+  reply
+}
+
+test "a run that has just become one of the newest isn't pruned" {
+  with_scene(scene => {
+    pushed = List.filled_by(4, _ => scene.push())
+    reply = scene.prune_just_after(2, () => { expect scene.ann.delete(pushed[3]).status() == 204 })
+    expect reply == `{"deleted":1,"more":false}`
+    expect listed(scene.team) == [pushed[2], pushed[1]]
+  })
+}
+
+test "a baseline that a new run has just been given isn't pruned" {
+  with_scene(scene => {
+    baseline = scene.approve("m1", "1")
+    expect scene.prune_just_after(0, () => _ = upload(scene.team, "b1", "m1", [])) == nothing_left
+    found = report_of(scene.team, listed(scene.team)[0])
+    expect found.text_at("report.removed.0.before") == "{baseline}/snapshot?name=a"
+  })
+}
+
+test "a call whose batch another has just deleted goes on to the next" {
+  with_scene(scene => {
+    _ = (scene.approve("m1", "1"), scene.push("2"))
+    reply =
+      scene.prune_just_after(0, () => { expect scene.prune_once(0) == `{"deleted":1,"more":true}` })
+
+    expect reply == `{"deleted":1,"more":false}` and listed(scene.team).is_empty()
+  })
+}
+
+test "an owner who has just been made a reviewer prunes nothing" {
+  with_scene(scene => {
+    run = scene.push()
+    expect set_role(scene.team, "bob", "owner").status() == 204
+    reply = scene.prune_just_after(0, () => {
+      expect set_role(scene.team, "ann", "reviewer").status() == 204
+    })
+
+    expect reply.contains("not_allowed") and listed(scene.team) == [run]
+  })
+}
+
+test "calls at the same time count each run once" {
+  with_scene(scene => {
+    _ = scene.approve("m1", "1")
+    pushed = List.filled_by(3, _ => scene.push())
+    kept = scene.approve("m2", "2")
+    (counts, deletion) = simulate(only: [], () => {
+      tasks.all(() => tasks.map_index(3, _ => scene.prune(1)), () => scene.ann.delete(pushed[1]))
+    })
+
+    expect counts.sum() == if deletion.status() == 204 { 3 } else { 4 }
+    expect listed(scene.team) == [kept] and scene.prune_once(1) == nothing_left
+  })
+}
+
+test "whatever fails, a call deletes what it says, and that outlasts a power loss" {
+  with_scene(scene => {
+    pushed = List.filled_by(3, _ => scene.push())
+    reply = simulate(() => prune_once(scene.ann, scene.team, 1))
+    power_loss()
+    start([])
+
+    left = listed(scene.team)
+    expect left == [pushed[2]] or left == pushed.reversed()
+    if reply.end is :status(200) { expect reply.int_at("deleted") == 2 and left.size == 1 }
+
+    if reply.end is :status(400..=499) { expect left.size == 3 }
+    expect scene.ann.get("/teams/web").int_at("snapshots.added") == left.size
+    expect scene.ann.get("{pushed[2]}/snapshot?name=a").body == "1"
   })
 }
