@@ -1,0 +1,90 @@
+#!/usr/bin/env python3
+"""Prunes the longest reports, and then many small runs, while a small team sends run after run.
+
+An argument gives the number of small runs, in place of the gate's 3,000.
+"""
+import os
+import sys
+import time
+from concurrent.futures import ThreadPoolExecutor
+
+sys.dont_write_bytecode = True
+sys.path.insert(0, os.path.join(os.path.dirname(os.path.abspath(__file__)), "support"))
+from service import Server, Team
+
+SMALL_RUNS = int(sys.argv[1]) if len(sys.argv) > 1 else 3_000
+
+
+def snapshots(prefix):
+    return {f"{prefix}{number:0511}": b"x" for number in range(10_000)}
+
+
+def add_baseline(team, commit, files):
+    team.owner.call("POST", team.upload(commit, commit, files) + "/approve", status=204)
+
+
+def prune(team, keep):
+    """Returns how many runs each call deleted."""
+    counts, times, more = [], [], True
+    while more:
+        began = time.monotonic()
+        reply = team.owner.call("POST", f"{team.path}/prune", {"keep": keep})
+        times.append(time.monotonic() - began)
+        counts.append(reply["deleted"])
+        more = reply["more"]
+        assert reply["deleted"] > 0 or not more
+    print(f"{sum(counts)} runs in {len(counts)} calls: {sum(times):.2f} s, longest {max(times):.2f} s")
+    return counts
+
+
+def prune_beside(small, team, keep):
+    waits = []
+    with ThreadPoolExecutor(1) as pool:
+        pruning = pool.submit(prune, team, keep)
+        while not waits or not pruning.done():
+            began = time.monotonic()
+            small.report(small.upload(os.urandom(8).hex(), "m1", {"a": b"1"}))
+            waits.append(time.monotonic() - began)
+    print(f"the small team's {len(waits)} runs: longest {max(waits):.2f} s")
+    return pruning.result()
+
+
+def run_counts(team):
+    return team.owner.call("GET", team.path)["runs"]
+
+
+with Server() as server:
+    large, many, small = Team("l" * 64), Team("m" * 64), Team("small")
+    for team in (large, many, small):
+        team.send_history(["m1"])
+
+    # No name is on both sides, so each has 20,000 changes. Together they wouldn't fit in one change.
+    add_baseline(large, "m1", snapshots("a"))
+    for prefix in "bcd":
+        run = large.upload(prefix, "m1", snapshots(prefix))
+        large.report(run)
+        assert large.owner.call("POST", f"{run}/accept-all")["status"] == "passed"
+    assert prune_beside(small, large, 0) == [1, 1, 1, 1]
+
+    # The oldest third are baselines that the newest third need, so each call has to pass them all.
+    third = SMALL_RUNS // 3
+    commits = [f"{number:064x}" for number in range(third)]
+    many.owner.call("DELETE", f"{many.path}/main-line", status=204)
+    for oldest in range(0, third, 9_999):
+        many.send_history(commits[oldest:oldest + 10_000][::-1])
+    with ThreadPoolExecutor(8) as pool:
+        list(pool.map(lambda commit: add_baseline(many, commit, {}), commits))
+        for branch in ("old", "new"):
+            list(pool.map(lambda commit: many.upload(branch, commit, {}), commits))
+    while run_counts(many)["queued"]:
+        time.sleep(0.1)
+
+    assert prune(many, 1_000_000) == [0]
+    counts = prune_beside(small, many, third)
+    assert sum(counts) == third and max(counts) <= 500
+
+    server.kill()
+    server.start()
+    assert not any(run_counts(large).values())
+    assert run_counts(many) == {"queued": 0, "needs_review": 0, "passed": third, "approved": third}
+    assert sum(prune_beside(small, many, 0)) == 2 * third
