@@ -1,6 +1,7 @@
 // The route that clears out a team's old runs, one batch for each call.
 import json { Json }
 import server/http { Request, Response, SignedIn }
+import server/private_rows { Private }
 import server/verbs { Verbs }
 import ./access { Pass }
 import ./runs
@@ -41,18 +42,53 @@ fn prune(
 
 // `planned` is what `next_batch` gave for an earlier state.
 fn delete_batch(edit state: State, pass: Pass, keep: Keep, planned: [Text]) -> Pruned {
-  var batch = planned.filter(id => may_prune(state, pass, keep, id))
-
-  // Another call may have taken them all, and left other runs to prune.
-  if batch.is_empty() and not planned.is_empty() { batch = next_batch(state, pass, keep) }
-
-  for id in batch {
-    runs.remove(edit state, pass, id, runs.find(state, pass, id))
+  // No run changes, except that some of this team's go, and none of those is among its newest.
+  claim if succeeds {
+    every key: (Text, Text) {
+      identical(state.runs.row(key), (old state).runs.row(key))
+        or (state.runs.row(key) is none
+          and key.0 == pass.team()
+          and newer_runs(old state, key.0, key.1).size() >= keep)
+    }
   }
 
+  claim if succeeds {
+    result.deleted
+      == (old state).runs.count_in(:under(pass.team())) - state.runs.count_in(:under(pass.team()))
+  }
+
+  claim if succeeds and result.more { result.deleted > 0 }
+
+  var batch = only_prunable(state, pass, keep, planned)
+
+  // Another call may have taken them all, and left other runs to prune.
+  if batch.is_empty() and not planned.is_empty() {
+    batch = only_prunable(state, pass, keep, next_batch(state, pass, keep))
+  }
+
+  // Saying this here makes the first claim's proof quicker.
+  prove every id in batch { newer_runs(state, pass.team(), id).size() >= keep }
+
+  remove_all(edit state, pass, batch)
   Pruned {
     deleted: batch.size,
     more: not batch.is_empty() and state.runs.count_under(pass.team()) > keep,
+  }
+}
+
+fn remove_all(edit state: State, pass: Pass, ids: [Text]) {
+  claim if succeeds { state.has_only_removed(old state, pass.team(), ids) }
+  claim if succeeds {
+    state.runs.count_in(:under(pass.team())) + ids.size
+      == (old state).runs.count_in(:under(pass.team()))
+  }
+
+  for at, id in ids {
+    invariant state.has_only_removed(old state, pass.team(), ids[..at])
+    invariant state.runs.count_in(:under(pass.team())) + at
+      == (old state).runs.count_in(:under(pass.team()))
+
+    runs.remove(edit state, pass, id, runs.find(state, pass, id))
   }
 }
 
@@ -72,20 +108,56 @@ fn next_batch(state: State, pass: Pass, keep: Keep) -> List<Text> {
   batch
 }
 
-fn may_prune(state: State, pass: Pass, keep: Keep, id: Str) -> Bool {
-  team = pass.team()
-  stored = state.runs.get((team, id)) else return false
-  not is_needed(state, team, id, pass.open(stored))
-    and state.runs.all().under(team).after((team, id)).count() >= keep
+// Leaves out each run that's gone, is still needed or is among the newest.
+fn only_prunable(state: State, pass: Pass, keep: Keep, ids: [Text]) -> List<Text> {
+  var found = List<Text>()
+  for id in ids {
+    // A claim can't ask an index on disk, so callers' proofs follow this loop in place of one.
+    invariant every other in found {
+      newer_runs(state, pass.team(), other).size() >= keep
+        and state.run_row(pass.team(), other)?.counts is not none
+    }
+
+    stored = state.runs.get((pass.team(), id)) else continue
+    if is_needed(state, pass.team(), id, pass.open(stored)) { continue }
+    if count_newer(state, pass.team(), id) >= keep { found.push(id) }
+  }
+
+  found
 }
 
 // These are the runs that can't be deleted one at a time either.
 fn is_needed(state: State, team: Str, id: Str, run: Run) -> Bool {
-  run.status() is :queued or state.run_that_uses(team, id) is not none
+  run.status() is :queued or state.is_in_use(team, id)
+}
+
+// The store counts a range of rows without visiting them.
+fn count_newer(state: State, team: Str, id: Str) -> Size {
+  claim result <= newer_runs(state, team, id).size()
+
+  newer = state.runs.all().under(team).after((team, id))
+  proof is_no_larger(newer.plan.rows, newer_runs(state, team, id))
+  newer.count()
 }
 
 // A removed name has no snapshot, but it may have a standing acceptance.
 fn work_to_delete(run: Run) -> Int {
   counts = run.counts else panic("a run that's queued isn't pruned")
   work_per_run + counts.unchanged + counts.changed + counts.added + counts.removed
+}
+
+// The team's runs that come before this one in its list.
+spec fn newer_runs(state: State, team: Str, id: Str) -> SpecMap<(Text, Text), Private<Run>> {
+  state.runs.contents().filter((key, _) => key.0 == team and key.1 > id)
+}
+
+proof fn is_no_larger<K: Key, V>(part: SpecMap<K, V>, whole: SpecMap<K, V>) {
+  require every key: K {
+    if part.has(key) { whole.has(key) }
+  }
+
+  claim part.size() <= whole.size()
+  decreases part.size()
+
+  if part.keys().first() is some(key) { is_no_larger(part.without(key), whole.without(key)) }
 }

@@ -128,7 +128,7 @@ fn delete(caller: SignedIn<Text>, request: Request, team: TeamName, id: Str) -> 
     pass = access.admit_writer(state, tx, caller, team, :manage)
     run = find(state, pass, id)
     if run.status() is :queued { fail still_queued() }
-    if state.run_that_uses(team, id) is some(other_id) { return in_use_by(other_id) }
+    if state.is_in_use(team, id) { return in_use_by(state.run_that_uses(team, id)) }
 
     remove(edit state, pass, id, run)
     http.empty(204)

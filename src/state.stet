@@ -146,9 +146,14 @@ pub fn State.current_term(self, team: Str, account_id: Str) -> Term {
   Term { account_id, number: @times_removed.get((team, account_id)) else 0 }
 }
 
-// Returns the id of one of the runs that still need this one as their baseline.
-pub fn State.run_that_uses(self, team: Str, id: Str) -> Text? {
-  (try @runs.all_with_key(it => it.baseline_in_use, (team, id)).limit(1).keys().first()).1
+// Whether any run still needs this one as its baseline.
+pub fn State.is_in_use(self, team: Str, id: Str) -> Bool {
+  @runs.count_by(it => it.baseline_in_use, (team, id)) > 0
+}
+
+// Returns the id of one such run. Only call this if there is one.
+pub fn State.run_that_uses(self, team: Str, id: Str) -> Text {
+  @runs.all_with_key(it => it.baseline_in_use, (team, id)).limit(1).keys()[0].1
 }
 
 // Saves a report, and brings its run's counts up to date.

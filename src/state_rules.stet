@@ -285,6 +285,58 @@ pub spec fn State.has_only_reviewed(self, before: State, team: Str, id: Str) -> 
     and identical(report.diff, old_report.diff)
 }
 
+// These runs are gone, with their reports and snapshots, their places as baselines and the
+// acceptances that were made in them. No other run has lost anything.
+pub spec fn State.has_only_removed(self, before: State, team: Str, ids: [Text]) -> Bool {
+  (every key: (Text, Text) {
+    if key.0 == team and ids.has(key.1) {
+      before.run_row(team, key.1) is not none
+        and @runs.row(key) is none
+        and @reports.row(key) is none
+        and @change_ids.row(key) is none
+        and @snapshots.count_in(:under(key)) == 0
+    } else {
+      identical(@runs.row(key), before.runs.row(key))
+        and identical(@reports.row(key), before.reports.row(key))
+        and identical(@change_ids.row(key), before.change_ids.row(key))
+    }
+  })
+    and (every key: (Text, Text, Text) {
+      if key.0 == team and ids.has(key.1) {
+        @snapshots.row(key) is none
+      } else {
+        identical(@snapshots.row(key), before.snapshots.row(key))
+      }
+    })
+    and identical(@main_lines.links, before.main_lines.links)
+    and (every key: (Text, Text) {
+      was = before.main_lines.baselines.row(key)
+      if key.0 == team
+          and was is some(id)
+          and ids.has(id)
+          and before.run_row(team, id)?.commit == key.1 {
+        @main_lines.baselines.row(key) is none
+      } else {
+        @main_lines.baselines.row(key) == was
+      }
+    })
+    and (every key: (Text, Text) {
+      identical(@standing.row(key), before.standing.row(key))
+        or (@standing.row(key) is none
+          and opened(before.standing.row(key), team) is some(stood)
+          and ids.has(stood.run_id))
+    })
+    and every key: (Text, Text) {
+      if key.0 == team
+          and ids.has(key.1)
+          and opened(before.change_ids.row(key), team) is some(saved) {
+        every _, change in saved.value {
+          opened(@standing.row((team, change)), team)?.run_id != key.1
+        }
+      }
+    }
+}
+
 fn is_owned_by<T>(row: Private<T>?, team: Str) -> Bool {
   if row is some(stored) { stored.owner == team } else { true }
 }
@@ -349,7 +401,7 @@ fn runs_are_fixed(before: State, after: State) -> Bool {
 fn needed_runs_stay(before: State, after: State) -> Bool {
   after.runs.all_changes(before.runs, ((team, id), old_row, new_row) => {
     was = opened(old_row, team) else return true
-    new_row is not none or (was.counts is not none and before.run_that_uses(team, id) is none)
+    new_row is not none or (was.counts is not none and not before.is_in_use(team, id))
   })
 }
 
