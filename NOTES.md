@@ -97,8 +97,8 @@ The rest:
 - A team's open uploads may add up to 1 GiB, and its others wait unread. One that doesn't give its
   length counts as 128 MiB. Uploads that have arrived take turns by team while memory or open files
   are short. All of that is within an upload's ten minutes.
-- After a team deletes runs, its uploads wait for the files to be freed, and get 503 if that takes
-  over 20 s, as it can for half a million files.
+- After a team deletes or prunes runs, its uploads wait for the files to be freed, and get 503 if
+  that takes over 20 s, as it can for 100,000 files.
 - An upload that's still open when its key is revoked saves no run. It gets 404 if its body was
   still arriving, and 401 if its files were being stored.
 - Someone outside a team gets 404. That includes the admin, though they can make themselves an owner.
