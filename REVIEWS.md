@@ -60,3 +60,65 @@ README.md or NOTES.md gives the rule behind each of these, so they aren't counte
   chunked upload, and one that's cut short.
 
 Not tried: a real browser, a full disk, and the quotas on runs, snapshots and bytes.
+
+## 2027-01-07, a second review, at bfac2a2
+Two more bugs were found, in the same code. All of this was seen in the built server.
+
+### Bug: uploads that overlap each use up quota for the same contents
+**Input.** Make 5,000 snapshots of 16 random bytes each. Upload them in eight runs at the same time,
+under eight commits, as when several branches are tested after one change to the app's theme. Do that
+25 times, with new contents each time, which took about six minutes. Then upload one new snapshot.
+
+**Right answer.** 201. NOTES.md says that a team may keep a million files of distinct contents, and
+this one has 125,000.
+
+**What it did.** 507 `too_many_files`, with a million files on disk, eight for each content. Unlike
+the first review's bug, no upload had been refused, and it doesn't wear off. It was the same after a
+restart and another 22 minutes.
+
+To see it in seconds, count the files in DATA/blobs. Eight runs with the same 1,000 new contents leave
+1,000 files if they're sent in turn, and 8,000 if they're sent at once. Two at once left 2,000, in all
+of three tries.
+
+### Bug: someone who signs up with an email address can never be added to a team
+**Input.** `POST /join` with the name `bob@example.com`, which gets 200, as does logging in. Team web's
+owner then sends `PUT /teams/web/members/bob@example.com` with `{"role": "reviewer"}`.
+
+**Right answer.** 204, and bob can review. Or else the sign-up should have been refused. Neither
+README.md nor NOTES.md limits a person's name, and an address is an ordinary one to choose.
+
+**What it did.** 404 "nobody has that name", though signing up with it again gets 409 `taken`. The
+admin gets the same 404 for `{"owner": "bob@example.com"}`. Writing `%40` or restarting doesn't help.
+The sign-up's answer has `"unconfirmed": true`, but no route confirms an account. `d@e` fails too, and
+`@eve` works.
+
+### For the owner to decide
+1. **Sending a snapshot again doesn't mend its damaged file, and the new run loses it too.** Approve
+   `{a: X}` at m1, and cut X's file in DATA/blobs short. Approve `{a: X}` at m2, delete the first run
+   and restart. The second upload got 201, but a branch from m2 gets 503 for a's `before`. X downloaded
+   again once every run that had it was pruned and it was sent anew. This isn't counted as a bug,
+   since it takes damage from outside, and wrong bytes were never served.
+2. **Two teams that prune at once can hold up a third team's upload.** With 1,024 open files allowed,
+   two teams each pruned 200,000 files with no pauses, while eight CI jobs of each kept uploading. A
+   third team's run of 1,000 new snapshots took 52 s, in place of 0.5 s. In a similar try, a run of one
+   snapshot took 20 s. NOTES.md only says that the pruning team's own uploads wait. With just one team
+   pruning, the worst was 6 s, and with two and README.md's `sleep 5`, it was 1.5 s.
+3. **A leaked password can't be changed.** No route changes one. After a restart with a new
+   `ADMIN_PASSWORD`, the old one still logs in and the new one gets 401, which README.md doesn't say.
+   The admin can make themselves an owner of any team.
+
+### Tried, with nothing wrong
+- Six uploaders through two kills, two SIGTERMs, and two spells of failing writes, made by a limit on
+  file size. All 1,013 acknowledged runs got their reports, and every snapshot downloaded rightly.
+- A second server on the same data, data reached through a link, a kill during a 50 MiB upload, and a
+  stored file that was cut short, overwritten or removed.
+- A 100 MiB download while its run is deleted, 200 downloads at once, and a stranger with a good ETag.
+- The longest report with Japanese names, twelve at once. With 2 GiB of memory all were served. With
+  512 MiB, some calls failed for lack of memory, and the reports could then be read one at a time.
+- A history of 100,000 of the longest commit ids with its baseline at the far end, an upload of exactly
+  128 MiB, and one over each limit.
+- Forms that are nested, doubled, gzipped or in base64, UTF-16 snapshots, and Windows paths as names.
+- About 25 odd names for people, idempotency keys, logging in from the page with an ended session, and
+  the headers that a browser sends for a link from a pull request, a frame and a form.
+
+Not tried: a real browser, a disk that's really full, and the quotas on runs, snapshots and bytes.
