@@ -1,10 +1,7 @@
 # Notes
 
 ## Open questions about the spec
-- May pruning delete an old run that's queued, or the baseline of a run that stays and isn't
-  approved? It doesn't here, as that would break rules 5 and 9, so more than `keep` runs may be left.
-  Pruning doesn't wait for a queued run either. So even straight after `more` is false, a call can
-  delete one that's been compared meanwhile, and then its baseline.
+None.
 
 ## Rules that must always hold
 1. My branch isn't blamed for what was merged after it began. It's compared with the baseline at its
@@ -55,6 +52,8 @@ These were open questions, and the owner has settled them:
   what a deleted baseline held, so only those of its added names end.
 - A run that's approved while it's queued begins its report with the acceptances that stand, and
   they end as it's saved.
+- Pruning spares a queued run, and the baseline of a run that stays and isn't approved, and waits for
+  neither. So a call just after `more` is false may delete more.
 
 The rest:
 - Removing a team's last owner, or making them a reviewer, gets 409 `last_owner`.
