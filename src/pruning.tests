@@ -215,6 +215,63 @@ test "a queued run and its baseline stay, even if it's been approved, and it get
   })
 }
 
+test "a baseline stays while an earlier commit keeps one, so a regression still needs review" {
+  with_scene(scene => {
+    (_, b) = (scene.approve("m1", "1"), scene.approve("m2", "2"))
+    x = scene.push("9")
+    expect scene.prune(1) == 0
+
+    y = scene.push("1", from: "m2")
+    regression = scene.ann.get(y)
+    expect regression.text_at("run.baseline_commit") == "m2"
+    expect regression.text_at("run.status") == "needs_review"
+    expect regression.text_at("report.changed.0.name") == "a"
+    z = scene.push("2", from: "m2")
+    expect scene.ann.get(z).text_at("run.status") == "passed"
+
+    expect scene.ann.delete(x).status() == 204
+    expect scene.prune(2) == 1 and listed(scene.team) == [z, y, b]
+    expect scene.ann.get(scene.push()).json_at("run.baseline_commit") == "null"
+  })
+}
+
+test "a replaced run goes, and so does a baseline that's earlier than any that stays" {
+  with_scene(scene => {
+    (_, b) = (scene.approve("m1", "1"), scene.approve("m2", "2"))
+    (_, d) = (scene.approve("m3", "3"), scene.approve("m3", "4"))
+    (_, x) = (scene.push("8", from: "m3"), scene.push("9", from: "m2"))
+    expect scene.prune(1) == 3 and listed(scene.team) == [x, d, b]
+
+    found = scene.ann.get(scene.push("4", from: "m3"))
+    expect found.text_at("run.baseline_commit") == "m3" and found.text_at("run.status") == "passed"
+  })
+}
+
+test "baselines go in the order of their commits, and not of their uploads" {
+  with_scene(scene => {
+    (_, a) = (scene.approve("m2", "2"), scene.approve("m1", "1"))
+    expect scene.prune(1) == 0
+    expect prune_once(scene.ann, scene.team, 0).int_at("deleted") == 2
+    expect scene.ann.get(a).status() == 404
+  })
+}
+
+test "700 baselines are pruned to the last ten in a few calls" {
+  set_time_limit(5m)
+  with_scene(scene => {
+    commits: List<Text> = List.filled_by(700, at => "m{at + 1}")
+    expect send_history(scene.team, commits.reversed().join(" ")).status() == 204
+    old_commits = if each(false, true) { commits[..690].reversed() } else { copy commits[..690] }
+    for commit in old_commits + commits[690..] { _ = scene.approve(commit, commit) }
+
+    expect scene.prune_once(10) == `{"deleted":476,"more":true}`
+    expect scene.ann.get(scene.push(from: "m476")).json_at("run.baseline_commit") == "null"
+    expect scene.prune_once(11) == `{"deleted":214,"more":false}`
+    expect scene.ann.get(scene.push(from: "m691")).text_at("run.baseline_commit") == "m691"
+    expect scene.ann.get(scene.push(from: "m690")).json_at("run.baseline_commit") == "null"
+  })
+}
+
 // Prunes while `other` is saving a change, so the batch is planned without that change, and
 // deleted after it.
 fn Scene.prune_just_after(self, keep: Int, other: fn()) -> Text {
@@ -243,6 +300,19 @@ test "a baseline that a new run has just been given isn't pruned" {
     expect scene.prune_just_after(0, () => _ = upload(scene.team, "b1", "m1", [])) == nothing_left
     found = report_of(scene.team, listed(scene.team)[0])
     expect found.text_at("report.removed.0.before") == "{baseline}/snapshot?name=a"
+  })
+}
+
+test "a baseline isn't pruned if an earlier commit has just been given one" {
+  with_scene(scene => {
+    later = scene.approve("m2", "2")
+    earlier = upload(scene.team, "m1", "m1", [])
+    _ = report_of(scene.team, earlier)
+    reply = scene.prune_just_after(1, () => {
+      expect scene.ann.post("{earlier}/approve", "").status() == 204
+    })
+
+    expect reply == nothing_left and listed(scene.team) == [earlier, later]
   })
 }
 
