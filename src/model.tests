@@ -183,14 +183,26 @@ fn Model.forget(edit self, at: Int) {
   _ = @runs.remove(at)
 }
 
-// Of the runs before the newest `keep`, only the baselines of those that aren't approved are left.
+// Of the runs before the newest `keep`, the baselines of those that aren't approved are left. So is
+// each commit's baseline, if an earlier commit's is.
 fn Model.prune(edit self, keep: Int) {
   @wait_for_reports()
-  newest = copy @runs.last_items(keep)
+  var staying = Set<Text>()
+  for run in @runs.last_items(keep) {
+    staying.add(run.path)
+    if not run.is_approved and run.baseline is some((path, _)) { staying.add(path) }
+  }
+
+  var earlier_stays = false
+  for position in 0..3 {
+    (path, _) = @baseline_for(position) else continue
+    if earlier_stays { staying.add(path) }
+    earlier_stays = staying.has(path)
+  }
+
   had = @runs.size
-  for at in reverse 0..had - newest.size {
-    path = @runs[at].path
-    if not newest.any(run => not run.is_approved and run.baseline?.0 == path) { @forget(at) }
+  for at in reverse 0..had {
+    if not staying.has(@runs[at].path) { @forget(at) }
   }
 
   expect scenes.prune(@team, keep) == had - @runs.size

@@ -4,6 +4,7 @@ import server/http { Request, Response, SignedIn }
 import server/private_rows { Private }
 import server/verbs { Verbs }
 import ./access { Pass }
+import ./main_line { CommitId }
 import ./runs
 import ./state { Run, State, TeamName, database }
 
@@ -58,6 +59,15 @@ fn delete_batch(edit state: State, pass: Pass, keep: Keep, planned: [Text]) -> P
   }
 
   claim if succeeds and result.more { result.deleted > 0 }
+
+  // An upload from any commit gets the baseline that it would have got, or none.
+  claim if succeeds {
+    every commit: CommitId {
+      if state.main_lines.baseline_for(pass.team(), commit) is some(found) {
+        (old state).main_lines.baseline_for(pass.team(), commit) == some(found)
+      }
+    }
+  }
 
   var batch = only_prunable(state, pass, keep, planned)
 

@@ -272,6 +272,60 @@ test "700 baselines are pruned to the last ten in a few calls" {
   })
 }
 
+// Commit 0 is the oldest, and `parents` picks an earlier one as the parent of each of the others.
+fn ancestry(parents: [u8], commit: Int) -> List<Int> {
+  if commit == 0 { [0] } else { [commit] + ancestry(parents, parents[commit] % commit) }
+}
+
+type Commit = Int where 0 <= it < 6
+type Stride = Int where 1 <= it <= 4
+
+// Every commit gets a baseline, in any order, and two get a second one.
+test "after each call, an upload from any commit gets the baseline that it would have, or none" (
+  parents: [u8; 6],
+  order: [u8; 8],
+  branches: [Commit?; 8],
+  stride: Stride,
+) {
+  set_time_limit(2m)
+  with_scene(scene => {
+    expect scene.ann.delete("/teams/web/main-line").status() == 204
+    histories = List.filled_by(6, commit => ancestry(parents, commit))
+    for history in histories {
+      expect send_history(scene.team, history.map(at => "c{at}").join(" ")).status() == 204
+    }
+
+    var baselines = Map<Int, Text>()
+    for at in List.filled_by(8, at => at).sorted_by(at => order[at]) {
+      baselines[at % 6] = scene.approve("c{at % 6}", "{at}")
+      if branches[at] is some(commit) { _ = scene.push(from: "c{commit}") }
+    }
+
+    // For each commit, its own baseline and then the earlier ones.
+    searches = histories.map(history => history.map(commit => baselines[commit]))
+    for keep in reverse 0..listed(scene.team).size {
+      if keep % stride != 0 { continue }
+      loop {
+        more = prune_once(scene.ann, scene.team, keep).json_at("more")
+        left = listed(scene.team)
+        for search in searches {
+          expect left.has(search[0]) or not search.any(run => left.has(run))
+        }
+
+        if more == "false" { break }
+      }
+
+      // An old baseline that has none before it only stays if another run needs it.
+      left = listed(scene.team)
+      for search in searches {
+        if left[keep..].has(search[0]) and not search[1..].any(run => left.has(run)) {
+          expect scene.ann.delete(search[0]).text_at("error") == "in_use"
+        }
+      }
+    }
+  })
+}
+
 // Prunes while `other` is saving a change, so the batch is planned without that change, and
 // deleted after it.
 fn Scene.prune_just_after(self, keep: Int, other: fn()) -> Text {
