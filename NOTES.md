@@ -29,6 +29,8 @@ None.
 14. Pruning never deletes one of my team's newest `keep` runs.
 15. A prune's `deleted` is exactly how many runs that call deleted, and they stay deleted after a
     restart.
+16. Pruning never makes my upload fall back on an older baseline. It gets the one that it would have
+    got, or none.
 
 ## Other rules
 These were open questions, and the owner has settled them:
@@ -66,7 +68,8 @@ The rest:
   comes back by being approved again, through the API, since its page has no button for that.
   Deleting a replaced run leaves the commit's baseline as it is.
 - Pruning goes from the oldest run on, and a baseline goes in a later call than the runs that need
-  it. `more` is true if the call deleted a run and over `keep` are left, so the last may delete none.
+  it. It takes the baselines of earlier commits along, even if they were uploaded later. `more` is
+  true if the call deleted a run and over `keep` are left, so the last may delete none.
 - Someone who may not prune gets their 403 or 404 even if `keep` is bad.
 - A history has to share a commit with what's known, or it gets 409 `history_gap`. Send a longer one,
   from the main line's tip. One that gives a commit another parent gets `history_conflict`.

@@ -142,7 +142,15 @@ pub fn MainLines.set_baseline(edit self, team: Str, commit: Str, run_id: Str) {
 
 // Leaves the commit with no baseline, unless another run has replaced this one there.
 pub fn MainLines.withdraw_baseline(edit self, team: Str, commit: Str, run_id: Str) {
-  if @baselines.get((team, commit)) == run_id { @baselines.remove((team, commit)) }
+  if @is_baseline(team, commit, run_id) { @baselines.remove((team, commit)) }
+}
+
+pub fn MainLines.is_baseline(self, team: Str, commit: Str, run_id: Str) -> Bool {
+  @baselines.get((team, commit)) == run_id
+}
+
+pub fn MainLines.parent_of(self, team: Str, commit: Str) -> CommitId? {
+  @links.get((team, commit))?.parent
 }
 
 // The baseline that a run is compared with. `commits_behind` is 0 if it's at the merge base.
@@ -190,7 +198,7 @@ pub fn MainLines.baseline_for(self, team: Str, merge_base: CommitId) -> Baseline
       return Baseline { commit, run_id, commits_behind }
     }
 
-    commit = @links.get((team, commit))?.parent else {
+    commit = @parent_of(team, commit) else {
       prove every steps: Int { not @has_baseline_behind(team, merge_base, steps) } by {
         @history_ends(team, merge_base, commits_behind + 1, steps)
       }
@@ -200,6 +208,20 @@ pub fn MainLines.baseline_for(self, team: Str, merge_base: CommitId) -> Baseline
 
     commits_behind += 1
   }
+}
+
+// `cleared` has commits whose baselines are about to go, along with every commit before them. This
+// adds `start`, unless that would leave a baseline at an earlier commit.
+pub fn MainLines.try_clearing(self, team: Str, start: CommitId, edit cleared: Set<Text>) -> Bool {
+  var commit: CommitId = start, passed: List<Text> = [start]
+  while @parent_of(team, commit) is some(parent) and not cleared.has(parent) {
+    if @baselines.has((team, parent)) { return false }
+    passed.push(parent)
+    commit = parent
+  }
+
+  cleared.extend(passed)
+  true
 }
 
 spec fn MainLines.is_known(self, team: Str, commit: Str) -> Bool {

@@ -69,11 +69,12 @@ fn delete_batch(edit state: State, pass: Pass, keep: Keep, planned: [Text]) -> P
     }
   }
 
-  var batch = only_prunable(state, pass, keep, planned)
+  var batch = without_falling_back(state, pass, only_prunable(state, pass, keep, planned))
 
   // Another call may have taken them all, and left other runs to prune.
   if batch.is_empty() and not planned.is_empty() {
-    batch = only_prunable(state, pass, keep, next_batch(state, pass, keep))
+    again = next_batch(state, pass, keep)
+    batch = without_falling_back(state, pass, only_prunable(state, pass, keep, again))
   }
 
   // Saying this here makes the first claim's proof quicker.
@@ -102,20 +103,65 @@ fn remove_all(edit state: State, pass: Pass, ids: [Text]) {
   }
 }
 
-// The ids of the oldest runs that may be pruned. It's only empty if there are none.
+// The ids of the oldest runs that may be pruned, with each baseline after those of earlier commits.
+// It's only empty if there are none.
 fn next_batch(state: State, pass: Pass, keep: Keep) -> List<Text> {
   team = pass.team()
-  var batch = List<Text>(), work = 0
+  var batch = Batch {}
   for row in state.runs.all().under(team).limit(state.runs.count_under(team) - keep) {
     (id, run) = (row.key().1, copy pass.open(row.value()))
     if is_needed(state, team, id, run) { continue }
 
-    work += work_to_delete(run)
-    if work > max_work_per_batch and not batch.is_empty() { break }
-    batch.push(id)
+    if state.main_lines.is_baseline(team, run.commit, id) {
+      batch.add_baselines_up_to(state, pass, keep, run.commit)
+    } else {
+      _ = batch.add(id, run)
+    }
+
+    if batch.is_full { break }
   }
 
-  batch
+  batch.ids
+}
+
+// `seen` has the commits that have been looked at, so that a long history is only followed once.
+// Those in `cleared` are left with no baseline, and nor is any commit before them.
+data Batch {
+  ids: List<Text> = [],
+  work: Int = 0,
+  is_full: Bool = false,
+  seen: Set<Text> = Set(),
+  cleared: Set<Text> = Set(),
+}
+
+// Returns false if there's no room for the run.
+fn Batch.add(edit self, id: Str, run: Run) -> Bool {
+  @work += work_to_delete(run)
+  @is_full = @work > max_work_per_batch and not @ids.is_empty()
+  if not @is_full { @ids.push(id) }
+  not @is_full
+}
+
+// Adds the baselines from the oldest commit up to `last`, and stops at the first that has to stay.
+fn Batch.add_baselines_up_to(edit self, state: State, pass: Pass, keep: Keep, last: CommitId) {
+  team = pass.team()
+  var unseen = List<CommitId>(), before: CommitId? = last
+  while before is some(commit) and @seen.add(commit) {
+    unseen.push(commit)
+    before = state.main_lines.parent_of(team, commit)
+  }
+
+  if before is some(commit) and not @cleared.has(commit) { return }
+
+  for commit in reverse unseen {
+    if state.main_lines.baselines.get((team, commit)) is some(id) {
+      run = runs.find(state, pass, id)
+      if is_needed(state, team, id, run) or count_newer(state, team, id) < keep { return }
+      if not @add(id, run) { return }
+    }
+
+    @cleared.add(commit)
+  }
 }
 
 // Leaves out each run that's gone, is still needed or is among the newest.
@@ -131,6 +177,21 @@ fn only_prunable(state: State, pass: Pass, keep: Keep, ids: [Text]) -> List<Text
     stored = state.runs.get((pass.team(), id)) else continue
     if is_needed(state, pass.team(), id, pass.open(stored)) { continue }
     if count_newer(state, pass.team(), id) >= keep { found.push(id) }
+  }
+
+  found
+}
+
+// Leaves out each commit's baseline, unless those of all the earlier commits go before it.
+fn without_falling_back(state: State, pass: Pass, ids: [Text]) -> List<Text> {
+  team = pass.team()
+  var found = List<Text>(), cleared = Set<Text>()
+  for id in ids {
+    commit = runs.find(state, pass, id).commit
+    if not state.main_lines.is_baseline(team, commit, id)
+        or state.main_lines.try_clearing(team, commit, edit cleared) {
+      found.push(id)
+    }
   }
 
   found

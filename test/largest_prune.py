@@ -1,5 +1,6 @@
 #!/usr/bin/env python3
-"""Prunes the longest reports, and then many small runs, while a small team sends run after run.
+"""Prunes the longest reports, many small runs and the baselines of the longest history, while a
+small team sends run after run.
 
 An argument gives the number of small runs, in place of the gate's 3,000.
 """
@@ -54,7 +55,7 @@ def run_counts(team):
 
 
 with Server() as server:
-    large, many, small = Team("l" * 64), Team("m" * 64), Team("small")
+    large, many, forked, small = Team("l" * 64), Team("m" * 64), Team("f" * 64), Team("small")
     for team in (large, many, small):
         team.send_history(["m1"])
 
@@ -88,3 +89,18 @@ with Server() as server:
     assert not any(run_counts(large).values())
     assert run_counts(many) == {"queued": 0, "needs_review": 0, "passed": third, "approved": third}
     assert sum(prune_beside(small, many, 0)) == 2 * third
+
+    # The history is full. Its oldest commit has a baseline, and so has each of 600 forks at its tip.
+    commits = [f"{number:064x}" for number in range(100_000)]
+    trunk, tips = commits[:-600], commits[-600:]
+    for commit in tips:
+        forked.send_history([commit, trunk[-1]])
+        add_baseline(forked, commit, {})
+    for newest in range(0, len(trunk), 9_999):
+        forked.send_history(trunk[::-1][newest:newest + 10_000])
+    add_baseline(forked, trunk[0], {})
+    while run_counts(forked)["queued"]:
+        time.sleep(0.1)
+
+    assert prune_beside(small, forked, 1) == [0]
+    assert prune_beside(small, forked, 0) == [500, 101]
