@@ -96,6 +96,29 @@ test "a run's files are stored in batches, and then only the run keeps them" {
   })
 }
 
+test "uploads that overlap share their new contents, and any one of them keeps those" {
+  set_time_limit(2m)
+  with_server(() => {
+    web = new_team("web")
+    _ = send_history(web, "m1")
+    set_disk_fault(:slow(10ms))
+    runs = tasks.map_index(8, number => upload(web, "b{number}", "m1", many_files()))
+    set_disk_fault(:ok)
+    wait(30s)
+    expect count_files_containing("content ") == 100
+
+    kept = runs[each(0, 7)]
+    for run in runs { _ = report_of(web, run) }
+    for run in runs.filter(run => run != kept) { expect web.owner.delete(run).status() == 204 }
+    kill()
+    start([])
+    wait(30s)
+    for (name, contents) in many_files() {
+      expect web.ci.get("{kept}/snapshot?name={name}").body == contents
+    }
+  })
+}
+
 test "an upload that's cut off leaves no run, and its files are freed" {
   with_server(() => {
     web = new_team("web")
