@@ -31,6 +31,10 @@ None.
     restart.
 16. Pruning never makes my upload fall back on an older baseline. It gets the one that it would have
     got, or none.
+17. Once my team's uploads have ended, only the distinct contents of the runs that we keep count
+    against our files and bytes. Copies that an older release stored may stay until their runs go.
+18. Every snapshot of a run that we keep downloads with its own bytes, whatever other uploads
+    overlapped it, failed or were deleted.
 
 ## Other rules
 These were open questions, and the owner has settled them:

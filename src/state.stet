@@ -100,13 +100,16 @@ pub data Term { account_id: Text, number: Int }
 // during its reviewer's `term`, since they may have made too many to remove in one change.
 pub data StandingAcceptance { reviewer: Text, term: Term, run_id: Text }
 
-// Files of an upload that's under way.
-pub data Batch { files: List<attachments.File>, abandoned_at: Moment }
+// Files of an upload that's under way. An older release didn't save the team.
+pub data Batch { files: List<attachments.File>, abandoned_at: Moment, team: Text = "" }
 
-pub data BatchIndexes { abandoned: store.Due }
+pub data BatchIndexes { abandoned: store.Due, content: store.Index<(Text, Text)> }
 
 pub BatchIndexes is store.Indexes<Text, Batch> {
-  fn add_keys(edit self, _id: Text, batch: Batch) { @abandoned.add(batch.abandoned_at) }
+  fn add_keys(edit self, _id: Text, batch: Batch) {
+    @abandoned.add(batch.abandoned_at)
+    for file in batch.files { @content.add((batch.team, file.sha256)) }
+  }
 }
 
 pub type State {

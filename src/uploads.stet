@@ -115,7 +115,8 @@ fn unknown_merge_base() -> error.Error {
 }
 
 // Stores some files, and returns them with the id of a row that keeps them until their run is
-// saved.
+// saved. If another upload has stored one of the contents meanwhile, the row keeps that file in
+// place of the new one, which is deleted.
 fn stage(caller: SignedIn<Text>, team: Str, contents: [[u8]]) -> (Text, List<File>) {
   folder = database.upload_folder()
   attachments.create_many(
@@ -124,10 +125,12 @@ fn stage(caller: SignedIn<Text>, team: Str, contents: [[u8]]) -> (Text, List<Fil
     folder,
     contents,
     database,
-    (state, tx, files) => {
+    (state, tx, new_files) => {
+      pass = access.admit_writer(state, tx, caller, team, :upload)
+      files = new_files.map(file => find_file(state, pass, file.sha256) else file)
       id = tx.new_id()
-      state.staged.insert(id, Batch { files, abandoned_at: tx.now + upload_time_limit * 2 })
-      (id, copy files)
+      state.staged.insert(id, Batch { files, abandoned_at: tx.now + upload_time_limit * 2, team })
+      (id, files)
     },
   )
 }
@@ -174,11 +177,19 @@ fn Plan.shared_files_now(self, state: State, pass: Pass) -> Map<Text, File>? {
   files
 }
 
-// Returns one of the team's runs that has this content, and its file.
+// Returns the team's newest run that has this content, and its file. An older release may have
+// stored several copies. Since new runs all take the newest, the others go with their own runs.
 fn find_content(state: State, pass: Pass, hash: Str) -> (Text, File)? {
-  alike = state.snapshots.all_with_key(it => it.content, (pass.team(), hash)).limit(1).to_list()
-  ((_, run_id, _), snapshot) = try alike.first()
+  alike = state.snapshots.all_with_key(it => it.content, (pass.team(), hash))
+  ((_, run_id, _), snapshot) = try alike.reversed().limit(1).to_list().first()
   (run_id, pass.open(snapshot).file)
+}
+
+// Returns the file with this content that one of the team's runs or uploads has.
+fn find_file(state: State, pass: Pass, hash: Str) -> File? {
+  if find_content(state, pass, hash) is some((_, file)) { return file }
+  batches = state.staged.all_with_key(it => it.content, (pass.team(), hash)).limit(1).values()
+  batches.first()?.files.first_where(file => file.sha256 == hash)
 }
 
 // Two uploads have the same fingerprint if they would get the same report.
