@@ -53,7 +53,10 @@ fn sign_in(request: http.SignInRequest) -> auth.SignIn<Text> {
   members.identify_caller(request, database.members())
 }
 
-fn main() {
+fn main() { serve(store_options) }
+
+// A test passes smaller quotas.
+pub fn serve(options: saved_state.Options) {
   system.private_file_modes()  // so that this machine's other users can't read what it saves
   host = settings.host("HOST") else "127.0.0.1"
   port = settings.port("PORT") else 8080
@@ -67,7 +70,7 @@ fn main() {
   // Check the settings first, since opening the data may upgrade it, and that can't be undone.
   http_config.validate(host)
   with slots.Slots = slots.SlotTable.new(),
-      saved_state.Store = saved_state_disk.open(database, store_options),
+      saved_state.Store = saved_state_disk.open(database, options),
       comparing.Workers = comparing.new_queue() {
     members.add_admin_from_env("ADMIN_NAME", "ADMIN_PASSWORD", database, role: admin_role)
     cores.each(config.core_count(port), _ => {

@@ -1,9 +1,45 @@
 // What counts against a team's quotas, which is the files that are stored for it.
 import tasks
-import server/scenarios { count_files_containing, set_disk_fault, wait }
-import ./scenes { TestTeam, listed, new_team, report_of, send_history, send_run, with_server }
+import server/attachments
+import server/scenarios { kill, start, count_files_containing, set_disk_fault, wait }
+import ./scenes {
+  TestTeam, listed, new_team, report_of, send_history, send_run, upload, with_quotas, with_server,
+}
 
 with scenarios
+
+// Each content has 16 bytes.
+fn new_files(run: Str, count: Int) -> List<(Text, Text)> {
+  List.filled_by(count, at => ("{at}", "content {run}-{at}".pad_end(16)))
+}
+
+test "a refused upload gives back its room, even if the server is killed" {
+  (quotas, refusal) = each(
+    (attachments.Options { max_files_per_owner: 300 }, "too_many_files"),
+    (attachments.Options { max_bytes_per_owner: 300 * 16 }, "over_quota"),
+  )
+
+  with_quotas(quotas, () => {
+    web = new_team("web")
+    _ = send_history(web, "m1")
+    for run in ["a", "b"] {
+      _ = report_of(web, upload(web, run, "m1", new_files(run, 100)))
+    }
+
+    expect send_run(web, "l", "m1", new_files("l", 120)).text_at("error") == refusal
+    if each(false, true) {
+      kill()
+      start([])
+    }
+
+    wait(30s)
+    _ = upload(web, "s", "m1", new_files("s", 10))
+    expect scenes.prune(web, 2) == 1
+    wait(30s)
+    _ = upload(web, "l", "m1", new_files("l", 120))
+    expect count_files_containing("content ") == 230
+  })
+}
 
 // Contents come in groups, and two groups don't fit in one batch.
 const group_size = 20

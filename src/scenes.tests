@@ -1,11 +1,22 @@
 // Helpers for the tests that run the real server on a simulated network, disk and clock.
 import json
 import multipart
+import server/attachments
+import server/saved_state
 import server/scenarios { Reply, TestClient, anonymous, as_user, becomes_true }
 import ./main
+import ./state { store_options }
 
-pub fn with_server(scene: fn()) {
-  scenarios.run(main.main, settings: ["ADMIN_NAME=root", "ADMIN_PASSWORD=root password"], scene)
+const admin_settings = ["ADMIN_NAME=root", "ADMIN_PASSWORD=root password"]
+
+pub fn with_server(scene: fn()) { scenarios.run(main.main, settings: admin_settings, scene) }
+
+pub fn with_quotas(files: attachments.Options, scene: fn()) {
+  options = saved_state.Options { ..store_options, files }
+  scenarios.run(() => {
+    main.serve(options) catch _ { return 1 }
+    0
+  }, settings: admin_settings, scene)
 }
 
 pub fn sign_up(name: Str) -> TestClient {
