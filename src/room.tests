@@ -1,9 +1,13 @@
 // What counts against a team's quotas, which is the files that are stored for it.
 import tasks
 import server/attachments
-import server/scenarios { kill, start, count_files_containing, set_disk_fault, wait }
+import server/scenarios {
+  Reply, becomes_true, power_loss, kill, start, count_files_containing, set_disk_fault, wait,
+}
+import ./upload_turns { files_per_batch }
 import ./scenes {
-  TestTeam, listed, new_team, report_of, send_history, send_run, upload, with_quotas, with_server,
+  TestTeam, listed, new_team, report_of, send_history, send_run, upload, with_new_key, with_quotas,
+  with_server,
 }
 
 with scenarios
@@ -41,8 +45,8 @@ test "a refused upload gives back its room, even if the server is killed" {
   })
 }
 
-// Contents come in groups, and two groups don't fit in one batch.
-const group_size = 20
+// Contents come in groups, which don't fit in one batch.
+const group_size = files_per_batch + 3
 
 type Side = web | app
 type Delay = Int where 0 <= it < 8
@@ -54,11 +58,10 @@ fn files_in(group: Int) -> List<(Text, Text)> {
   List.filled_by(group_size, at => ("{group}-{at}", "group {group}, content {at}"))
 }
 
-fn send(teams: [TestTeam], sent: Sent) {
+fn send(teams: [TestTeam], sent: Sent) -> Reply {
   wait(100ms * sent.delay)
   files = [0, 1, 2].filter(group => sent.groups[group]).flat_map(files_in)
-  reply = send_run(teams[Int(sent.side)], "b-{sent.is_other_commit}", "m1", files)
-  expect reply.status() is 200 | 201
+  send_run(teams[Int(sent.side)], "b-{sent.is_other_commit}", "m1", files)
 }
 
 // Each team has one file for each content of its runs, and no others.
@@ -82,30 +85,52 @@ fn expect_only_kept_contents(teams: [TestTeam]) {
 }
 
 // What happens while a round's uploads are under way.
-type Event = nothing | prune_web
+type Event = nothing | prune | revoke_key | forget_history | fill_disk | kill | power_loss
+
+fn cause(event: Event, web: TestTeam) {
+  match event {
+    :nothing => {}
+    :prune => _ = scenes.prune(web, 0)
+    :revoke_key => {
+      keys = web.owner.get("/teams/web/keys")
+      expect web.owner.delete("/teams/web/keys/{keys.text_at("keys.0.id")}").status() == 204
+    }
+    :forget_history => {
+      expect web.owner.delete("/teams/web/main-line").status() == 204
+    }
+    :fill_disk => set_disk_fault(:full, optional: true)
+    :kill => kill()
+    :power_loss => power_loss()
+  }
+}
 
 test "once uploads have ended, a team stores just the distinct contents of its runs" (
   rounds: [([Sent; 4], Event, Delay); 3],
 ) {
   set_time_limit(3m)
   with_server(() => {
-    teams = [new_team("web"), new_team("app")]
-    for team in teams { _ = send_history(team, "m1") }
-
+    var teams = [new_team("web"), new_team("app")]
     for (uploads, event, delay) in rounds {
-      set_disk_fault(:slow(10ms))
-      _ = tasks.all(
+      for team in teams { expect send_history(team, "m1").status() == 204 }
+      set_disk_fault(:slow(10ms), optional: true)
+      (replies, _) = tasks.all(
         () => tasks.map(uploads, sent => send(teams, sent)),
         () => {
-          wait(100ms * delay)
-          match event {
-            :nothing => {}
-            :prune_web => _ = scenes.prune(teams[0], 0)
-          }
+          // By then a batch has been staged, if there's that much to store.
+          enough = count_files_containing("group ") + files_per_batch + 1 + 5 * delay
+          _ = becomes_true(3s, () => count_files_containing("group ") >= enough)
+          cause(event, teams[0])
         },
       )
 
+      if event is :nothing | :prune { expect replies.all(reply => reply.status() is 200 | 201) }
+
       set_disk_fault(:ok)
+      if event is :kill | :power_loss { start([]) }
+      if event is :revoke_key {
+        teams[0] = with_new_key("/teams/web", teams[0].owner, "web-ci")
+      }
+
       wait(30s)
       expect_only_kept_contents(teams)
     }

@@ -137,7 +137,7 @@ test "an upload that's cut off leaves no run, and its files are freed" {
     start([])
     expect web.ci.get("/teams/web/runs").int_at("runs.size") == 0
     expect count_files_containing("content 0.") == 1
-    wait(1h)
+    wait(30s)
     expect count_files_containing("content 0.") == 0
   })
 }
@@ -188,7 +188,7 @@ test "an upload is refused if its key's maker is removed while its files are bei
     expect web.ci.get("/teams/web/runs").int_at("runs.size") == 0
 
     set_disk_fault(:ok)
-    wait(1h)
+    wait(30s)
     expect count_files_containing("content 0.") == 0
   })
 }
