@@ -103,6 +103,8 @@ The rest:
 - A team's open uploads may add up to 1 GiB, and its others wait unread. One that doesn't give its
   length counts as 128 MiB. Uploads that have arrived take turns by team while memory or open files
   are short. All of that is within an upload's ten minutes.
+- An upload that saves no new run gives back its room within 30 s of its end, or of the next start if
+  the server was killed. One that's still open may take up room.
 - After a team deletes or prunes runs, its uploads wait for the files to be freed, and get 503 if
   that takes over 20 s, as it can for 100,000 files.
 - An upload that's still open when its key is revoked saves no run. It gets 404 if its body was

@@ -1,47 +1,57 @@
 // What counts against a team's quotas, which is the files that are stored for it.
 import tasks
 import server/attachments
+import server/saved_state
 import server/scenarios {
   Reply, becomes_true, power_loss, kill, start, count_files_containing, set_disk_fault, wait,
 }
 import ./upload_turns { files_per_batch }
+import ./main as service
+import ./state { store_options }
 import ./scenes {
-  TestTeam, listed, new_team, report_of, send_history, send_run, upload, with_new_key, with_quotas,
-  with_server,
+  TestTeam, listed, new_team, report_of, send_history, send_run, upload, with_new_key,
+  admin_settings, with_server,
 }
 
 with scenarios
 
-// Each content has 16 bytes.
-fn new_files(run: Str, count: Int) -> List<(Text, Text)> {
-  List.filled_by(count, at => ("{at}", "content {run}-{at}".pad_end(16)))
+const max_files = 120
+
+// A scene only restarts a server afresh if its function has this name.
+fn main() {
+  files = attachments.Options {
+    max_files_per_owner: max_files,
+    max_bytes_per_owner: max_files * 32,
+  }
+
+  service.serve(saved_state.Options { ..store_options, files })
+}
+
+fn new_files(run: Str, count: Int, size: Size) -> List<(Text, Text)> {
+  List.filled_by(count, at => ("{at}", "content {run}-{at}".pad_end(size)))
 }
 
 test "a refused upload gives back its room, even if the server is killed" {
-  (quotas, refusal) = each(
-    (attachments.Options { max_files_per_owner: 300 }, "too_many_files"),
-    (attachments.Options { max_bytes_per_owner: 300 * 16 }, "over_quota"),
-  )
-
-  with_quotas(quotas, () => {
+  (size, refusal) = each((16, "too_many_files"), (36, "over_quota"))
+  scenarios.run(main, settings: admin_settings, () => {
     web = new_team("web")
     _ = send_history(web, "m1")
     for run in ["a", "b"] {
-      _ = report_of(web, upload(web, run, "m1", new_files(run, 100)))
+      _ = report_of(web, upload(web, run, "m1", new_files(run, 36, size)))
     }
 
-    expect send_run(web, "l", "m1", new_files("l", 120)).text_at("error") == refusal
+    expect send_run(web, "l", "m1", new_files("l", 50, size)).text_at("error") == refusal
     if each(false, true) {
       kill()
       start([])
     }
 
     wait(30s)
-    _ = upload(web, "s", "m1", new_files("s", 10))
+    _ = upload(web, "s", "m1", new_files("s", 20, size))
     expect scenes.prune(web, 2) == 1
     wait(30s)
-    _ = upload(web, "l", "m1", new_files("l", 120))
-    expect count_files_containing("content ") == 230
+    _ = upload(web, "l", "m1", new_files("l", 50, size))
+    expect count_files_containing("content ") == 106
   })
 }
 
@@ -64,24 +74,27 @@ fn send(teams: [TestTeam], sent: Sent) -> Reply {
   send_run(teams[Int(sent.side)], "b-{sent.is_other_commit}", "m1", files)
 }
 
-// Each team has one file for each content of its runs, and no others.
-fn expect_only_kept_contents(teams: [TestTeam]) {
-  for group in 0..3 {
-    var teams_with_it = 0
-    for team in teams {
-      with_it =
-        listed(team).filter(run => { team.ci.get("{run}/snapshot?name={group}-0").status() != 404 })
-
-      if not with_it.is_empty() { teams_with_it += 1 }
-      for run in with_it {
-        for (name, contents) in files_in(group) {
-          expect team.ci.get("{run}/snapshot?name={name}").body == contents
-        }
+// Returns the groups that the team's runs have, once it's downloaded all of their snapshots.
+fn kept_groups(team: TestTeam) -> Set<Int> {
+  var groups = Set<Int>()
+  for run in listed(team) {
+    for group in 0..3 {
+      if team.ci.get("{run}/snapshot?name={group}-0").status() == 404 { continue }
+      groups.add(group)
+      for (name, contents) in files_in(group) {
+        expect team.ci.get("{run}/snapshot?name={name}").body == contents
       }
     }
-
-    expect count_files_containing("group {group},") == teams_with_it * group_size
   }
+
+  groups
+}
+
+fn expect_room_for(team: TestTeam, count: Int) {
+  filler = upload(team, "filler", "m1", new_files("filler", count, 0))
+  expect send_run(team, "over", "m1", new_files("over", 1, 0)).text_at("error") == "too_many_files"
+  _ = report_of(team, filler)
+  expect team.owner.delete(filler).status() == 204
 }
 
 // What happens while a round's uploads are under way.
@@ -104,14 +117,15 @@ fn cause(event: Event, web: TestTeam) {
   }
 }
 
-test "once uploads have ended, a team stores just the distinct contents of its runs" (
+test "once uploads have ended, only the distinct contents of a team's runs take up its room" (
   rounds: [([Sent; 4], Event, Delay); 3],
 ) {
   set_time_limit(3m)
-  with_server(() => {
-    var teams = [new_team("web"), new_team("app")]
+  scenarios.run(main, settings: admin_settings, () => {
+    var teams = [new_team("web"), new_team("app")], has_crashed = false
+    for team in teams { expect send_history(team, "m1").status() == 204 }
+
     for (uploads, event, delay) in rounds {
-      for team in teams { expect send_history(team, "m1").status() == 204 }
       set_disk_fault(:slow(10ms), optional: true)
       (replies, _) = tasks.all(
         () => tasks.map(uploads, sent => send(teams, sent)),
@@ -123,16 +137,24 @@ test "once uploads have ended, a team stores just the distinct contents of its r
         },
       )
 
-      if event is :nothing | :prune { expect replies.all(reply => reply.status() is 200 | 201) }
-
       set_disk_fault(:ok)
-      if event is :kill | :power_loss { start([]) }
-      if event is :revoke_key {
-        teams[0] = with_new_key("/teams/web", teams[0].owner, "web-ci")
+      match event {
+        :nothing | :prune => { expect replies.all(reply => reply.status() is 200 | 201) }
+        :revoke_key => teams[0] = with_new_key("/teams/web", teams[0].owner, "web-ci")
+        :forget_history => { expect send_history(teams[0], "m1").status() == 204 }
+        :fill_disk => {}
+        :kill | :power_loss => {
+          start([])
+          has_crashed = true
+        }
       }
 
       wait(30s)
-      expect_only_kept_contents(teams)
+      kept = teams.map(team => kept_groups(team).size * group_size)
+      for at, team in teams { expect_room_for(team, max_files - kept[at]) }
+
+      // A crash can leave half-stored files on the disk, which count against no team.
+      expect has_crashed or count_files_containing("group ") == kept.sum()
     }
   })
 }

@@ -1,23 +1,12 @@
 // Helpers for the tests that run the real server on a simulated network, disk and clock.
 import json
 import multipart
-import server/attachments
-import server/saved_state
 import server/scenarios { Reply, TestClient, anonymous, as_user, becomes_true }
 import ./main
-import ./state { store_options }
 
-const admin_settings = ["ADMIN_NAME=root", "ADMIN_PASSWORD=root password"]
+pub const admin_settings = ["ADMIN_NAME=root", "ADMIN_PASSWORD=root password"]
 
 pub fn with_server(scene: fn()) { scenarios.run(main.main, settings: admin_settings, scene) }
-
-pub fn with_quotas(files: attachments.Options, scene: fn()) {
-  options = saved_state.Options { ..store_options, files }
-  scenarios.run(() => {
-    main.serve(options) catch _ { return 1 }
-    0
-  }, settings: admin_settings, scene)
-}
 
 pub fn sign_up(name: Str) -> TestClient {
   as_user(name).with_login(anonymous().post("/join", "name={name}&password={name}+password", :form))

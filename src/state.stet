@@ -100,14 +100,14 @@ pub data Term { account_id: Text, number: Int }
 // during its reviewer's `term`, since they may have made too many to remove in one change.
 pub data StandingAcceptance { reviewer: Text, term: Term, run_id: Text }
 
-// Files of an upload that's under way. An older release didn't save the team.
-pub data Batch { files: List<attachments.File>, abandoned_at: Moment, team: Text = "" }
+// Files of an upload that has no run yet. An older release saved neither its team nor its upload.
+pub data Batch { files: List<attachments.File>, team: Text = "", upload_id: Text = "" }
+pub Batch is store.Row { removed = ["abandoned_at"] }
 
-pub data BatchIndexes { abandoned: store.Due, content: store.Index<(Text, Text)> }
+pub data BatchIndexes { content: store.Index<(Text, Text)> }  // by team and hash
 
 pub BatchIndexes is store.Indexes<Text, Batch> {
   fn add_keys(edit self, _id: Text, batch: Batch) {
-    @abandoned.add(batch.abandoned_at)
     for file in batch.files { @content.add((batch.team, file.sha256)) }
   }
 }

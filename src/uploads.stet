@@ -5,7 +5,6 @@ import json
 import sha256
 import server/attachments { File }
 import server/http { Request, Response, SignedIn }
-import server/jobs
 import server/private_rows { Private }
 import server/rules
 import server/saved_state { Tx }
@@ -13,6 +12,7 @@ import server/verbs { Verbs }
 import ./access { Pass }
 import ./comparing
 import ./main_line { Baseline }
+import ./open_uploads
 import ./runs
 import ./state { Batch, Run, Snapshot, State, TeamName, database, is_within_quota }
 import ./upload_form { Upload, max_upload_bytes }
@@ -29,25 +29,30 @@ pub fn add_routes(edit router: http.Router<Text>) {
   }
 
   router.with(options, group => group.write_stream("POST /teams/:team/runs", receive))
-  router.background(
-    () => jobs.when_due(database, state => state.staged.times(it => it.abandoned), discard_batch)
-  )
+  router.background(open_uploads.discard_abandoned_batches)
 }
 
 fn receive(caller: SignedIn<Text>, edit out: http.Stream, request: Request, team: TeamName) {
   accounts = database.members()
   database.read(request, state => _ = access.admit(state, accounts, caller, team, :upload))
 
-  response = upload_turns.with_upload(edit out, request, team, sent => {
-    save_upload(caller, request, team, sent)
+  response = open_uploads.with_id(upload_id => {
+    var staged = Staged { upload_id }
+    upload_turns.with_upload(edit out, request, team, sent => {
+      save_upload(caller, request, team, sent, edit staged)
+    })
   })
 
   out.send(response)
 }
 
-fn save_upload(caller: SignedIn<Text>, request: Request, team: Str, sent: Upload) -> Response {
-  var staged = Staged {}
-
+fn save_upload(
+  caller: SignedIn<Text>,
+  request: Request,
+  team: Str,
+  sent: Upload,
+  edit staged: Staged,
+) -> Response {
   // This only goes around again if the last run that had one of the upload's contents is deleted
   // meanwhile, and then it only stores what went missing.
   loop {
@@ -58,7 +63,8 @@ fn save_upload(caller: SignedIn<Text>, request: Request, team: Str, sent: Upload
 
     for batch in plan.outputs_to_store.chunks(files_per_batch) {
       contents = batch.map(at => sent.outputs[at].bytes[..])
-      (batch_id, files) = upload_turns.with_files_for_batch(() => stage(caller, team, contents))
+      (batch_id, files) =
+        upload_turns.with_files_for_batch(() => stage(caller, team, staged.upload_id, contents))
       staged.batch_ids.push(batch_id)
       for file in files { staged.files[file.sha256] = file }
     }
@@ -72,7 +78,7 @@ fn save_upload(caller: SignedIn<Text>, request: Request, team: Str, sent: Upload
 }
 
 // The files that an upload has stored so far, by hash, and the batches that keep them.
-data Staged { files: Map<Text, File> = Map(), batch_ids: List<Text> = [] }
+data Staged { upload_id: Text, files: Map<Text, File> = Map(), batch_ids: List<Text> = [] }
 
 type Attempt = saved(Response) | history_is_gone | content_is_gone
 
@@ -117,7 +123,12 @@ fn unknown_merge_base() -> error.Error {
 // Stores some files, and returns them with the id of a row that keeps them until their run is
 // saved. If another upload has stored one of the contents meanwhile, the row keeps that file in
 // place of the new one, which is deleted.
-fn stage(caller: SignedIn<Text>, team: Str, contents: [[u8]]) -> (Text, List<File>) {
+fn stage(
+  caller: SignedIn<Text>,
+  team: Str,
+  upload_id: Str,
+  contents: [[u8]],
+) -> (Text, List<File>) {
   folder = database.upload_folder()
   attachments.create_many(
     rules.caller(caller),
@@ -129,13 +140,11 @@ fn stage(caller: SignedIn<Text>, team: Str, contents: [[u8]]) -> (Text, List<Fil
       pass = access.admit_writer(state, tx, caller, team, :upload)
       files = new_files.map(file => find_file(state, pass, file.sha256) else file)
       id = tx.new_id()
-      state.staged.insert(id, Batch { files, abandoned_at: tx.now + upload_time_limit * 2, team })
+      state.staged.insert(id, Batch { files, team, upload_id })
       (id, files)
     },
   )
 }
-
-fn discard_batch(edit state: State, edit _tx: Tx, id: Str) { state.staged.remove(id) }
 
 // What's worked out before the change begins, since all other writers wait for that.
 //
