@@ -25,6 +25,14 @@ def form(commit, merge_base, files):
     return b"".join(chunks + [f"--{BOUNDARY}--\r\n".encode()])
 
 
+def new_files(count, size=16):
+    return {f"s{number}": os.urandom(size) for number in range(count)}
+
+
+def count_stored_files():
+    return sum(not name.startswith("-") for name in os.listdir("data/blobs"))
+
+
 class Server:
     def __init__(self, **settings):
         self.settings = settings
@@ -51,14 +59,14 @@ class Client:
         self.headers = headers or {}
 
     def call(self, method, path, body=None, status=200, content_type="application/json"):
-        """Returns the reply's JSON, or else its bytes. A session's cookie is kept."""
+        """Returns the reply's JSON, or else its bytes. `status` may be a tuple. A session's cookie is kept."""
         connection = http.client.HTTPConnection("127.0.0.1", int(os.environ["PORT"]), timeout=300)
         sent = json.dumps(body).encode() if isinstance(body, dict) else body
         connection.request(method, path, sent, {**self.headers, "content-type": content_type})
         reply = connection.getresponse()
         received = reply.read()
         connection.close()
-        assert reply.status == status, (method, path, reply.status, received[:300])
+        assert reply.status in (status if isinstance(status, tuple) else [status]), (method, path, reply.status, received[:300])
         if cookie := reply.getheader("set-cookie"):
             self.headers["cookie"] = cookie.split(";")[0]
         return json.loads(received) if "json" in reply.getheader("content-type", "") else received
@@ -84,6 +92,20 @@ class Team:
     def send_form(self, body):
         run = self.ci.call("POST", f"{self.path}/runs", body, 201, FORM_TYPE)
         return f"{self.path}/runs/{run['id']}"
+
+    def push(self, files):
+        """Uploads a run from m1 under a new commit, and returns its path once it has its report."""
+        run = self.upload(os.urandom(20).hex(), "m1", files)
+        self.report(run)
+        return run
+
+    def prune(self, keep):
+        """Calls until `more` is false, and returns how many runs were deleted."""
+        deleted, more = 0, True
+        while more:
+            reply = self.owner.call("POST", f"{self.path}/prune", {"keep": keep})
+            deleted, more = deleted + reply["deleted"], reply["more"]
+        return deleted
 
     def report(self, run):
         """Waits for the run to be compared."""
