@@ -1,6 +1,7 @@
 #!/usr/bin/env python3
 """Teams prune many files and go on uploading, while a quiet team uploads too."""
 import os
+import random
 import resource
 import sys
 import time
@@ -8,45 +9,48 @@ from concurrent.futures import ThreadPoolExecutor
 
 sys.dont_write_bytecode = True
 sys.path.insert(0, os.path.join(os.path.dirname(os.path.abspath(__file__)), "support"))
-from service import FORM_TYPE, Server, Team, count_stored_files, form, new_files
+from service import FORM_TYPE, Server, Team, form, new_files, stored_files
 
 PRUNED_FILES = 80_000
+MIB = 1 << 20
 
 
 def new_form(snapshots, size):
     return form(os.urandom(20).hex(), "m1", new_files(snapshots, size))
 
 
-def try_pruning(teams, uploads, quiet_uploads):
-    """The quiet team's uploads take much less time than it takes to free the others' files."""
+def try_pruning(teams, under_way, later, quiet_uploads):
+    """Each of the quiet team's uploads is quick, or ends before half of the others' files are freed.
+
+    An upload is given as its number of snapshots and their size. Each team begins those in
+    `under_way` just before it prunes, and those in `later` just after.
+    """
     def send(team, body):
         # A pruning team's own uploads may wait too long.
         team.ci.call("POST", f"{team.path}/runs", body, (201, 503), FORM_TYPE)
 
+    kept = stored_files()
     runs = [team for team in teams for _ in range(PRUNED_FILES // 5_000 // len(teams))]
     with ThreadPoolExecutor(4) as pool:
         list(pool.map(lambda team: team.push(new_files(5_000)), runs))
 
-    bodies = [(team, new_form(*upload)) for upload in uploads for team in teams]
+    pruned = stored_files() - kept
+    first, second = [[(team, new_form(*upload)) for upload in some for team in teams] for some in (under_way, later)]
     quiet_bodies = [new_form(*upload) for upload in quiet_uploads]
-    with ThreadPoolExecutor(len(bodies)) as pool:
+    with ThreadPoolExecutor(len(first + second + teams)) as pool:
+        sending = [pool.submit(send, team, body) for team, body in first]
+        time.sleep(0.2)
         list(pool.map(lambda team: team.prune(0), teams))
-        began = time.monotonic()
-        sending = [pool.submit(send, team, body) for team, body in bodies]
-        time.sleep(0.3)  # for them to take what they can
+        sending += [pool.submit(send, team, body) for team, body in second]
+        time.sleep(0.5)  # for them to take what they can
 
-        waits = []
         for body in quiet_bodies:
-            sent_at = time.monotonic()
+            to_free, began = len(stored_files() & pruned), time.monotonic()
             quiet.send_form(body)
-            waits.append(time.monotonic() - sent_at)
+            wait, left = time.monotonic() - began, len(stored_files() & pruned)
+            print(f"beside {len(teams)} teams, {len(body)} bytes took {wait:.2f} s, and {left} of {to_free} files were left")
+            assert left > to_free / 2 or wait < 1.5
 
-        while count_stored_files() > PRUNED_FILES / 8:
-            assert time.monotonic() - began < 240, "the files weren't freed"
-            time.sleep(0.2)
-        freeing = time.monotonic() - began
-        print(f"{len(teams)} teams' files were freed in {freeing:.1f} s, and the quiet team's longest wait was {max(waits):.2f} s")
-        assert max(waits) < max(freeing / 2, 1.5)
         for upload in sending:
             upload.result()
 
@@ -55,8 +59,14 @@ def try_pruning(teams, uploads, quiet_uploads):
 resource.setrlimit(resource.RLIMIT_NOFILE, (1024, 1024))
 
 with Server(STET_MEMORY="512M"):
-    quiet, *busy = [Team(f"team-{number}") for number in range(3)]
+    quiet, *busy = [Team(f"team-{number}") for number in range(9)]
     for team in [quiet, *busy]:
         team.send_history(["m1"])
 
-    try_pruning(busy, uploads=[(10, 16)] * 8, quiet_uploads=[(200, 16)])
+    try_pruning(busy[:2], under_way=[], later=[(10, 16)] * 8, quiet_uploads=[(200, 16)])
+
+    # These are enough to take all the open files, and all the memory for small and for large uploads.
+    draw = random.Random(1)
+    under_way = [(draw.randint(1_000, 1_500), draw.randint(size, size * 5 // 4)) for size in (2_000, 8_000)]
+    later = [(draw.randint(1, 70), draw.choice([16, 4_000])) for _ in range(4)]
+    try_pruning(busy, under_way, later, quiet_uploads=[(200, 16), (1, 3 * MIB), (1, 30 * MIB)])

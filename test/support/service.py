@@ -29,8 +29,9 @@ def new_files(count, size=16):
     return {f"s{number}": os.urandom(size) for number in range(count)}
 
 
-def count_stored_files():
-    return sum(not name.startswith("-") for name in os.listdir("data/blobs"))
+def stored_files():
+    names = os.listdir("data/blobs") if os.path.isdir("data/blobs") else []
+    return {name for name in names if not name.startswith("-")}
 
 
 class Server:
