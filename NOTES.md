@@ -35,6 +35,7 @@ None.
     against our files and bytes. Copies that an older release stored may stay until their runs go.
 18. Every snapshot of a run that we keep downloads with its own bytes, whatever other uploads
     overlapped it, failed or were deleted.
+19. My upload doesn't wait for other teams' files to be freed, however many teams prune.
 
 ## Other rules
 These were open questions, and the owner has settled them:
@@ -106,7 +107,7 @@ The rest:
 - An upload that saves no new run gives back its room within 30 s of its end, or of the next start if
   the server was killed. One that's still open may take up room.
 - After a team deletes or prunes runs, its uploads wait for the files to be freed, and get 503 if
-  that takes over 20 s, as it can for 100,000 files.
+  that takes over 20 s, as it can for 100,000 files. They give up their turns meanwhile.
 - An upload that's still open when its key is revoked saves no run. It gets 404 if its body was
   still arriving, and 401 if its files were being stored.
 - Someone outside a team gets 404. That includes the admin, though they can make themselves an owner.

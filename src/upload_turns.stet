@@ -1,13 +1,14 @@
 // Shares the server's memory and open files among all the teams' uploads.
 //
 // A client may be slow, so a body arrives in a temporary file. Only a whole one takes a turn in
-// memory, and so no team ever waits for another team's network.
+// memory, and so no team ever waits for another team's network. Likewise, an upload gives up its
+// turns while its team's deleted files are freed.
 import error
 import file_changes { Spool }
-import io
 import runtime
-import server/http { Request, Response }
+import server/http { Request, Response, SignedIn }
 import server/slots
+import ./freeing { HasToWait }
 import ./state { database }
 import ./upload_form { Upload, max_upload_bytes }
 
@@ -25,26 +26,35 @@ const max_small_upload_bytes = 4 << 20
 // The files of one batch are all open at once, and a process may only have so many open.
 pub const files_per_batch = 32
 
-// Reads the request's upload, and passes it to `save` once there's room for it.
+// Reads the request's upload, and passes it to `save` once there's room for it. If `save` has to
+// wait for files to be freed, it's called again afterward.
 pub fn with_upload(
+  caller: SignedIn<Text>,
   edit out: http.Stream,
   request: Request,
   team: Str,
-  save: fn(Upload) -> Response fails error.Error,
+  save: fn(Upload) -> Response fails error.Error | HasToWait,
 ) -> Response {
   size = Size.of(request.header("content-length")?.to_int() else -1) else max_upload_bytes
   key = "open uploads of {team}"
   in_time(slots.run_when_free_by_size(key, size, max_open_bytes_per_team, upload_time_limit, () => {
     file_changes.spool_with(database.upload_folder().path, max_unspooled_bytes, spool => {
       out.each_chunk(request, chunk => spool.add(chunk))
-      with_memory_for(spool.size, () => save(parse(request, edit spool)))
+      loop {
+        {
+          return with_memory_for(spool.size, () => save(parse(request, edit spool)))
+        } catch HasToWait(_) {
+          // Failing would make this a 500 once a batch is staged, though no run has been saved.
+          freeing.wait(caller, team) catch failure { return http.coded_errors(request, failure) }
+        }
+      }
     })
   }))
 }
 
 // Teams take turns, and one team may have half of the room. An upload takes about three times its
 // size while it's parsed.
-fn with_memory_for(size: Size, work: fn() -> Response fails error.Error | io.Error) -> Response {
+fn with_memory_for<E>(size: Size, work: fn() -> Response fails E) -> Response {
   memory = Size(runtime.read(:memory_limit) else (2 << 30))
   (key, room) = if size <= max_small_upload_bytes {
     ("small uploads in memory", memory / 32)
@@ -57,9 +67,15 @@ fn with_memory_for(size: Size, work: fn() -> Response fails error.Error | io.Err
 
 // Runs `store_batch` in the team's turn. All batches together may have a quarter of the process's
 // open files, and one team's may have half of those.
-pub fn with_files_for_batch<T>(store_batch: fn() -> T fails error.Error) -> T {
+pub fn with_files_for_batch<T>(
+  caller: SignedIn<Text>,
+  team: Str,
+  store_batch: fn() -> T fails error.Error,
+) -> T {
   room = max((runtime.read(:handles) else 1024) / 4 / files_per_batch, 2)
-  in_time(slots.run_when_free("batches", () => room, upload_time_limit, room / 2, store_batch))
+  in_time(slots.run_when_free("batches", () => room, upload_time_limit, room / 2, () => {
+    freeing.without_waiting(caller, team, store_batch)
+  }))
 }
 
 fn in_time<T>(take outcome: T?) -> T { outcome else fail error.new(503) }

@@ -38,7 +38,7 @@ fn receive(caller: SignedIn<Text>, edit out: http.Stream, request: Request, team
 
   response = open_uploads.with_id(upload_id => {
     var staged = Staged { upload_id }
-    upload_turns.with_upload(edit out, request, team, sent => {
+    upload_turns.with_upload(caller, edit out, request, team, sent => {
       save_upload(caller, request, team, sent, edit staged)
     })
   })
@@ -63,8 +63,11 @@ fn save_upload(
 
     for batch in plan.outputs_to_store.chunks(files_per_batch) {
       contents = batch.map(at => sent.outputs[at].bytes[..])
-      (batch_id, files) =
-        upload_turns.with_files_for_batch(() => stage(caller, team, staged.upload_id, contents))
+      (batch_id, files) = upload_turns.with_files_for_batch(
+        caller,
+        team,
+        () => stage(caller, team, staged.upload_id, contents),
+      )
       staged.batch_ids.push(batch_id)
       for file in files { staged.files[file.sha256] = file }
     }

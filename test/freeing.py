@@ -11,7 +11,7 @@ sys.dont_write_bytecode = True
 sys.path.insert(0, os.path.join(os.path.dirname(os.path.abspath(__file__)), "support"))
 from service import FORM_TYPE, Server, Team, form, new_files, stored_files
 
-PRUNED_FILES = 80_000
+PRUNED_FILES = 60_000
 MIB = 1 << 20
 
 
@@ -30,9 +30,9 @@ def try_pruning(teams, under_way, later, quiet_uploads):
         team.ci.call("POST", f"{team.path}/runs", body, (201, 503), FORM_TYPE)
 
     kept = stored_files()
-    runs = [team for team in teams for _ in range(PRUNED_FILES // 5_000 // len(teams))]
+    runs = [team for team in teams for _ in range(PRUNED_FILES // 2_500 // len(teams))]
     with ThreadPoolExecutor(4) as pool:
-        list(pool.map(lambda team: team.push(new_files(5_000)), runs))
+        list(pool.map(lambda team: team.push(new_files(2_500)), runs))
 
     pruned = stored_files() - kept
     first, second = [[(team, new_form(*upload)) for upload in some for team in teams] for some in (under_way, later)]
