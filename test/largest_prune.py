@@ -1,6 +1,6 @@
 #!/usr/bin/env python3
 """Prunes the longest reports, many small runs and the baselines of the longest history, while a
-small team sends run after run.
+small team sends run after run. Then many teams prune at once.
 
 An argument gives the number of small runs, in place of the gate's 3,000.
 """
@@ -11,7 +11,7 @@ from concurrent.futures import ThreadPoolExecutor
 
 sys.dont_write_bytecode = True
 sys.path.insert(0, os.path.join(os.path.dirname(os.path.abspath(__file__)), "support"))
-from service import Server, Team
+from service import Server, Team, new_files, timed
 
 SMALL_RUNS = int(sys.argv[1]) if len(sys.argv) > 1 else 3_000
 
@@ -104,3 +104,15 @@ with Server() as server:
 
     assert prune_beside(small, forked, 1) == [0]
     assert prune_beside(small, forked, 0) == [500, 101]
+
+    # Each of the small team's many batches has to get its turn at the store among all of theirs.
+    crowd = [Team(f"team-{number}") for number in range(10)]
+    for team in crowd:
+        team.send_history(["m1"])
+    files = snapshots("a")
+    with ThreadPoolExecutor(len(crowd)) as pool:
+        list(pool.map(lambda team: team.push(files), crowd * 3))
+        pruning = [pool.submit(team.prune, 0) for team in crowd]
+        timed("the small team's run beside ten pruning teams", lambda: small.upload("b1", "m1", new_files(200)))
+        assert not any(team.done() for team in pruning)
+        assert [team.result() for team in pruning] == [3] * len(crowd)
