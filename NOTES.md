@@ -75,6 +75,8 @@ The rest:
 - Pruning goes from the oldest run on, and a baseline goes in a later call than the runs that need
   it. It takes the baselines of earlier commits along, even if they were uploaded later. `more` is
   true if the call deleted a run and over `keep` are left, so the last may delete none.
+- Calls to prune take turns, whatever their team, and go at half speed while uploads are storing files.
+  One that gets no turn in five minutes gets 503.
 - Someone who may not prune gets their 403 or 404 even if `keep` is bad.
 - A history has to share a commit with what's known, or it gets 409 `history_gap`. Send a longer one,
   from the main line's tip. One that gives a commit another parent gets `history_conflict`.

@@ -1,7 +1,7 @@
 // The store makes a team's new files wait until its deleted ones have been freed, which can take
 // many seconds. An upload mustn't hold a turn that other teams need meanwhile.
 //
-// Asking first wouldn't be enough, since a run can be deleted at any moment. So a batch is watched
+// Asking first isn't enough, since a run can be deleted at any moment. So a batch is also watched
 // while it's stored, and is given up if its team has to wait.
 import error
 import tasks
@@ -19,6 +19,12 @@ pub data HasToWait {}
 pub fn wait(caller: SignedIn<Text>, team: Str) {
   folder = database.upload_folder()
   attachments.create_many(rules.caller(caller), team, folder, [], database, (_, _, _) => {})
+}
+
+// Call this before joining the line for a turn, so that a team that's already waiting stays out of
+// it.
+pub fn fail_if_waiting(caller: SignedIn<Text>, team: Str) {
+  if has_to_wait(caller, team) { fail HasToWait {} }
 }
 
 // Runs `store_batch`, or cancels it and fails with HasToWait.

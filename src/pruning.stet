@@ -1,7 +1,10 @@
 // The route that clears out a team's old runs, one batch for each call.
+import error
 import json { Json }
+import tasks
 import server/http { Request, Response, SignedIn }
 import server/private_rows { Private }
+import server/slots
 import server/verbs { Verbs }
 import ./access { Pass }
 import ./main_line { CommitId }
@@ -13,8 +16,12 @@ import ./state { Run, State, TeamName, database }
 const max_work_per_batch = 10_000
 const work_per_run = 20
 
+// This includes the wait for other teams' batches.
+const time_limit = 5m
+
 pub fn add_routes(edit router: http.Router<Text>) {
-  router.with(http.Options { cpu: 5s }, group => group.write("POST /teams/:team/prune", prune))
+  options = http.Options { cpu: 5s, time_limit }
+  router.with(options, group => group.write("POST /teams/:team/prune", prune))
 }
 
 type Keep = Int where 0 <= it <= 1_000_000
@@ -35,10 +42,24 @@ fn prune(
     (asked.keep, next_batch(state, pass, asked.keep))
   })
 
-  database.write(request, caller, (state, tx) => {
+  in_turn(() => database.write(request, caller, (state, tx) => {
     pass = access.admit_writer(state, tx, caller, team, :manage)
     http.json_of(200, delete_batch(edit state, pass, keep, planned))
+  }))
+}
+
+// An upload makes many small changes, one after another. So that each doesn't wait for every team
+// that's pruning, only one of those goes to the store at a time. While files are being staged, it
+// then leaves the store to others for as long as it took.
+fn in_turn(write: fn() -> Response fails error.Error) -> Response {
+  outcome = slots.run_when_free("pruning", () => 1, time_limit, () => {
+    began = Clock.monotonic()
+    response = write()
+    if database.state().staged.size() > 0 { _ = tasks.sleep(Clock.monotonic() - began) }
+    response
   })
+
+  outcome else fail error.new(503)
 }
 
 // `planned` is what `next_batch` gave for an earlier state.

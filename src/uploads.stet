@@ -11,6 +11,7 @@ import server/saved_state { Tx }
 import server/verbs { Verbs }
 import ./access { Pass }
 import ./comparing
+import ./freeing
 import ./main_line { Baseline }
 import ./open_uploads
 import ./runs
@@ -61,6 +62,7 @@ fn save_upload(
       plan_upload(state, access.admit(state, accounts, caller, team, :upload), sent, staged)
     })
 
+    if not plan.outputs_to_store.is_empty() { freeing.fail_if_waiting(caller, team) }
     for batch in plan.outputs_to_store.chunks(files_per_batch) {
       contents = batch.map(at => sent.outputs[at].bytes[..])
       (batch_id, files) = upload_turns.with_files_for_batch(
