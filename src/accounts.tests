@@ -39,3 +39,32 @@ test "an account that has @ in its name still logs in, and can be in a team" {
       == 200
   })
 }
+
+// Names are made of pieces that mean something in an address, a path or a form.
+const pieces: List<Text> = [
+  "bob", "Bob", "@", "＠", "example.com", ".", "+", " ", "%40", "/", "\\", "?", "#", ":", "é", "\"",
+]
+
+test "whoever can sign up can be added to a team and removed, and anyone else has no account" (
+  names: [List<u8>; 8],
+) {
+  set_time_limit(2m)
+  with_server(() => {
+    web = new_team("web")
+    for picks in names {
+      name = picks.first_items(4).map(pick => pieces[pick % pieces.size]).join("")
+      joined = post_login("/join", name)
+      if joined.status() == 409 { continue }  // It was drawn before.
+      if joined.status() != 200 {
+        expect joined.status() == 400 and post_login("/login", name).status() == 401
+        continue
+      }
+
+      person = as_user("person").with_login(joined)
+      expect set_role(web, name.percent_encode(), "reviewer").status() == 204
+      expect person.get("/teams/web/runs").status() == 200
+      expect web.owner.delete("/teams/web/members/{name.percent_encode()}").status() == 204
+      expect person.get("/teams/web/runs").status() == 404
+    }
+  })
+}
