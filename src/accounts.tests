@@ -56,7 +56,8 @@ test "whoever can sign up can be added to a team and removed, and anyone else ha
       joined = post_login("/join", name)
       if joined.status() == 409 { continue }  // It was drawn before.
       if joined.status() != 200 {
-        expect joined.status() == 400 and post_login("/login", name).status() == 401
+        expect joined.status() == 400
+        expect post_login("/login", name).status() == if name.is_blank() { 400 } else { 401 }
         continue
       }
 
