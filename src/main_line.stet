@@ -213,15 +213,54 @@ pub fn MainLines.baseline_for(self, team: Str, merge_base: CommitId) -> Baseline
 // `cleared` has commits whose baselines are about to go, along with every commit before them. This
 // adds `start`, unless that would leave a baseline at an earlier commit.
 pub fn MainLines.try_clearing(self, team: Str, start: CommitId, edit cleared: Set<Text>) -> Bool {
-  var commit: CommitId = start, passed: List<Text> = [start]
+  claim if @has_parents_in(team, old cleared) { @has_parents_in(team, cleared) }
+  claim if result { cleared.has(start) }
+  claim every commit: Text {
+    if (old cleared).has(commit) { cleared.has(commit) }
+  }
+
+  claim every commit: Text {
+    if cleared.has(commit) and not (old cleared).has(commit) {
+      result and (commit == start or @baselines.row((team, commit)) is none)
+    }
+  }
+
+  var commit: CommitId = start, passed = Set<Text>()
+  passed.add(start)
   while @parent_of(team, commit) is some(parent) and not cleared.has(parent) {
+    invariant passed.has(start) and passed.has(commit)
+    invariant every other: Text {
+      if passed.has(other) {
+        (other == start or @baselines.row((team, other)) is none)
+          and (other == commit or (@parent(team, other) is some(next) and passed.has(next)))
+      }
+    }
+
     if @baselines.has((team, parent)) { return false }
-    passed.push(parent)
+    passed.add(parent)
     commit = parent
   }
 
-  cleared.extend(passed)
+  cleared.add_all(passed)
   true
+}
+
+// An upload from `start` now gets the baseline that it would have got in `was`, or none.
+pub spec fn keeps_or_loses_baseline(
+  was: MainLines,
+  now: MainLines,
+  team: Str,
+  start: CommitId,
+) -> Bool {
+  if was.baseline_for(team, start) returns before {
+    if now.baseline_for(team, start) returns after { after is none or after == before }
+  }
+}
+
+pub spec fn MainLines.has_parents_in(self, team: Str, commits: Set<Text>) -> Bool {
+  every commit: Text {
+    if commits.has(commit) and @parent(team, commit) is some(parent) { commits.has(parent) }
+  }
 }
 
 spec fn MainLines.is_known(self, team: Str, commit: Str) -> Bool {

@@ -7,7 +7,7 @@ import server/private_rows { Private }
 import server/slots
 import server/verbs { Verbs }
 import ./access { Pass }
-import ./main_line { CommitId }
+import ./main_line { CommitId, keeps_or_loses_baseline }
 import ./runs
 import ./state { Run, State, TeamName, database }
 
@@ -84,24 +84,22 @@ fn delete_batch(edit state: State, pass: Pass, keep: Keep, planned: [Text]) -> P
   // An upload from any commit gets the baseline that it would have got, or none.
   claim if succeeds {
     every commit: CommitId {
-      if state.main_lines.baseline_for(pass.team(), commit) is some(found) {
-        (old state).main_lines.baseline_for(pass.team(), commit) == some(found)
-      }
+      keeps_or_loses_baseline((old state).main_lines, state.main_lines, pass.team(), commit)
     }
   }
 
-  var batch = without_falling_back(state, pass, only_prunable(state, pass, keep, planned))
+  var batch = only_prunable(state, pass, keep, planned)
 
   // Another call may have taken them all, and left other runs to prune.
   if batch.is_empty() and not planned.is_empty() {
-    again = next_batch(state, pass, keep)
-    batch = without_falling_back(state, pass, only_prunable(state, pass, keep, again))
+    batch = only_prunable(state, pass, keep, next_batch(state, pass, keep))
   }
 
   // Saying this here makes the first claim's proof quicker.
   prove every id in batch { newer_runs(state, pass.team(), id).size() >= keep }
 
   remove_all(edit state, pass, batch)
+  proof removal_never_falls_back(old state, state, pass.team(), batch)
   Pruned {
     deleted: batch.size,
     more: not batch.is_empty() and state.runs.count_under(pass.team()) > keep,
@@ -185,9 +183,10 @@ fn Batch.add_baselines_up_to(edit self, state: State, pass: Pass, keep: Keep, la
   }
 }
 
-// Leaves out each run that's gone, is still needed or is among the newest.
+// Leaves out each run that's gone, is still needed or is among the newest. It also leaves out a
+// commit's baseline, unless those of all the earlier commits go before it.
 fn only_prunable(state: State, pass: Pass, keep: Keep, ids: [Text]) -> List<Text> {
-  var found = List<Text>()
+  var found = List<Text>(), cleared = Set<Text>()
   for id in ids {
     // A claim can't ask an index on disk, so callers' proofs follow this loop in place of one.
     invariant every other in found {
@@ -195,22 +194,14 @@ fn only_prunable(state: State, pass: Pass, keep: Keep, ids: [Text]) -> List<Text
         and state.run_row(pass.team(), other)?.counts is not none
     }
 
+    invariant clears(state, pass.team(), found, cleared)
+
     stored = state.runs.get((pass.team(), id)) else continue
-    if is_needed(state, pass.team(), id, pass.open(stored)) { continue }
-    if count_newer(state, pass.team(), id) >= keep { found.push(id) }
-  }
-
-  found
-}
-
-// Leaves out each commit's baseline, unless those of all the earlier commits go before it.
-fn without_falling_back(state: State, pass: Pass, ids: [Text]) -> List<Text> {
-  team = pass.team()
-  var found = List<Text>(), cleared = Set<Text>()
-  for id in ids {
-    commit = runs.find(state, pass, id).commit
-    if not state.main_lines.is_baseline(team, commit, id)
-        or state.main_lines.try_clearing(team, commit, edit cleared) {
+    run = pass.open(stored)
+    if is_needed(state, pass.team(), id, run) { continue }
+    if count_newer(state, pass.team(), id) < keep { continue }
+    if not state.main_lines.is_baseline(pass.team(), run.commit, id)
+        or state.main_lines.try_clearing(pass.team(), run.commit, edit cleared) {
       found.push(id)
     }
   }
@@ -236,6 +227,25 @@ fn count_newer(state: State, team: Str, id: Str) -> Size {
 fn work_to_delete(run: Run) -> Int {
   counts = run.counts else panic("a run that's queued isn't pruned")
   work_per_run + counts.unchanged + counts.changed + counts.added + counts.removed
+}
+
+// The baselines among these runs are just those at `commits`, which include all of their ancestors.
+spec fn clears(state: State, team: Str, ids: [Text], commits: Set<Text>) -> Bool {
+  state.main_lines.has_parents_in(team, commits) and every commit: Text {
+    if state.main_lines.baselines.row((team, commit)) is some(id) {
+      commits.has(commit) == (ids.has(id) and state.run_row(team, id)?.commit == commit)
+    }
+  }
+}
+
+proof fn removal_never_falls_back(was: State, now: State, team: Str, ids: [Text]) {
+  require now.has_only_removed(was, team, ids)
+  require any cleared: Set<Text> { clears(was, team, ids, cleared) }
+  claim every commit: CommitId {
+    keeps_or_loses_baseline(was.main_lines, now.main_lines, team, commit)
+  } by {
+    main_line.never_falls_back(was.main_lines, now.main_lines, team, commit)
+  }
 }
 
 // The team's runs that come before this one in its list.

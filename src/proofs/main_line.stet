@@ -175,3 +175,58 @@ pub proof fn MainLines.is_ordered_if_empty(self) {
     @ends_with_parent(team, commit)
   }
 }
+
+// ## Taking away baselines from the oldest commits on uncovers none
+
+proof fn same_ancestor(was: MainLines, now: MainLines, team: Str, start: CommitId, steps: Int) {
+  require identical(now.links, was.links)
+  claim now.ancestor(team, start, steps) == was.ancestor(team, start, steps)
+
+  if steps > 0 { same_ancestor(was, now, team, start, steps - 1) }
+}
+
+proof fn MainLines.stays_among(
+  self,
+  team: Str,
+  commits: Set<Text>,
+  start: CommitId,
+  first: Int,
+  steps: Int,
+) {
+  require @has_parents_in(team, commits), 0 <= first <= steps
+  require @ancestor(team, start, first) is some(commit) and commits.has(commit)
+  claim if @ancestor(team, start, steps) is some(commit) { commits.has(commit) }
+
+  if steps > first { @stays_among(team, commits, start, first, steps - 1) }
+}
+
+// The commits in `cleared` have lost their baselines since `was`, and nothing else has changed.
+pub spec fn MainLines.has_cleared(self, was: MainLines, team: Str, cleared: Set<Text>) -> Bool {
+  identical(@links, was.links) and was.has_parents_in(team, cleared) and every commit: Text {
+    @baselines.row((team, commit))
+      == if cleared.has(commit) { none } else { was.baselines.row((team, commit)) }
+  }
+}
+
+pub proof fn never_falls_back(was: MainLines, now: MainLines, team: Str, start: CommitId) {
+  require any cleared: Set<Text> { now.has_cleared(was, team, cleared) }
+  claim keeps_or_loses_baseline(was, now, team, start)
+
+  if now.baseline_for(team, start) returns after {
+    if was.baseline_for(team, start) returns before {
+      if after is some(found) {
+        same_ancestor(was, now, team, start, found.commits_behind)
+        prove was.has_baseline_behind(team, start, found.commits_behind)
+        if before is some(nearest) and nearest.commits_behind < found.commits_behind {
+          same_ancestor(was, now, team, start, nearest.commits_behind)
+          prove not now.has_baseline_behind(team, start, nearest.commits_behind)
+          prove every cleared: Set<Text> { not now.has_cleared(was, team, cleared) } by {
+            if now.has_cleared(was, team, cleared) {
+              was.stays_among(team, cleared, start, nearest.commits_behind, found.commits_behind)
+            }
+          }
+        }
+      }
+    }
+  }
+}
