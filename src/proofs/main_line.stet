@@ -216,10 +216,8 @@ pub proof fn never_falls_back(was: MainLines, now: MainLines, team: Str, start: 
     if was.baseline_for(team, start) returns before {
       if after is some(found) {
         same_ancestor(was, now, team, start, found.commits_behind)
-        prove was.has_baseline_behind(team, start, found.commits_behind)
         if before is some(nearest) and nearest.commits_behind < found.commits_behind {
           same_ancestor(was, now, team, start, nearest.commits_behind)
-          prove not now.has_baseline_behind(team, start, nearest.commits_behind)
           prove every cleared: Set<Text> { not now.has_cleared(was, team, cleared) } by {
             if now.has_cleared(was, team, cleared) {
               was.stays_among(team, cleared, start, nearest.commits_behind, found.commits_behind)
