@@ -75,3 +75,6 @@ with Server(STET_MEMORY="512M"):
     for is_slow in [False, True] * 2:
         teams = draw.randint(1, len(busy))
         try_crowd(busy[:teams], 200 // teams, draw.randint(20, 70), draw.choice([20, 4_000]), is_slow)
+
+    # README.md says that four files for each upload are enough. These all arrive at the same moment.
+    try_crowd(busy[:5], uploads_each=50, snapshots=64, size=2_000, is_slow=True)
