@@ -3,6 +3,7 @@
 // A client may be slow, so a body arrives in a temporary file. Only a whole one takes a turn in
 // memory, and so no team ever waits for another team's network. Likewise, an upload gives up its
 // turns while its team's deleted files are freed.
+import cores
 import error
 import file_changes { Spool }
 import runtime
@@ -23,8 +24,15 @@ const max_unspooled_bytes = 64 << 10
 // Larger uploads have a line of their own, so that a small one isn't stuck behind them.
 const max_small_upload_bytes = 4 << 20
 
+// The helper threads refuse work if too much is waiting, so the rest of a burst waits its turn
+// here.
+const max_parsing = 16
+
 // The files of one batch are all open at once, and a process may only have so many open.
 pub const files_per_batch = 32
+
+// The store opens a marker beside each file, and the two folders that they're in.
+const handles_per_batch = 2 * files_per_batch + 2
 
 // Reads the request's upload, and passes it to `save` once there's room for it. If `save` has to
 // wait for files to be freed, it's called again afterward.
@@ -65,14 +73,15 @@ fn with_memory_for<E>(size: Size, work: fn() -> Response fails E) -> Response {
   in_time(slots.run_when_free_by_size(key, size, room, upload_time_limit, room / 2, work))
 }
 
-// Runs `store_batch` in the team's turn. All batches together may have a quarter of the process's
-// open files, and one team's may have half of those.
+// Runs `store_batch` in the team's turn. All batches together may have two fifths of the process's
+// open files, and one team's may have half of that. Most of the rest are for uploads' sockets and
+// temporary files.
 pub fn with_files_for_batch<T>(
   caller: SignedIn<Text>,
   team: Str,
   store_batch: fn() -> T fails error.Error,
 ) -> T {
-  room = max((runtime.read(:handles) else 1024) / 4 / files_per_batch, 2)
+  room = max((runtime.read(:handles) else 1024) * 2 / 5 / handles_per_batch, 2)
   in_time(slots.run_when_free("batches", () => room, upload_time_limit, room / 2, () => {
     freeing.without_waiting(caller, team, store_batch)
   }))
@@ -86,5 +95,9 @@ fn parse(request: Request, edit spool: Spool) -> Frozen<Upload> {
   while spool.next(edit at) is some(chunk) { body.extend(chunk) }
 
   content_type = request.header("content-type")
-  request.compute(() => Frozen.of(upload_form.parse(content_type, body)))
+  in_time(
+    slots.run_when_free("parsing", () => max_parsing, upload_time_limit, max_parsing / 2, () => {
+      in_time(cores.compute(() => Frozen.of(upload_form.parse(content_type, body))))
+    })
+  )
 }
