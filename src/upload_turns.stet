@@ -73,16 +73,17 @@ fn with_memory_for<E>(size: Size, work: fn() -> Response fails E) -> Response {
   in_time(slots.run_when_free_by_size(key, size, room, upload_time_limit, room / 2, work))
 }
 
-// Runs `store_batch` in the team's turn. All batches together may have two fifths of the process's
-// open files, and one team's may have half of that. Most of the rest are for uploads' sockets and
-// temporary files.
+// Runs `store_batch` in the team's turn. All batches together may have a third of the process's
+// open files, and one team's may have about half of that. Most of the rest are for uploads' sockets
+// and temporary files.
 pub fn with_files_for_batch<T>(
   caller: SignedIn<Text>,
   team: Str,
   store_batch: fn() -> T fails error.Error,
 ) -> T {
-  room = max((runtime.read(:handles) else 1024) * 2 / 5 / handles_per_batch, 2)
-  in_time(slots.run_when_free("batches", () => room, upload_time_limit, room / 2, () => {
+  room = max((runtime.read(:handles) else 1024) / 3 / handles_per_batch, 2)
+  share = room.ceil_div(2)
+  in_time(slots.run_when_free("batches", () => room, upload_time_limit, share, () => {
     freeing.without_waiting(caller, team, store_batch)
   }))
 }

@@ -78,3 +78,10 @@ with Server(STET_MEMORY="512M"):
 
     # README.md says that four files for each upload are enough. These all arrive at the same moment.
     try_crowd(busy[:5], uploads_each=50, snapshots=64, size=2_000, is_slow=True)
+
+    # The same, while another team's long changes keep the store busy.
+    longest = [form(f"b{number}", "m1", {f"{at:0512}": b"x" for at in range(10_000)}) for number in range(8)]
+    with ThreadPoolExecutor(2) as others:
+        saving = others.map(busy[5].send_form, longest)
+        try_crowd(busy[:5], uploads_each=50, snapshots=20, size=4_000, is_slow=True)
+        list(saving)
