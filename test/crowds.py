@@ -79,7 +79,8 @@ with Server(STET_MEMORY="512M"):
     # README.md says that four files for each upload are enough. These all arrive at the same moment.
     try_crowd(busy[:5], uploads_each=50, snapshots=64, size=2_000, is_slow=True)
 
-    # The same, while another team's long changes keep the store busy.
+# The same, while another team keeps the store busy with the longest reports, which need more memory.
+with Server(STET_MEMORY="2G"):
     longest = [form(f"b{number}", "m1", {f"{at:0512}": b"x" for at in range(10_000)}) for number in range(8)]
     with ThreadPoolExecutor(2) as others:
         saving = others.map(busy[5].send_form, longest)

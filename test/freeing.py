@@ -54,6 +54,12 @@ def try_pruning(teams, under_way, later, quiet_uploads):
         for upload in sending:
             upload.result()
 
+    # On a slow disk those may have been refused, and so would the next crowd's first uploads.
+    deadline = time.monotonic() + 240
+    while stored_files() & pruned:
+        assert time.monotonic() < deadline, "the files weren't freed"
+        time.sleep(0.5)
+
 
 # This is the usual limit for a login or a service, and the server inherits it.
 resource.setrlimit(resource.RLIMIT_NOFILE, (1024, 1024))
