@@ -1,7 +1,7 @@
 import server/scenarios { becomes_true, count_files_containing, set_disk_fault, wait }
 import ./scenes {
-  TestTeam, add_baseline, log_in, set_up_team, sign_up, new_team, report_of, send_history, send_run,
-  upload, with_server,
+  TestTeam, add_baseline, compared, log_in, new_team, report_of, send_history, send_run,
+  set_up_team, sign_up, upload, with_server,
 }
 
 test "whatever fails, each acknowledged run gets its report, and a retry makes no second run"
@@ -39,7 +39,7 @@ test "a small team's run doesn't wait for a large team's backlog" with scenarios
     // With a slow disk, reports are saved more slowly than the runs come in.
     set_disk_fault(:slow(1s))
     _ = tasks.map_index(100, number => upload(large, "b{number}", "m1", []))
-    _ = report_of(small, upload(small, "b1", "m1", []))
+    _ = compared(small, "b1", "m1", [])
     expect large.ci.get("/teams/large").int_at("runs.queued") >= 60
 
     expect becomes_true(10m, () => large.ci.get("/teams/large").int_at("runs.passed") == 100)
@@ -71,7 +71,7 @@ test "a small team's run doesn't wait for the backlogs of dozens of teams" with 
 // The simulated time from sending a run until its report can be read.
 fn time_run(team: TestTeam, commit: Str) -> Duration {
   began = Clock.monotonic()
-  _ = report_of(team, upload(team, commit, "m1", [("a", commit)]))
+  _ = compared(team, commit, "m1", [("a", commit)])
   Clock.monotonic() - began
 }
 

@@ -4,45 +4,13 @@ import server/scenarios {
   TestClient, anonymous, count_files_containing, kill, power_loss, set_disk_fault, start, wait,
 }
 import ./scenes {
-  TestTeam, listed, log_in, prune_once, report_of, send_history, set_role, set_up_team, sign_up,
-  upload, with_server,
+  Scene, compared, listed, log_in, new_scene, prune_once, report_of, send_history, set_role,
+  sign_up, upload, with_scene,
 }
 
 with scenarios
 
 const nothing_left = `{"deleted":0,"more":false}`
-
-// The team's owner is Ann, and Bob reviews for it.
-data Scene { team: TestTeam, ann: TestClient, bob: TestClient, pushes: Int = 0 }
-
-fn with_scene(play: fn(edit Scene)) {
-  with_server(() => {
-    var scene = new_scene("web", sign_up("ann"), sign_up("bob"))
-    play(edit scene)
-  })
-}
-
-fn new_scene(name: Str, ann: TestClient, bob: TestClient) -> Scene {
-  team = set_up_team(log_in("root"), ann, name)
-  expect set_role(team, "bob", "reviewer").status() == 204
-  expect send_history(team, "m3 m2 m1").status() == 204
-  Scene { team, ann, bob }
-}
-
-// These return the path of a run whose one snapshot is "a", once it has its report.
-fn Scene.push(edit self, contents: Text = "1", from: Str = "m1") -> Text {
-  @pushes += 1
-  run = upload(@team, "b{@pushes}", from, [("a", contents)])
-  _ = report_of(@team, run)
-  run
-}
-
-fn Scene.approve(self, commit: Str, contents: Text) -> Text {
-  run = upload(@team, commit, commit, [("a", contents)])
-  _ = report_of(@team, run)
-  expect @ann.post("{run}/approve", "").status() == 204
-  run
-}
 
 fn Scene.prune(self, keep: Int) -> Int { scenes.prune(@team, keep) }
 
@@ -91,9 +59,9 @@ test "pruning every run leaves the history, and other teams' runs" {
 
 test "an old baseline goes once the runs that needed it have" {
   with_scene(scene => {
-    _ = (scene.approve("m1", "1"), scene.push("2"))
-    b = scene.approve("m2", "3")
-    y = scene.push("4", from: "m2")
+    _ = (scene.add_baseline("m1", "a=1"), scene.push("a=2"))
+    b = scene.add_baseline("m2", "a=3")
+    y = scene.push("a=4", from: "m2")
     expect scene.prune(2) == 2
     expect listed(scene.team) == [y, b]
 
@@ -170,9 +138,9 @@ test "300 runs of 100 snapshots are pruned to the last ten" {
 
 test "an old baseline stays while a run that's kept and isn't approved has it" {
   with_scene(scene => {
-    baseline = scene.approve("m1", "an old baseline")
-    _ = scene.push("an old branch")
-    kept = scene.push("2")
+    baseline = scene.add_baseline("m1", "a=an-old-baseline")
+    _ = scene.push("a=an-old-branch")
+    kept = scene.push("a=2")
     if each(false, true) {
       expect scene.bob.post("{kept}/accept-all", "").status() == 200
     }
@@ -183,18 +151,18 @@ test "an old baseline stays while a run that's kept and isn't approved has it" {
     expect scene.prune_once(1) == nothing_left
     expect listed(scene.team) == [kept, baseline] and scene.ann.get(kept).body == was.body
     wait(1m)
-    expect scene.ann.get(was.text_at("report.changed.0.before")).body == "an old baseline"
-    expect count_files_containing("an old branch") == 0
+    expect scene.ann.get(was.text_at("report.changed.0.before")).body == "an-old-baseline"
+    expect count_files_containing("an-old-branch") == 0
 
     expect scene.prune(0) == 2
     wait(1m)
-    expect count_files_containing("an old baseline") == 0
+    expect count_files_containing("an-old-baseline") == 0
   })
 }
 
 test "a queued run and its baseline stay, even if it's been approved, and it gets its report" {
   with_scene(scene => {
-    baseline = scene.approve("m2", "1")
+    baseline = scene.add_baseline("m2", "a=1")
 
     // These hold up the workers, and have no baseline.
     set_disk_fault(:slow(1s))
@@ -217,16 +185,16 @@ test "a queued run and its baseline stay, even if it's been approved, and it get
 
 test "a baseline stays while an earlier commit keeps one, so a regression still needs review" {
   with_scene(scene => {
-    (_, b) = (scene.approve("m1", "1"), scene.approve("m2", "2"))
-    x = scene.push("9")
+    (_, b) = (scene.add_baseline("m1", "a=1"), scene.add_baseline("m2", "a=2"))
+    x = scene.push("a=9")
     expect scene.prune(1) == 0
 
-    y = scene.push("1", from: "m2")
+    y = scene.push("a=1", from: "m2")
     regression = scene.ann.get(y)
     expect regression.text_at("run.baseline_commit") == "m2"
     expect regression.text_at("run.status") == "needs_review"
     expect regression.text_at("report.changed.0.name") == "a"
-    z = scene.push("2", from: "m2")
+    z = scene.push("a=2", from: "m2")
     expect scene.ann.get(z).text_at("run.status") == "passed"
 
     expect scene.ann.delete(x).status() == 204
@@ -237,19 +205,19 @@ test "a baseline stays while an earlier commit keeps one, so a regression still 
 
 test "a replaced run goes, and so does a baseline that's earlier than any that stays" {
   with_scene(scene => {
-    (_, b) = (scene.approve("m1", "1"), scene.approve("m2", "2"))
-    (_, d) = (scene.approve("m3", "3"), scene.approve("m3", "4"))
-    (_, x) = (scene.push("8", from: "m3"), scene.push("9", from: "m2"))
+    (_, b) = (scene.add_baseline("m1", "a=1"), scene.add_baseline("m2", "a=2"))
+    (_, d) = (scene.add_baseline("m3", "a=3"), scene.add_baseline("m3", "a=4"))
+    (_, x) = (scene.push("a=8", from: "m3"), scene.push("a=9", from: "m2"))
     expect scene.prune(1) == 3 and listed(scene.team) == [x, d, b]
 
-    found = scene.ann.get(scene.push("4", from: "m3"))
+    found = scene.ann.get(scene.push("a=4", from: "m3"))
     expect found.text_at("run.baseline_commit") == "m3" and found.text_at("run.status") == "passed"
   })
 }
 
 test "baselines go in the order of their commits, and not of their uploads" {
   with_scene(scene => {
-    (_, a) = (scene.approve("m2", "2"), scene.approve("m1", "1"))
+    (_, a) = (scene.add_baseline("m2", "a=2"), scene.add_baseline("m1", "a=1"))
     expect scene.prune(1) == 0
     expect prune_once(scene.ann, scene.team, 0).int_at("deleted") == 2
     expect scene.ann.get(a).status() == 404
@@ -262,7 +230,7 @@ test "700 baselines are pruned to the last ten in a few calls" {
     commits: List<Text> = List.filled_by(700, at => "m{at + 1}")
     expect send_history(scene.team, commits.reversed().join(" ")).status() == 204
     old_commits = if each(false, true) { commits[..690].reversed() } else { copy commits[..690] }
-    for commit in old_commits + commits[690..] { _ = scene.approve(commit, commit) }
+    for commit in old_commits + commits[690..] { _ = scene.add_baseline(commit, "a={commit}") }
 
     expect scene.prune_once(10) == `{"deleted":476,"more":true}`
     expect scene.ann.get(scene.push(from: "m476")).json_at("run.baseline_commit") == "null"
@@ -297,7 +265,7 @@ test "after each call, an upload from any commit gets the baseline that it would
 
     var baselines = Map<Int, Text>()
     for at in List.filled_by(8, at => at).sorted_by(at => order[at]) {
-      baselines[at % 6] = scene.approve("c{at % 6}", "{at}")
+      baselines[at % 6] = scene.add_baseline("c{at % 6}", "a={at}")
       if branches[at] is some(commit) { _ = scene.push(from: "c{commit}") }
     }
 
@@ -350,7 +318,7 @@ test "a run that has just become one of the newest isn't pruned" {
 
 test "a baseline that a new run has just been given isn't pruned" {
   with_scene(scene => {
-    baseline = scene.approve("m1", "1")
+    baseline = scene.add_baseline("m1", "a=1")
     expect scene.prune_just_after(0, () => _ = upload(scene.team, "b1", "m1", [])) == nothing_left
     found = report_of(scene.team, listed(scene.team)[0])
     expect found.text_at("report.removed.0.before") == "{baseline}/snapshot?name=a"
@@ -359,9 +327,8 @@ test "a baseline that a new run has just been given isn't pruned" {
 
 test "a baseline isn't pruned if an earlier commit has just been given one" {
   with_scene(scene => {
-    later = scene.approve("m2", "2")
-    earlier = upload(scene.team, "m1", "m1", [])
-    _ = report_of(scene.team, earlier)
+    later = scene.add_baseline("m2", "a=2")
+    earlier = compared(scene.team, "m1", "m1", [])
     reply = scene.prune_just_after(1, () => {
       expect scene.ann.post("{earlier}/approve", "").status() == 204
     })
@@ -372,7 +339,7 @@ test "a baseline isn't pruned if an earlier commit has just been given one" {
 
 test "a call whose batch another has just deleted goes on to the next" {
   with_scene(scene => {
-    _ = (scene.approve("m1", "1"), scene.push("2"))
+    _ = (scene.add_baseline("m1", "a=1"), scene.push("a=2"))
     reply =
       scene.prune_just_after(0, () => { expect scene.prune_once(0) == `{"deleted":1,"more":true}` })
 
@@ -394,9 +361,9 @@ test "an owner who has just been made a reviewer prunes nothing" {
 
 test "calls at the same time count each run once" {
   with_scene(scene => {
-    _ = scene.approve("m1", "1")
+    _ = scene.add_baseline("m1", "a=1")
     pushed = List.filled_by(3, _ => scene.push())
-    kept = scene.approve("m2", "2")
+    kept = scene.add_baseline("m2", "a=2")
     (counts, deletion) = simulate(only: [], () => {
       tasks.all(() => tasks.map_index(3, _ => scene.prune(1)), () => scene.ann.delete(pushed[1]))
     })

@@ -1,6 +1,6 @@
 import server/scenarios
 import ./scenes {
-  add_baseline, headings_in, new_team, report_of, send_history, upload, with_server,
+  add_baseline, compared, headings_in, new_team, report_of, send_history, upload, with_server,
 }
 
 with scenarios
@@ -60,8 +60,7 @@ test "carried changes come after all the others, across the pages" {
     web = new_team("web")
     _ = send_history(web, "m1")
     _ = add_baseline(web, "m1", [("a", "1"), ("b", "1"), ("y", "1"), ("z", "1")])
-    earlier = upload(web, "b1", "m1", [("a", "2"), ("b", "1"), ("c", "1"), ("z", "1")])
-    _ = report_of(web, earlier)
+    earlier = compared(web, "b1", "m1", [("a", "2"), ("b", "1"), ("c", "1"), ("z", "1")])
     expect web.owner.post("{earlier}/accept-all", "").status() == 200
 
     new_files: List<(Text, Text)> = List.filled_by(99, number => ("n{number.zero_pad(2)}", ""))

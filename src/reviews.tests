@@ -1,7 +1,7 @@
 import tasks
 import server/scenarios
 import ./scenes {
-  TestTeam, add_member, add_baseline, new_team, report_of, send_history, send_run, upload,
+  TestTeam, add_baseline, add_member, compared, new_team, report_of, send_history, send_run, upload,
   with_server,
 }
 
@@ -145,8 +145,7 @@ test "withdrawing is refused as accepting is, and in an approved run" {
   with_server(() => {
     (web, app) = (new_team("web"), new_team("app"))
     _ = send_history(web, "m1")
-    run = upload(web, "m1", "m1", [("a", "1")])
-    _ = report_of(web, run)
+    run = compared(web, "m1", "m1", [("a", "1")])
     _ = web.owner.post("{run}/accept-all", "")
     (route, body) = each(("withdraw", `{"names":["a"]}`), ("withdraw-all", ""))
 

@@ -9,8 +9,8 @@ import ./upload_turns { files_per_batch }
 import ./main as service
 import ./state { store_options }
 import ./scenes {
-  TestTeam, listed, new_team, report_of, send_history, send_run, upload, with_new_key,
-  admin_settings, with_server,
+  TestTeam, admin_settings, compared, listed, new_team, report_of, send_history, send_run, upload,
+  with_new_key, with_server,
 }
 
 with scenarios
@@ -36,9 +36,7 @@ test "a refused upload gives back its room, even if the server is killed" {
   scenarios.run(main, settings: admin_settings, () => {
     web = new_team("web")
     _ = send_history(web, "m1")
-    for run in ["a", "b"] {
-      _ = report_of(web, upload(web, run, "m1", new_files(run, 36, size)))
-    }
+    for run in ["a", "b"] { _ = compared(web, run, "m1", new_files(run, 36, size)) }
 
     expect send_run(web, "l", "m1", new_files("l", 50, size)).text_at("error") == refusal
     if each(false, true) {

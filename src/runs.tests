@@ -1,6 +1,8 @@
 import tasks
 import server/scenarios { count_files_containing, set_disk_fault, wait }
-import ./scenes { add_baseline, new_team, report_of, send_history, send_run, upload, with_server }
+import ./scenes {
+  add_baseline, compared, new_team, report_of, send_history, send_run, upload, with_server,
+}
 
 with scenarios
 
@@ -9,8 +11,7 @@ test "deleting a run frees only the files that no other run has" {
     web = new_team("web")
     _ = send_history(web, "m1")
     on_main = add_baseline(web, "m1", [("a", "shared bytes")])
-    run = upload(web, "b1", "m1", [("a", "shared bytes"), ("b", "its own bytes")])
-    _ = report_of(web, run)
+    run = compared(web, "b1", "m1", [("a", "shared bytes"), ("b", "its own bytes")])
 
     expect web.owner.delete(on_main).text_at("error") == "in_use"
     expect web.owner.delete(run).status() == 204
@@ -41,8 +42,7 @@ test "an upload keeps its files, though the run that it shares them with is bein
   with_server(() => {
     web = new_team("web")
     _ = send_history(web, "m1")
-    first = upload(web, "b1", "m1", [("a", "shared")])
-    _ = report_of(web, first)
+    first = compared(web, "b1", "m1", [("a", "shared")])
 
     (reply, _) = simulate(only: [], () => {
       tasks.all(

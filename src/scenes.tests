@@ -67,9 +67,16 @@ pub fn upload(team: TestTeam, commit: Str, merge_base: Str, files: [(Text, Text)
   "{team.path}/runs/{reply.text_at("id")}"
 }
 
-// Uploads a main-line run and approves it. Returns its path.
+// The same, once the run has its report.
+pub fn compared(team: TestTeam, commit: Str, merge_base: Str, files: [(Text, Text)]) -> Text {
+  run = upload(team, commit, merge_base, files)
+  _ = report_of(team, run)
+  run
+}
+
+// Uploads a main-line run, waits for its report and approves it. Returns its path.
 pub fn add_baseline(team: TestTeam, commit: Str, files: [(Text, Text)]) -> Text {
-  run = upload(team, commit, commit, files)
+  run = compared(team, commit, commit, files)
   expect team.owner.post("{run}/approve", "").status() == 204
   run
 }
@@ -107,4 +114,40 @@ pub fn listed(team: TestTeam) -> List<Text> {
 // The heading of each change on a review page, in order.
 pub fn headings_in(html: Str) -> List<Text> {
   html.split_text("<h3>").list()[1..].map(rest => rest.cut('<').0)
+}
+
+// A team whose history is m3, m2 and m1, newest first. Its owner is Ann, and Bob reviews for it.
+pub data Scene { team: TestTeam, ann: TestClient, bob: TestClient, pushes: Int = 0 }
+
+// Starts a server that has one such team, named web.
+pub fn with_scene(play: fn(edit Scene)) {
+  with_server(() => {
+    var scene = new_scene("web", sign_up("ann"), sign_up("bob"))
+    play(edit scene)
+  })
+}
+
+pub fn new_scene(name: Str, ann: TestClient, bob: TestClient) -> Scene {
+  team = set_up_team(log_in("root"), ann, name)
+  expect set_role(team, "bob", "reviewer").status() == 204
+  expect send_history(team, "m3 m2 m1").status() == 204
+  Scene { team, ann, bob }
+}
+
+// "a=1 b=2" is a run whose snapshot a holds "1", and b "2".
+pub fn files_of(snapshots: Str) -> List<(Text, Text)> {
+  snapshots.words().map(word => {
+    (name, contents) = word.cut('=')
+    (name, contents else panic("each snapshot has contents"))
+  })
+}
+
+// Uploads a branch run with a new commit. Returns its path, once it has its report.
+pub fn Scene.push(edit self, snapshots: Str = "a=1", from: Str = "m1") -> Text {
+  @pushes += 1
+  compared(@team, "b{@pushes}", from, files_of(snapshots))
+}
+
+pub fn Scene.add_baseline(self, commit: Str, snapshots: Str) -> Text {
+  add_baseline(@team, commit, files_of(snapshots))
 }

@@ -3,76 +3,39 @@ import json
 import tasks
 import server/scenarios { Reply, TestClient, kill, set_disk_fault, start, wait }
 import ./scenes {
-  TestTeam, headings_in, log_in, report_of, send_history, send_run, set_role, set_up_team, sign_up,
-  upload, with_server,
+  Scene, compared, files_of, headings_in, listed, new_scene, report_of, send_run, set_role, sign_up,
+  upload, with_scene,
 }
 
 with scenarios
 
-// The team's owner is Ann, and Bob reviews for it.
-data Scene {
-  team: TestTeam,
-  ann: TestClient,
-  bob: TestClient,
-  first_baseline: Text,
-  pushes: Int = 0,
-}
+const first_baseline = "a=1 b=1"
 
-// "a=1 b=2" is a run whose snapshot a holds "1", and b "2".
-fn files_of(snapshots: Str) -> List<(Text, Text)> {
-  snapshots.words().map(word => {
-    (name, contents) = word.cut('=')
-    (name, contents else panic("each snapshot has contents"))
-  })
-}
+// Its one change from the first baseline is to a.
+const usual_run = "a=2 b=1"
 
-fn with_scene(play: fn(edit Scene)) {
-  with_server(() => {
-    var scene = new_scene("web", sign_up("ann"), sign_up("bob"))
+fn with_first_baseline(play: fn(edit Scene)) {
+  with_scene(scene => {
+    _ = scene.add_baseline("m1", first_baseline)
     play(edit scene)
   })
 }
 
-fn new_scene(name: Str, ann: TestClient, bob: TestClient) -> Scene {
-  team = set_up_team(log_in("root"), ann, name)
-  expect set_role(team, "bob", "reviewer").status() == 204
-  expect send_history(team, "m3 m2 m1").status() == 204
-  Scene { team, ann, bob, first_baseline: approved(team, "m1", "a=1 b=1") }
-}
-
-// These return the run's path, once it has its report.
-fn compared(team: TestTeam, commit: Str, merge_base: Str, snapshots: Str) -> Text {
-  run = upload(team, commit, merge_base, files_of(snapshots))
-  _ = report_of(team, run)
-  run
-}
-
-fn approved(team: TestTeam, commit: Str, snapshots: Str) -> Text {
-  run = compared(team, commit, commit, snapshots)
-  expect team.owner.post("{run}/approve", "").status() == 204
-  run
-}
-
-fn Scene.push(edit self, snapshots: Str = "a=2 b=1", from: Str = "m1") -> Text {
-  @pushes += 1
-  compared(@team, "b{@pushes}", from, snapshots)
-}
-
 // Pushes the usual run, and has Bob accept its one change.
 fn Scene.push_and_accept(edit self) -> Text {
-  run = @push()
+  run = @push(usual_run)
   expect decide(@bob, run, "accept", "a").text_at("status") == "passed"
   run
 }
 
 fn decide(person: TestClient, run: Str, route: Str, names: Str) -> Reply {
-  listed: List<Text> = names.words().map(name => name)
-  person.post("{run}/{route}", json.object().put("names", listed).finish())
+  chosen: List<Text> = names.words().map(name => name)
+  person.post("{run}/{route}", json.object().put("names", chosen).finish())
 }
 
 fn Scene.status(self, run: Str) -> Text { @ann.get(run).text_at("run.status") }
 
-fn Scene.next_status(edit self, snapshots: Str = "a=2 b=1", from: Str = "m1") -> Text {
+fn Scene.next_status(edit self, snapshots: Str = usual_run, from: Str = "m1") -> Text {
   run = @push(snapshots, from)
   @status(run)
 }
@@ -92,7 +55,7 @@ fn restart() {
 }
 
 test "changed, added and removed names all carry, and a new change doesn't" {
-  with_scene(scene => {
+  with_first_baseline(scene => {
     x = scene.push("a=2 c=1")
     expect scene.bob.post("{x}/accept-all", "").status() == 200
     restart()
@@ -121,9 +84,9 @@ test "changed, added and removed names all carry, and a new change doesn't" {
 }
 
 test "a main-line run carries, but isn't approved by that" {
-  with_scene(scene => {
+  with_first_baseline(scene => {
     x = scene.push_and_accept()
-    on_main = compared(scene.team, "m2", "m2", "a=2 b=1")
+    on_main = compared(scene.team, "m2", "m2", files_of(usual_run))
     expect scene.status(on_main) == "passed"
     scene.expect_change(on_main, "changed.0", "a", by: "bob", from: x)
     expect scene.ann.get(on_main).json_at("run.approved_by") == "null"
@@ -136,25 +99,26 @@ test "a main-line run carries, but isn't approved by that" {
 }
 
 test "the name, the bytes before and the team have to match, but the baseline needn't" {
-  with_scene(scene => {
+  with_first_baseline(scene => {
     x = scene.push_and_accept()
     expect scene.next_status("a=1 b=2") == "needs_review"
-    _ = approved(scene.team, "m2", "a=5 b=1")
+    _ = scene.add_baseline("m2", "a=5 b=1")
     expect scene.next_status(from: "m2") == "needs_review"
 
-    _ = approved(scene.team, "m3", "a=1 b=7")
+    _ = scene.add_baseline("m3", "a=1 b=7")
     same = scene.push("a=2 b=7", from: "m3")
     expect scene.status(same) == "passed"
     scene.expect_change(same, "changed.0", "a", by: "bob", from: x)
 
     var api = new_scene("api", scene.ann, scene.bob)
+    _ = api.add_baseline("m1", first_baseline)
     expect api.next_status() == "needs_review"
   })
 }
 
 test "having no version differs from having an empty one" {
-  with_scene(scene => {
-    _ = approved(scene.team, "m2", "a=1 b=1 c=")
+  with_first_baseline(scene => {
+    _ = scene.add_baseline("m2", "a=1 b=1 c=")
     changes = [("a= b=1", "m1"), ("b=1", "m1"), ("a=1 b=1 c=1", "m1"), ("a=1 b=1 c=1", "m2")]
     for (snapshots, from) in changes {
       run = scene.push(snapshots, from)
@@ -166,8 +130,8 @@ test "having no version differs from having an empty one" {
 }
 
 test "withdrawing a carried change ends its acceptance for later runs only" {
-  with_scene(scene => {
-    (x, y) = (scene.push_and_accept(), scene.push())
+  with_first_baseline(scene => {
+    (x, y) = (scene.push_and_accept(), scene.push(usual_run))
     reply = decide(scene.ann, y, "withdraw", "a")
     expect reply.status() == 200 and reply.text_at("status") == "needs_review"
     scene.expect_change(y, "changed.0", "a", by: none)
@@ -175,21 +139,21 @@ test "withdrawing a carried change ends its acceptance for later runs only" {
     expect scene.ann.delete(y).status() == 204
     restart()
 
-    z = scene.push()
+    z = scene.push(usual_run)
     expect scene.status(z) == "needs_review"
     expect decide(scene.ann, z, "accept", "a").status() == 200
-    next = scene.push()
+    next = scene.push(usual_run)
     expect scene.status(next) == "passed"
     scene.expect_change(next, "changed.0", "a", by: "ann", from: z)
   })
 }
 
 test "a withdrawal that's refused ends nothing" {
-  with_scene(scene => {
-    x = scene.push_and_accept()
+  with_first_baseline(scene => {
+    (approved, x) = (listed(scene.team)[0], scene.push_and_accept())
     unknown = decide(scene.bob, x, "withdraw", "a b")
     expect unknown.status() == 400 and unknown.text_at("error") == "not_a_change"
-    too_late = decide(scene.bob, scene.first_baseline, "withdraw", "a")
+    too_late = decide(scene.bob, approved, "withdraw", "a")
     expect too_late.status() == 409 and too_late.text_at("error") == "already_approved"
     for (caller, status) in [(scene.team.ci, 401), (sign_up("outsider"), 404)] {
       for route in ["accept", "withdraw"] {
@@ -205,8 +169,8 @@ test "a withdrawal that's refused ends nothing" {
 }
 
 test "withdrawing a change where it isn't accepted still ends its standing acceptance" {
-  with_scene(scene => {
-    earlier = scene.push()
+  with_first_baseline(scene => {
+    earlier = scene.push(usual_run)
     _ = scene.push_and_accept()
     expect decide(scene.ann, earlier, "withdraw", "a").status() == 200
     expect scene.next_status() == "needs_review"
@@ -214,10 +178,10 @@ test "withdrawing a change where it isn't accepted still ends its standing accep
 }
 
 test "accepting what's already accepted in a run neither replaces nor revives an acceptance" {
-  with_scene(scene => {
-    (x, y, z) = (scene.push_and_accept(), scene.push(), scene.push())
+  with_first_baseline(scene => {
+    (x, y, z) = (scene.push_and_accept(), scene.push(usual_run), scene.push(usual_run))
     for run in [x, y] { expect decide(scene.ann, run, "accept", "a").status() == 200 }
-    for run in [y, scene.push()] {
+    for run in [y, scene.push(usual_run)] {
       scene.expect_change(run, "changed.0", "a", by: "bob", from: x)
     }
 
@@ -231,33 +195,33 @@ test "accepting what's already accepted in a run neither replaces nor revives an
 }
 
 test "an acceptance in an approved run doesn't stand" {
-  with_scene(scene => {
-    on_main = approved(scene.team, "m2", "a=2 b=1")
+  with_first_baseline(scene => {
+    on_main = scene.add_baseline("m2", usual_run)
     expect decide(scene.bob, on_main, "accept", "a").status() == 200
     expect scene.next_status() == "needs_review"
   })
 }
 
 test "an acceptance in an approved run leaves alone the one that stands" {
-  with_scene(scene => {
-    on_main = approved(scene.team, "m2", "a=2 b=1")
+  with_first_baseline(scene => {
+    on_main = scene.add_baseline("m2", usual_run)
     x = scene.push_and_accept()
     expect decide(scene.ann, on_main, "accept", "a").status() == 200
-    next = scene.push()
+    next = scene.push(usual_run)
     scene.expect_change(next, "changed.0", "a", by: "bob", from: x)
   })
 }
 
 test "a report that exists doesn't change, and a later acceptance replaces the one that stood" {
-  with_scene(scene => {
-    (x, y) = (scene.push(), scene.push())
+  with_first_baseline(scene => {
+    (x, y) = (scene.push(usual_run), scene.push(usual_run))
     expect decide(scene.bob, x, "accept", "a").status() == 200
     expect scene.status(y) == "needs_review"
-    again = send_run(scene.team, "b2", "m1", files_of("a=2 b=1"))
+    again = send_run(scene.team, "b2", "m1", files_of(usual_run))
     expect again.status() == 200 and again.text_at("status") == "needs_review"
 
     expect decide(scene.ann, y, "accept", "a").status() == 200
-    next = scene.push()
+    next = scene.push(usual_run)
     scene.expect_change(next, "changed.0", "a", by: "ann", from: y)
     expect scene.ann.delete(y).status() == 204
     expect scene.next_status() == "needs_review"
@@ -265,11 +229,11 @@ test "a report that exists doesn't change, and a later acceptance replaces the o
 }
 
 test "a change that landed and was reverted needs review when it returns" {
-  with_scene(scene => {
+  with_first_baseline(scene => {
     x = scene.push_and_accept()
-    _ = approved(scene.team, "m2", "a=2 b=1")
-    _ = approved(scene.team, "m3", "a=1 b=1")
-    returned = scene.push(from: "m3")
+    _ = scene.add_baseline("m2", usual_run)
+    _ = scene.add_baseline("m3", "a=1 b=1")
+    returned = scene.push(usual_run, from: "m3")
     expect scene.status(returned) == "needs_review"
     scene.expect_change(returned, "changed.0", "a", by: none)
     expect scene.status(x) == "passed"
@@ -277,14 +241,14 @@ test "a change that landed and was reverted needs review when it returns" {
 }
 
 // Queues a run at this commit, behind a backlog that keeps it there for a while.
-fn Scene.queue_behind_backlog(self, commit: Str, snapshots: Str = "a=2 b=1") -> Text {
+fn Scene.queue_behind_backlog(self, commit: Str, snapshots: Str = usual_run) -> Text {
   set_disk_fault(:slow(1s))
   _ = tasks.map_index(40, number => upload(@team, "backlog{number}", "m1", []))
   upload(@team, commit, "m2", files_of(snapshots))
 }
 
 test "a run that's approved while it's queued carries an acceptance, and then ends it" {
-  with_scene(scene => {
+  with_first_baseline(scene => {
     x = scene.push_and_accept()
     on_main = scene.queue_behind_backlog("m2")
     expect scene.ann.post("{on_main}/approve", "").status() == 204
@@ -298,7 +262,7 @@ test "a run that's approved while it's queued carries an acceptance, and then en
 }
 
 test "what stands when a report is saved counts, and not what stood at its upload" {
-  with_scene(scene => {
+  with_first_baseline(scene => {
     x = scene.push("a=2 b=2")
     expect decide(scene.bob, x, "accept", "a").status() == 200
     queued = scene.queue_behind_backlog("late", "a=2 b=2")
@@ -316,7 +280,7 @@ test "what stands when a report is saved counts, and not what stood at its uploa
 }
 
 test "a report that's saved after a withdrawal doesn't carry, however closely they race" {
-  with_scene(scene => {
+  with_first_baseline(scene => {
     x = scene.push_and_accept()
 
     // The withdrawal comes before, between and after the runs' comparisons and their saves.
@@ -324,7 +288,7 @@ test "a report that's saved after a withdrawal doesn't carry, however closely th
     delay = 20ms * each(0..8)
     (runs, totals) = simulate(only: [], () => {
       tasks.all(
-        () => tasks.map_index(3, at => upload(scene.team, "race{at}", "m1", files_of("a=2 b=1"))),
+        () => tasks.map_index(3, at => upload(scene.team, "race{at}", "m1", files_of(usual_run))),
         () => {
           wait(delay)
           expect decide(scene.ann, x, "withdraw", "a").status() == 200
@@ -340,7 +304,7 @@ test "a report that's saved after a withdrawal doesn't carry, however closely th
 }
 
 test "whatever fails, an acceptance stands just if the run that it was made in still has it" {
-  with_scene(scene => {
+  with_first_baseline(scene => {
     x = scene.push("a=2 b=2")
     expect decide(scene.bob, x, "accept", "a").status() == 200
     (withdrawal, acceptance) = simulate(() => {
@@ -359,13 +323,14 @@ test "whatever fails, an acceptance stands just if the run that it was made in s
 }
 
 test "approving a run again ends just its own changes' acceptances, even without its baseline" {
-  with_scene(scene => {
-    on_main = approved(scene.team, "m2", "a=2 b=1")
-    expect scene.ann.delete(scene.first_baseline).status() == 204
-    _ = approved(scene.team, "m1", "a=1 b=1")
-    _ = approved(scene.team, "m3", "a=5 b=1")
+  with_first_baseline(scene => {
+    its_baseline = listed(scene.team)[0]
+    on_main = scene.add_baseline("m2", usual_run)
+    expect scene.ann.delete(its_baseline).status() == 204
+    _ = scene.add_baseline("m1", "a=1 b=1")
+    _ = scene.add_baseline("m3", "a=5 b=1")
     for from in ["m1", "m3"] {
-      run = scene.push(from: from)
+      run = scene.push(usual_run, from: from)
       expect decide(scene.bob, run, "accept", "a").status() == 200
     }
 
@@ -376,9 +341,9 @@ test "approving a run again ends just its own changes' acceptances, even without
 }
 
 test "deleting a run ends the acceptances that were made in it, but not where they were carried" {
-  with_scene(scene => {
-    (x, y) = (scene.push_and_accept(), scene.push())
-    expect scene.ann.delete(scene.push()).status() == 204
+  with_first_baseline(scene => {
+    (x, y) = (scene.push_and_accept(), scene.push(usual_run))
+    expect scene.ann.delete(scene.push(usual_run)).status() == 204
     expect scene.next_status() == "passed"
 
     was = scene.ann.get(y).body
@@ -395,7 +360,7 @@ fn Scene.remove_and_add_bob(self) {
 }
 
 test "removing someone ends their acceptances for good, each time" {
-  with_scene(scene => {
+  with_first_baseline(scene => {
     for _ in 0..2 {
       z = scene.push_and_accept()
       expect scene.next_status() == "passed"
@@ -408,7 +373,7 @@ test "removing someone ends their acceptances for good, each time" {
 }
 
 test "changing a role ends nothing, and nor does removing someone else, or from another team" {
-  with_scene(scene => {
+  with_first_baseline(scene => {
     by_ann = scene.push("a=1 b=2")
     expect decide(scene.ann, by_ann, "accept", "b").status() == 200
     _ = scene.push_and_accept()

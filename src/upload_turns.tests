@@ -1,6 +1,8 @@
 import tasks
 import server/scenarios { count_files_containing, count_writes_containing, set_disk_fault, wait }
-import ./scenes { TestTeam, new_team, report_of, send_history, send_run, upload, with_server }
+import ./scenes {
+  TestTeam, compared, new_team, report_of, send_history, send_run, upload, with_server,
+}
 
 test "an upload that needs a temporary file is refused on a full disk, and otherwise arrives whole"
     with scenarios {
@@ -25,7 +27,7 @@ test "an upload waits for its team's files to be freed, and gets 503 if that tak
   with_server(() => {
     web = new_team("web")
     _ = send_history(web, "m1")
-    _ = report_of(web, upload(web, "old", "m1", List.filled_by(800, at => ("{at}", "old {at}"))))
+    _ = compared(web, "old", "m1", List.filled_by(800, at => ("{at}", "old {at}")))
     files: List<(Text, Text)> = List.filled_by(3 * files_per_batch, at => ("{at}", "new {at}."))
     patient = TestTeam { ..web, ci: web.ci.with_timeout(10m) }
 

@@ -4,7 +4,7 @@ import server/scenarios {
   set_disk_fault, start, wait,
 }
 import ./scenes {
-  TestTeam, add_baseline, add_member, new_team, report_of, send_history, send_run, upload,
+  TestTeam, add_baseline, add_member, compared, new_team, report_of, send_history, send_run, upload,
   with_new_key, with_server,
 }
 
@@ -84,8 +84,7 @@ test "a run's files are stored in batches, and then only the run keeps them" {
     run = upload(web, "b1", "m1", many_files())
 
     // No batch is left to keep a deleted run's files.
-    other = upload(web, "b2", "m1", [("a", "the other run's")])
-    _ = report_of(web, other)
+    other = compared(web, "b2", "m1", [("a", "the other run's")])
     expect web.owner.delete(other).status() == 204
     expect becomes_true(1m, () => count_files_containing("the other run's") == 0)
 
