@@ -1,7 +1,7 @@
 import server/scenarios { becomes_true, count_files_containing, set_disk_fault, wait }
 import ./scenes {
-  TestTeam, add_baseline, compared, log_in, new_team, report_of, send_history, send_run,
-  set_up_team, sign_up, upload, with_server,
+  TestTeam, add_backlog, add_baseline, backlog_size, compared, log_in, new_team, report_of,
+  send_history, send_run, set_up_team, sign_up, upload, with_server,
 }
 
 test "whatever fails, each acknowledged run gets its report, and a retry makes no second run"
@@ -36,13 +36,11 @@ test "a small team's run doesn't wait for a large team's backlog" with scenarios
     (large, small) = (new_team("large"), new_team("small"))
     for team in [large, small] { _ = send_history(team, "m1") }
 
-    // With a slow disk, reports are saved more slowly than the runs come in.
-    set_disk_fault(:slow(1s))
-    _ = tasks.map_index(100, number => upload(large, "b{number}", "m1", []))
+    add_backlog(large)
     _ = compared(small, "b1", "m1", [])
     expect large.ci.get("/teams/large").int_at("runs.queued") >= 60
 
-    expect becomes_true(10m, () => large.ci.get("/teams/large").int_at("runs.passed") == 100)
+    expect becomes_true(10m, () => large.ci.get(large.path).int_at("runs.passed") == backlog_size)
   })
 }
 

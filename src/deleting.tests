@@ -1,7 +1,7 @@
 // Deleting an approved run, and what that does to baselines and to other runs' reports.
 import tasks
 import server/scenarios { Reply, count_files_containing, kill, set_disk_fault, start, wait }
-import ./scenes { Scene, files_of, report_of, send_history, upload, with_scene }
+import ./scenes { Scene, add_backlog, files_of, report_of, send_history, upload, with_scene }
 
 with scenarios
 
@@ -71,9 +71,7 @@ test "a queued run keeps its baseline, even if it's already been approved" {
   with_scene(scene => {
     baseline = scene.add_baseline("m2", "a=1")
 
-    // These hold up the workers, and have no baseline.
-    set_disk_fault(:slow(1s))
-    _ = tasks.map_index(100, number => upload(scene.team, "b{number}", "m1", []))
+    add_backlog(scene.team)  // Its runs are from m1, so they have no baseline.
     queued = upload(scene.team, "m3", "m3", [("a", "2")])
     expect_in_use(scene.ann.delete(baseline), queued)
     expect scene.ann.post("{queued}/approve", "").status() == 204

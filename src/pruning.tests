@@ -4,8 +4,8 @@ import server/scenarios {
   TestClient, anonymous, count_files_containing, kill, power_loss, set_disk_fault, start, wait,
 }
 import ./scenes {
-  Scene, compared, listed, log_in, new_scene, prune_once, report_of, send_history, set_role,
-  sign_up, upload, with_scene,
+  Scene, add_backlog, backlog_size, compared, listed, log_in, new_scene, prune_once, report_of,
+  send_history, set_role, sign_up, upload, with_scene,
 }
 
 with scenarios
@@ -164,9 +164,7 @@ test "a queued run and its baseline stay, even if it's been approved, and it get
   with_scene(scene => {
     baseline = scene.add_baseline("m2", "a=1")
 
-    // These hold up the workers, and have no baseline.
-    set_disk_fault(:slow(1s))
-    _ = tasks.map_index(100, number => upload(scene.team, "b{number}", "m1", []))
+    add_backlog(scene.team)  // Its runs are from m1, so they have no baseline.
     queued = upload(scene.team, "m3", "m3", [("a", "2")])
     if each(false, true) {
       expect scene.ann.post("{queued}/approve", "").status() == 204
@@ -179,7 +177,7 @@ test "a queued run and its baseline stay, even if it's been approved, and it get
     expect report_of(scene.team, queued).text_at("report.changed.0.before")
       == "{baseline}/snapshot?name=a"
     wait(1m)
-    expect deleted + scene.prune(0) == 102
+    expect deleted + scene.prune(0) == backlog_size + 2
   })
 }
 

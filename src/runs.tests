@@ -1,7 +1,8 @@
 import tasks
-import server/scenarios { count_files_containing, set_disk_fault, wait }
+import server/scenarios { count_files_containing, wait }
 import ./scenes {
-  add_baseline, compared, new_team, report_of, send_history, send_run, upload, with_server,
+  add_backlog, add_baseline, compared, new_team, report_of, send_history, send_run, upload,
+  with_server,
 }
 
 with scenarios
@@ -28,8 +29,7 @@ test "a run that's still queued can't be deleted or accepted" {
   with_server(() => {
     web = new_team("web")
     _ = send_history(web, "m1")
-    set_disk_fault(:slow(1s))
-    _ = tasks.map_index(40, number => upload(web, "b{number}", "m1", []))
+    add_backlog(web)
     last = upload(web, "last", "m1", [])
 
     expect web.owner.get(last).text_at("run.status") == "queued"

@@ -1,7 +1,8 @@
 // Helpers for the tests that run the real server on a simulated network, disk and clock.
 import json
 import multipart
-import server/scenarios { Reply, TestClient, anonymous, as_user, becomes_true }
+import tasks
+import server/scenarios { Reply, TestClient, anonymous, as_user, becomes_true, set_disk_fault }
 import ./main
 
 pub const admin_settings = ["ADMIN_NAME=root", "ADMIN_PASSWORD=root password"]
@@ -79,6 +80,16 @@ pub fn add_baseline(team: TestTeam, commit: Str, files: [(Text, Text)]) -> Text 
   run = compared(team, commit, commit, files)
   expect team.owner.post("{run}/approve", "").status() == 204
   run
+}
+
+pub const backlog_size = 100
+
+// Gives the team empty runs from m1, so that its next run stays queued. This slows the disk, so
+// that reports are saved more slowly than the runs come in, until the caller sets its fault to
+// `:ok`.
+pub fn add_backlog(team: TestTeam) {
+  set_disk_fault(:slow(1s))
+  tasks.each_index(backlog_size, number => _ = upload(team, "backlog{number}", "m1", []))
 }
 
 // Waits until the run at this path has been compared.

@@ -3,8 +3,8 @@ import json
 import tasks
 import server/scenarios { Reply, TestClient, kill, set_disk_fault, start, wait }
 import ./scenes {
-  Scene, compared, files_of, headings_in, listed, new_scene, report_of, send_run, set_role, sign_up,
-  upload, with_scene,
+  Scene, add_backlog, compared, files_of, headings_in, listed, new_scene, report_of, send_run,
+  set_role, sign_up, upload, with_scene,
 }
 
 with scenarios
@@ -240,17 +240,11 @@ test "a change that landed and was reverted needs review when it returns" {
   })
 }
 
-// Queues a run at this commit, behind a backlog that keeps it there for a while.
-fn Scene.queue_behind_backlog(self, commit: Str, snapshots: Str = usual_run) -> Text {
-  set_disk_fault(:slow(1s))
-  _ = tasks.map_index(40, number => upload(@team, "backlog{number}", "m1", []))
-  upload(@team, commit, "m2", files_of(snapshots))
-}
-
 test "a run that's approved while it's queued carries an acceptance, and then ends it" {
   with_first_baseline(scene => {
     x = scene.push_and_accept()
-    on_main = scene.queue_behind_backlog("m2")
+    add_backlog(scene.team)
+    on_main = upload(scene.team, "m2", "m2", files_of(usual_run))
     expect scene.ann.post("{on_main}/approve", "").status() == 204
     expect scene.status(on_main) == "queued"
 
@@ -265,7 +259,8 @@ test "what stands when a report is saved counts, and not what stood at its uploa
   with_first_baseline(scene => {
     x = scene.push("a=2 b=2")
     expect decide(scene.bob, x, "accept", "a").status() == 200
-    queued = scene.queue_behind_backlog("late", "a=2 b=2")
+    add_backlog(scene.team)
+    queued = upload(scene.team, "late", "m2", files_of("a=2 b=2"))
     _ = tasks.all(
       () => decide(scene.ann, x, "withdraw", "a"),
       () => decide(scene.bob, x, "accept", "b"),
