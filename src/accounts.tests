@@ -1,12 +1,31 @@
 import json
 import server/scenarios { Reply, anonymous, as_user, start }
-import ./scenes { new_team, set_role, sign_up, with_server }
+import ./scenes { new_team, set_role, sign_up, with_scene, with_server }
 
 with scenarios
 
 fn post_login(path: Str, name: Str) -> Reply {
   anonymous()
     .post(path, json.object().put("name", name).put("password", "a long password").finish())
+}
+
+test "logging out ends that session, and no other session or key" {
+  with_scene(scene => {
+    second = scenes.log_in("ann")
+    expect second.get("/teams/web").status() == 200
+    expect second.post("/logout", "").status() == 204
+    expect second.get("/teams/web").status() == 401
+    for caller in [scene.ann, scene.team.ci] { expect caller.get("/teams/web").status() == 200 }
+  })
+}
+
+test "a new ADMIN_PASSWORD is ignored for an admin who exists" {
+  with_server(() => {
+    start(["ADMIN_NAME=root", "ADMIN_PASSWORD=another password"])
+    for (password, status) in [("root+password", 200), ("another+password", 401)] {
+      expect anonymous().post("/login", "name=root&password={password}", :form).status() == status
+    }
+  })
 }
 
 test "a name with @ can't sign up, and one without can join a team" {

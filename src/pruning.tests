@@ -201,6 +201,18 @@ test "a baseline stays while an earlier commit keeps one, so a regression still 
   })
 }
 
+test "while the history is forgotten, an earlier commit's baseline doesn't keep a later one" {
+  with_scene(scene => {
+    (a, _) = (scene.add_baseline("m1", "a=1"), scene.add_baseline("m2", "a=2"))
+    x = scene.push("a=9")
+    expect scene.ann.delete("/teams/web/main-line").status() == 204
+    expect scene.prune(1) == 1 and listed(scene.team) == [x, a]
+
+    expect send_history(scene.team, "m3 m2 m1").status() == 204
+    expect scene.ann.get(scene.push("a=2", from: "m2")).text_at("run.baseline_commit") == "m1"
+  })
+}
+
 test "a replaced run goes, and so does a baseline that's earlier than any that stays" {
   with_scene(scene => {
     (_, b) = (scene.add_baseline("m1", "a=1"), scene.add_baseline("m2", "a=2"))

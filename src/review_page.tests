@@ -1,6 +1,7 @@
 import server/scenarios
 import ./scenes {
-  add_baseline, compared, headings_in, new_team, report_of, send_history, upload, with_server,
+  add_baseline, compared, headings_in, new_team, report_of, send_history, upload, with_scene,
+  with_server,
 }
 
 with scenarios
@@ -21,6 +22,20 @@ test "the page names the baseline, and shows both versions of a change" {
 
     for side in [on_main, run] { expect html.contains("src=\"{side}/snapshot?name=%3Cb%3E\"") }
     expect html.contains("<img src=\"{run}/snapshot?name=logo\"")
+  })
+}
+
+test "the page says if there was no baseline, and only links to a binary snapshot" {
+  with_scene(scene => {
+    run = compared(scene.team, "b1", "m1", [("a", "\0\u{1}\u{2}")])
+    html = scene.ann.get(scene.ann.get(run).text_at("run.review_path")).body
+    expect html.contains("There was no baseline at or before the merge base")
+    expect html.contains("3 bytes") and html.contains("href=\"{run}/snapshot?name=a\"")
+    expect not html.contains("<img") and not html.contains("<iframe")
+
+    download = scene.ann.get("{run}/snapshot?name=a")
+    expect download.bytes() == [0, 1, 2]
+    expect download.header("content-type") == "application/octet-stream"
   })
 }
 

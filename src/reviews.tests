@@ -2,7 +2,7 @@ import tasks
 import server/scenarios
 import ./scenes {
   TestTeam, add_baseline, add_member, compared, new_team, report_of, send_history, send_run, upload,
-  with_server,
+  with_scene, with_server,
 }
 
 with scenarios
@@ -64,6 +64,16 @@ test "only the team's people approve, and only main-line runs" {
     expect app.owner.post("{on_main}/approve", "").status() == 404
     expect add_member(web, "bo", "reviewer").post("{on_main}/approve", "").status() == 204
     expect web.ci.get("/teams/web/runs").text_at("runs.0.approved_by") == "bo"
+  })
+}
+
+test "a run that's approved again names only its latest approver" {
+  with_scene(scene => {
+    run = scene.add_baseline("m1", "a=1")
+    expect scene.bob.post("{run}/approve", "").status() == 204
+    reply = scene.ann.get(run)
+    expect reply.text_at("run.approved_by") == "bob"
+    expect scene.ann.get(reply.text_at("run.review_path")).body.contains("bob approved this run")
   })
 }
 

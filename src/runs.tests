@@ -2,10 +2,26 @@ import tasks
 import server/scenarios { count_files_containing, wait }
 import ./scenes {
   add_backlog, add_baseline, compared, new_team, report_of, send_history, send_run, upload,
-  with_server,
+  with_scene, with_server,
 }
 
 with scenarios
+
+test "a page of the list has 50 runs, or a limit from 1 to 200" {
+  with_scene(scene => {
+    pushed = List.filled_by(51, _ => scene.push())
+    first = scene.ann.get("/teams/web/runs")
+    expect first.int_at("runs.size") == 50
+
+    last = scene.ann.get("/teams/web/runs?from={first.text_at("next")}")
+    expect last.int_at("runs.size") == 1 and last.json_at("next") == "null"
+    expect pushed[0] == "/teams/web/runs/{last.text_at("runs.0.id")}"
+
+    for (limit, status) in [(0, 400), (1, 200), (200, 200), (201, 400)] {
+      expect scene.ann.get("/teams/web/runs?limit={limit}").status() == status
+    }
+  })
+}
 
 test "deleting a run frees only the files that no other run has" {
   with_server(() => {

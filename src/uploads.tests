@@ -4,8 +4,8 @@ import server/scenarios {
   set_disk_fault, start, wait,
 }
 import ./scenes {
-  TestTeam, add_baseline, add_member, compared, new_team, report_of, send_history, send_run, upload,
-  with_new_key, with_server,
+  TestTeam, add_baseline, add_member, compared, listed, new_team, report_of, send_history, send_run,
+  upload, with_new_key, with_scene, with_server,
 }
 
 with scenarios
@@ -70,6 +70,35 @@ test "a snapshot can't run as one of the service's pages" {
     expect web.owner.get("{run}/snapshot?name=a.html")
       .header("content-type")
       .starts_with("text/plain")
+  })
+}
+
+// Sends a run with one snapshot, whose name goes into the form just as it's given.
+fn send_unescaped(team: TestTeam, name: Str) -> Reply {
+  var body = ""
+  for (names, contents) in [
+    (`name="commit"`, "b1"),
+    (`name="merge_base"`, "m1"),
+    ("name=\"{name}\"; filename=\"file\"", "1"),
+  ] {
+    body.add("--edge\r\ncontent-disposition: form-data; {names}\r\n\r\n{contents}\r\n")
+  }
+
+  team.ci.with_header("content-type", "multipart/form-data; boundary=edge")
+    .call_with_bytes("POST", "{team.path}/runs", "{body}--edge--\r\n")
+}
+
+test "a snapshot's name is read as browsers send it, and one that could be misread is refused" {
+  with_scene(scene => {
+    expect send_unescaped(scene.team, "q%22q").status() == 201
+    [run] = listed(scene.team) else panic("one run was uploaded")
+    expect report_of(scene.team, run).text_at("report.added.0.name") == "q\"q"
+
+    for name in ["=?a", "a%0Ab", "a\u{fffd}b"] {
+      expect send_unescaped(scene.team, name).status() == 400
+    }
+
+    expect listed(scene.team) == [run]
   })
 }
 
