@@ -11,33 +11,28 @@ from concurrent.futures import ThreadPoolExecutor
 
 sys.dont_write_bytecode = True
 sys.path.insert(0, os.path.join(os.path.dirname(os.path.abspath(__file__)), "..", "test", "support"))
-from service import Server, Team, form
+from service import Server, form, longest_names, new_files, new_teams, time_runs
 
 
 def largest_form(commit):
-    return form(commit, "m1", {f"{number:0512}": os.urandom(12_500) for number in range(10_000)})
+    return form(commit, "m1", longest_names("a", lambda: os.urandom(12_500)))
 
 
 with Server(STET_MEMORY="8G"):
-    large, small = Team("large"), Team("small")
-    for team in (large, small):
-        team.send_history(["m1"])
+    large, small = new_teams(["large", "small"])
 
     bodies = [largest_form(f"b{number}") for number in range(24)]
-    waits, first_began = [], time.monotonic()
+    began = time.monotonic()
     with ThreadPoolExecutor(24) as pool:
         uploads = [pool.submit(large.send_form, body) for body in bodies]
-        while not all(upload.done() for upload in uploads):
-            began = time.monotonic()
-            small.report(small.upload(f"b{len(waits)}", "m1", {"a": os.urandom(1_000)}))
-            waits.append(time.monotonic() - began)
-            time.sleep(0.1)
+        longest_wait = time_runs(
+            lambda: small.push(new_files(1, 1_000)), until=lambda: all(upload.done() for upload in uploads), pause=0.1
+        )
 
-    total = time.monotonic() - first_began
+    total = time.monotonic() - began
     print(f"the backlog: {total:.0f} s")
-    print(f"the small team's runs: median {sorted(waits)[len(waits) // 2]:.2f} s, longest {max(waits):.2f} s")
 
     # It may wait for one of the large team's uploads, but not for several.
-    assert max(waits) < 2 * total / 24
+    assert longest_wait < 2 * total / 24
     for upload in uploads:
         assert large.report(upload.result())["run"]["counts"]["added"] == 10_000

@@ -11,17 +11,16 @@ from concurrent.futures import ThreadPoolExecutor
 
 sys.dont_write_bytecode = True
 sys.path.insert(0, os.path.join(os.path.dirname(os.path.abspath(__file__)), "..", "test", "support"))
-from service import FORM_TYPE, Server, Team, form, new_files, stored_files
+from service import FORM_TYPE, Server, new_files, new_form, new_teams, stored_files
 
 with Server():
-    web = Team("web")
-    web.send_history(["m1"])
+    [web] = new_teams(["web"])
     with ThreadPoolExecutor(8) as pool:
         list(pool.map(lambda _: web.push(new_files(5_000)), range(198)))
         list(pool.map(web.push, [new_files(5_000)] * 2))
     assert len(stored_files()) == 995_000
 
-    large = form("large", "m1", new_files(6_000))
+    large = new_form(6_000)
     assert web.ci.call("POST", f"{web.path}/runs", large, 507, FORM_TYPE)["error"] == "too_many_files"
     time.sleep(30)
     web.push(new_files(100))

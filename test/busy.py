@@ -7,15 +7,14 @@ from concurrent.futures import ThreadPoolExecutor
 
 sys.dont_write_bytecode = True
 sys.path.insert(0, os.path.join(os.path.dirname(os.path.abspath(__file__)), "support"))
-from service import Server, Team
+from service import Server, new_teams
 
 FILES = {f"screen-{number}": f"contents {number}".encode() for number in range(500)}
 
 with Server() as server:
-    large, small = Team("large"), Team("small")
+    large, small = new_teams(["large", "small"])
     for team in (large, small):
-        team.send_history(["m1"])
-        team.owner.call("POST", team.upload("m1", "m1", FILES) + "/approve", status=204)
+        team.upload_and_approve("m1", FILES)
 
     def push(number):
         return large.upload(f"b{number}", "m1", {**FILES, "screen-0": f"edit {number}".encode()})

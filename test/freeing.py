@@ -2,24 +2,18 @@
 """Teams prune many files and go on uploading, while a quiet team uploads too."""
 import os
 import random
-import resource
 import sys
 import time
 from concurrent.futures import ThreadPoolExecutor
 
 sys.dont_write_bytecode = True
 sys.path.insert(0, os.path.join(os.path.dirname(os.path.abspath(__file__)), "support"))
-from service import FORM_TYPE, Server, Team, form, new_files, stored_files
+from service import FORM_TYPE, MIB, Server, limit_open_files, new_files, new_form, new_teams, stored_files
 
 PRUNED_FILES = 60_000
-MIB = 1 << 20
 
 
-def new_form(snapshots, size):
-    return form(os.urandom(20).hex(), "m1", new_files(snapshots, size))
-
-
-def try_pruning(teams, under_way, later, quiet_uploads):
+def try_pruning(quiet, teams, under_way, later, quiet_uploads):
     """Each of the quiet team's uploads is quick, or ends before half of the others' files are freed.
 
     An upload is given as its number of snapshots and their size. Each team begins those in
@@ -61,18 +55,15 @@ def try_pruning(teams, under_way, later, quiet_uploads):
         time.sleep(0.5)
 
 
-# This is the usual limit for a login or a service, and the server inherits it.
-resource.setrlimit(resource.RLIMIT_NOFILE, (1024, 1024))
+limit_open_files()
 
 with Server(STET_MEMORY="512M"):
-    quiet, *busy = [Team(f"team-{number}") for number in range(9)]
-    for team in [quiet, *busy]:
-        team.send_history(["m1"])
+    quiet, *busy = new_teams(f"team-{number}" for number in range(9))
 
-    try_pruning(busy[:2], under_way=[], later=[(10, 16)] * 8, quiet_uploads=[(200, 16)])
+    try_pruning(quiet, busy[:2], under_way=[], later=[(10, 16)] * 8, quiet_uploads=[(200, 16)])
 
     # These are enough to take all the open files, and all the memory for small and for large uploads.
     draw = random.Random(1)
     under_way = [(draw.randint(1_000, 1_500), draw.randint(size, size * 5 // 4)) for size in (2_000, 8_000)]
     later = [(draw.randint(1, 70), draw.choice([16, 4_000])) for _ in range(4)]
-    try_pruning(busy, under_way, later, quiet_uploads=[(200, 16), (1, 3 * MIB), (1, 30 * MIB)])
+    try_pruning(quiet, busy, under_way, later, quiet_uploads=[(200, 16), (1, 3 * MIB), (1, 30 * MIB)])

@@ -5,15 +5,11 @@ import sys
 
 sys.dont_write_bytecode = True
 sys.path.insert(0, os.path.join(os.path.dirname(os.path.abspath(__file__)), "support"))
-from service import FORM_TYPE, Client, Server, Team, timed
+from service import FORM_TYPE, Client, Server, Team, longest_names, timed
 
 
 def commit(number):
     return f"{number:064x}"
-
-
-def snapshots(prefix, contents):
-    return {f"{prefix}{number:0511}": contents() for number in range(10_000)}
 
 
 with Server():
@@ -24,7 +20,7 @@ with Server():
         team.send_history([commit(number) for number in range(min(oldest + 9_999, 99_999), oldest - 1, -1)])
     team.send_history([commit(100_000), commit(99_999)], status=409)
 
-    files = snapshots("a", lambda: os.urandom(12_500))
+    files = longest_names("a", lambda: os.urandom(12_500))
     baseline = timed("10,000 new snapshots", lambda: team.upload(commit(0), commit(0), files))
     team.owner.call("POST", f"{baseline}/approve", status=204)
 
@@ -34,7 +30,7 @@ with Server():
     assert report["report"]["unchanged"] == sorted(files)
 
     # No name is on both sides, which makes the longest report.
-    renamed = team.upload("renamed", commit(99_999), snapshots("b", lambda: b"x"))
+    renamed = team.upload("renamed", commit(99_999), longest_names("b"))
     report = timed("the longest report", lambda: team.report(renamed))
     assert report["run"]["counts"]["unaccepted"] == 20_000
     timed("its last page", lambda: team.owner.call("GET", report["run"]["review_path"] + "?from=19900"))
@@ -43,7 +39,7 @@ with Server():
     timed("deleting it", lambda: team.owner.call("DELETE", renamed, status=204))
 
     # The same report on the main line, which outlasts its baseline once it's approved.
-    later = team.upload(commit(1), commit(1), snapshots("b", lambda: b"x"))
+    later = team.upload(commit(1), commit(1), longest_names("b"))
     team.report(later)
     team.owner.call("POST", f"{later}/approve", status=204)
     assert same.split("/")[-1] in team.owner.call("DELETE", baseline, status=409)["message"]

@@ -7,23 +7,19 @@ from concurrent.futures import ThreadPoolExecutor
 
 sys.dont_write_bytecode = True
 sys.path.insert(0, os.path.join(os.path.dirname(os.path.abspath(__file__)), "support"))
-from service import Client, Server, Team, timed
-
-
-def snapshots(prefix):
-    return {f"{prefix}{number:0511}": b"x" for number in range(10_000)}
+from service import Client, Server, longest_names, new_teams, time_runs, timed
 
 
 def review_the_largest(team):
     def push(commit, merge_base="m1"):
         """No name is on both sides, so it has 20,000 changes."""
-        run = team.upload(commit, merge_base, snapshots("b"))
+        run = team.upload(commit, merge_base, longest_names("b"))
         return run, timed(f"the report at {commit}", lambda: team.report(run))
 
     def carried_from(report):
         return [change["carried_from"] for change in report["report"]["added"] + report["report"]["removed"]]
 
-    team.owner.call("POST", team.upload("m1", "m1", snapshots("a")) + "/approve", status=204)
+    team.upload_and_approve("m1", longest_names("a"))
     reviewer = Client()
     reviewer.call("POST", "/join", {"name": "reviewer", "password": "a long password"})
     team.owner.call("PUT", f"{team.path}/members/reviewer", {"role": "reviewer"}, 204)
@@ -36,7 +32,7 @@ def review_the_largest(team):
     html = timed("its last page", lambda: reviewer.call("GET", f"{page}?from=19900"))
     assert html.count(b"carried from") == 100 and b"20000 were carried" in html
 
-    names = {"names": list(snapshots("a"))[:120]}
+    names = {"names": list(longest_names("a"))[:120]}
     some = timed("withdrawing some", lambda: reviewer.call("POST", f"{second}/withdraw", names))
     assert some["counts"]["unaccepted"] == 120
     rest = timed("withdrawing all", lambda: reviewer.call("POST", f"{second}/withdraw-all"))
@@ -60,20 +56,13 @@ def review_the_largest(team):
 
 
 with Server():
-    large, small = Team("l" * 64), Team("small")
-    for team in (large, small):
-        team.send_history(["m3", "m2", "m1"])
+    large, small = new_teams(["l" * 64, "small"], history=["m3", "m2", "m1"])
 
-    waits, first_began = [], time.monotonic()
+    began = time.monotonic()
     with ThreadPoolExecutor(1) as pool:
         reviewing = pool.submit(review_the_largest, large)
-        while not reviewing.done():
-            began = time.monotonic()
-            small.report(small.upload(f"b{len(waits)}", "m1", {"a": b"1"}))
-            waits.append(time.monotonic() - began)
-            time.sleep(0.1)
+        longest_wait = time_runs(lambda: small.push({"a": b"1"}), until=reviewing.done, pause=0.1)
         reviewing.result()
 
     # It may wait for one or two of the large team's two dozen changes, but not for many.
-    print(f"the small team's runs: median {sorted(waits)[len(waits) // 2]:.2f} s, longest {max(waits):.2f} s")
-    assert max(waits) < (time.monotonic() - first_began) / 4
+    assert longest_wait < (time.monotonic() - began) / 4

@@ -11,17 +11,9 @@ from concurrent.futures import ThreadPoolExecutor
 
 sys.dont_write_bytecode = True
 sys.path.insert(0, os.path.join(os.path.dirname(os.path.abspath(__file__)), "support"))
-from service import Server, Team, new_files, timed
+from service import Server, Team, longest_names, new_files, new_teams, time_runs, timed
 
 SMALL_RUNS = int(sys.argv[1]) if len(sys.argv) > 1 else 3_000
-
-
-def snapshots(prefix):
-    return {f"{prefix}{number:0511}": b"x" for number in range(10_000)}
-
-
-def add_baseline(team, commit, files):
-    team.owner.call("POST", team.upload(commit, commit, files) + "/approve", status=204)
 
 
 def prune(team, keep):
@@ -39,14 +31,9 @@ def prune(team, keep):
 
 
 def prune_beside(small, team, keep):
-    waits = []
     with ThreadPoolExecutor(1) as pool:
         pruning = pool.submit(prune, team, keep)
-        while not waits or not pruning.done():
-            began = time.monotonic()
-            small.report(small.upload(os.urandom(8).hex(), "m1", {"a": b"1"}))
-            waits.append(time.monotonic() - began)
-    print(f"the small team's {len(waits)} runs: longest {max(waits):.2f} s")
+        time_runs(lambda: small.push({"a": b"1"}), until=pruning.done)
     return pruning.result()
 
 
@@ -55,14 +42,13 @@ def run_counts(team):
 
 
 with Server() as server:
-    large, many, forked, small = Team("l" * 64), Team("m" * 64), Team("f" * 64), Team("small")
-    for team in (large, many, small):
-        team.send_history(["m1"])
+    large, many, small = new_teams(["l" * 64, "m" * 64, "small"])
+    forked = Team("f" * 64)
 
     # No name is on both sides, so each has 20,000 changes. Together they wouldn't fit in one change.
-    add_baseline(large, "m1", snapshots("a"))
+    large.upload_and_approve("m1", longest_names("a"))
     for prefix in "bcd":
-        run = large.upload(prefix, "m1", snapshots(prefix))
+        run = large.upload(prefix, "m1", longest_names(prefix))
         large.report(run)
         assert large.owner.call("POST", f"{run}/accept-all")["status"] == "passed"
     assert prune_beside(small, large, 0) == [1, 1, 1, 1]
@@ -74,7 +60,7 @@ with Server() as server:
     for oldest in range(0, third, 9_999):
         many.send_history(commits[oldest:oldest + 10_000][::-1])
     with ThreadPoolExecutor(8) as pool:
-        list(pool.map(lambda commit: add_baseline(many, commit, {}), commits))
+        list(pool.map(lambda commit: many.upload_and_approve(commit, {}), commits))
         for branch in ("old", "new"):
             list(pool.map(lambda commit: many.upload(branch, commit, {}), commits))
     while run_counts(many)["queued"]:
@@ -95,10 +81,10 @@ with Server() as server:
     trunk, tips = commits[:-600], commits[-600:]
     for commit in tips:
         forked.send_history([commit, trunk[-1]])
-        add_baseline(forked, commit, {})
+        forked.upload_and_approve(commit, {})
     for newest in range(0, len(trunk), 9_999):
         forked.send_history(trunk[::-1][newest:newest + 10_000])
-    add_baseline(forked, trunk[0], {})
+    forked.upload_and_approve(trunk[0], {})
     while run_counts(forked)["queued"]:
         time.sleep(0.1)
 
@@ -106,10 +92,8 @@ with Server() as server:
     assert prune_beside(small, forked, 0) == [500, 101]
 
     # Each of the small team's many batches has to get its turn at the store among all of theirs.
-    crowd = [Team(f"team-{number}") for number in range(10)]
-    for team in crowd:
-        team.send_history(["m1"])
-    files = snapshots("a")
+    crowd = new_teams(f"team-{number}" for number in range(10))
+    files = longest_names("a")
     with ThreadPoolExecutor(len(crowd)) as pool:
         list(pool.map(lambda team: team.push(files), crowd * 3))
         pruning = [pool.submit(team.prune, 0) for team in crowd]

@@ -8,7 +8,7 @@ from concurrent.futures import ThreadPoolExecutor
 
 sys.dont_write_bytecode = True
 sys.path.insert(0, os.path.join(os.path.dirname(os.path.abspath(__file__)), "support"))
-from service import FORM_TYPE, Client, Server, Team, form
+from service import FORM_TYPE, Client, Server, form, new_teams
 
 LARGEST = os.urandom((128 << 20) - 1_000)
 BODY = memoryview(form("b1", "m1", {"a": LARGEST}))
@@ -23,9 +23,7 @@ def held_back():
 
 
 with Server(STET_MEMORY="2G"):
-    large, small = Team("large"), Team("small")
-    for team in (large, small):
-        team.send_history(["m1"])
+    large, small = new_teams(["large", "small"])
 
     # They're all the same run, so they get 200. Half don't say how long they are.
     run = large.send_form(BODY)

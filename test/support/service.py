@@ -1,10 +1,12 @@
-"""Starts the built server and calls it, for the scripts in the folder above."""
+"""Starts the built server and calls it, for the scripts in test/ and slow/."""
 import http.client
 import json
 import os
+import resource
 import subprocess
 import time
 
+MIB = 1 << 20
 BOUNDARY = "2f1c9a7be04d4c58a6d3"
 FORM_TYPE = f"multipart/form-data; boundary={BOUNDARY}"
 
@@ -14,6 +16,27 @@ def timed(step, function):
     result = function()
     print(f"{step}: {time.monotonic() - began:.2f} s")
     return result
+
+
+def time_runs(send_run, until, pause=0):
+    """Has a small team send run after run, at least once, and returns the longest that one took."""
+    waits = []
+    while not waits or not until():
+        began = time.monotonic()
+        send_run()
+        waits.append(time.monotonic() - began)
+        time.sleep(pause)
+    print(f"the small team's {len(waits)} runs: median {sorted(waits)[len(waits) // 2]:.2f} s, longest {max(waits):.2f} s")
+    return max(waits)
+
+
+def limit_open_files():
+    """This is the usual limit for a login or a service, and the server inherits it."""
+    resource.setrlimit(resource.RLIMIT_NOFILE, (1024, 1024))
+
+
+def new_commit():
+    return os.urandom(20).hex()
 
 
 def form(commit, merge_base, files):
@@ -27,6 +50,16 @@ def form(commit, merge_base, files):
 
 def new_files(count, size=16):
     return {f"s{number}": os.urandom(size) for number in range(count)}
+
+
+def new_form(count, size=16):
+    """A run from m1, with a new commit and new contents."""
+    return form(new_commit(), "m1", new_files(count, size))
+
+
+def longest_names(prefix, contents=lambda: b"x"):
+    """As many snapshots as a run may have, with the longest names. Each begins with the letter `prefix`."""
+    return {f"{prefix}{number:0511}": contents() for number in range(10_000)}
 
 
 def stored_files():
@@ -96,8 +129,14 @@ class Team:
 
     def push(self, files):
         """Uploads a run from m1 under a new commit, and returns its path once it has its report."""
-        run = self.upload(os.urandom(20).hex(), "m1", files)
+        run = self.upload(new_commit(), "m1", files)
         self.report(run)
+        return run
+
+    def upload_and_approve(self, commit, files):
+        """Makes a baseline without waiting for its report, and returns its path."""
+        run = self.upload(commit, commit, files)
+        self.owner.call("POST", f"{run}/approve", status=204)
         return run
 
     def prune(self, keep):
@@ -115,3 +154,10 @@ class Team:
             assert time.monotonic() < deadline, "the run wasn't compared"
             time.sleep(0.02)
         return report
+
+
+def new_teams(names, history=("m1",)):
+    teams = [Team(name) for name in names]
+    for team in teams:
+        team.send_history(history)
+    return teams
