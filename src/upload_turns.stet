@@ -1,15 +1,14 @@
 // Shares the server's memory and open files among all the teams' uploads.
 //
 // A client may be slow, so a body arrives in a temporary file. Only a whole one takes a turn in
-// memory, and so no team ever waits for another team's network. Likewise, an upload gives up its
-// turns while its team's deleted files are freed.
+// memory, and so no team ever waits for another team's network.
 import cores
 import error
 import file_changes { Spool }
 import runtime
 import server/http { Request, Response, SignedIn }
 import server/slots
-import ./freeing { HasToWait }
+import ./freeing
 import ./state { database }
 import ./upload_form { Upload, max_upload_bytes }
 
@@ -34,35 +33,31 @@ pub const files_per_batch = 32
 // The store opens a marker beside each file, and the two folders that they're in.
 const handles_per_batch = 2 * files_per_batch + 2
 
-// Reads the request's upload, and passes it to `save` once there's room for it. If `save` has to
-// wait for files to be freed, it's called again afterward.
-pub fn with_upload(
-  caller: SignedIn<Text>,
+// Waits until the team may have another upload open, and passes `use` the whole of its body.
+pub fn with_body<E>(
   edit out: http.Stream,
   request: Request,
   team: Str,
-  save: fn(Upload) -> Response fails error.Error | HasToWait,
+  use: fn(edit Spool) -> Response fails E,
 ) -> Response {
   size = Size.of(request.header("content-length")?.to_int() else -1) else max_upload_bytes
   key = "open uploads of {team}"
   in_time(slots.run_when_free_by_size(key, size, max_open_bytes_per_team, upload_time_limit, () => {
     file_changes.spool_with(database.upload_folder().path, max_unspooled_bytes, spool => {
       out.each_chunk(request, chunk => spool.add(chunk))
-      loop {
-        {
-          return with_memory_for(spool.size, () => save(parse(request, edit spool)))
-        } catch HasToWait(_) {
-          // Failing would make this a 500 once a batch is staged, though no run has been saved.
-          freeing.wait(caller, team) catch failure { return http.coded_errors(request, failure) }
-        }
-      }
+      use(edit spool)
     })
   }))
 }
 
-// Teams take turns, and one team may have half of the room. An upload takes about three times its
-// size while it's parsed.
-fn with_memory_for<E>(size: Size, work: fn() -> Response fails E) -> Response {
+// Parses the body in its turn for memory, which lasts until `use` ends. Teams take turns, and one
+// team may have half of the room. An upload takes about three times its size while it's parsed.
+pub fn with_parsed<E>(
+  request: Request,
+  edit body: Spool,
+  use: fn(Upload) -> Response fails E,
+) -> Response {
+  size = body.size
   memory = Size(runtime.read(:memory_limit) else (2 << 30))
   (key, room) = if size <= max_small_upload_bytes {
     ("small uploads in memory", memory / 32)
@@ -70,7 +65,9 @@ fn with_memory_for<E>(size: Size, work: fn() -> Response fails E) -> Response {
     ("large uploads in memory", memory / 8)
   }
 
-  in_time(slots.run_when_free_by_size(key, size, room, upload_time_limit, room / 2, work))
+  in_time(slots.run_when_free_by_size(key, size, room, upload_time_limit, room / 2, () => {
+    use(parse(request, edit body))
+  }))
 }
 
 // Runs `store_batch` in the team's turn. All batches together may have a third of the process's
