@@ -304,7 +304,7 @@ test "after each call, an upload from any commit gets the baseline that it would
   })
 }
 
-// Prunes while `other` is saving a change, so the batch is planned without that change, and
+// Prunes while `other` is saving a change, so the runs are chosen without that change, and
 // deleted after it.
 fn Scene.prune_just_after(self, keep: Int, other: fn()) -> Text {
   set_disk_fault(:slow(1s))
@@ -347,7 +347,7 @@ test "a baseline isn't pruned if an earlier commit has just been given one" {
   })
 }
 
-test "a call whose batch another has just deleted goes on to the next" {
+test "a call whose runs another has just deleted goes on to the next ones" {
   with_scene(scene => {
     _ = (scene.add_baseline("m1", "a=1"), scene.push("a=2"))
     reply =

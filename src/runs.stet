@@ -127,15 +127,18 @@ fn delete(caller: SignedIn<Text>, request: Request, team: TeamName, id: Str) -> 
   database.write(request, caller, (state, tx) => {
     pass = access.admit_writer(state, tx, caller, team, :manage)
     run = find(state, pass, id)
-    if run.status() is :queued { fail still_queued() }
-    if state.is_in_use(team, id) { return in_use_by(state.run_that_uses(team, id)) }
+    match state.need_for(team, id, run) {
+      some(:queued) => fail still_queued()
+      some(:baseline_in_use) => return in_use_by(state.run_that_uses(team, id))
+      none => {}
+    }
 
     remove(edit state, pass, id, run)
     http.empty(204)
   })
 }
 
-// Removes a run with all that goes with it. It mustn't be queued, or a baseline that's in use.
+// Removes a run with all that goes with it. Check `State.is_needed` first.
 pub fn remove(edit state: State, pass: Pass, id: Str, run: Run) {
   team = pass.team()
   state.main_lines.withdraw_baseline(team, run.commit, id)

@@ -150,13 +150,25 @@ pub fn State.current_term(self, team: Str, account_id: Str) -> Term {
 }
 
 // Whether any run still needs this one as its baseline.
-pub fn State.is_in_use(self, team: Str, id: Str) -> Bool {
+fn State.is_in_use(self, team: Str, id: Str) -> Bool {
   @runs.count_by(it => it.baseline_in_use, (team, id)) > 0
 }
 
 // Returns the id of one such run. Only call this if there is one.
 pub fn State.run_that_uses(self, team: Str, id: Str) -> Text {
   @runs.all_with_key(it => it.baseline_in_use, (team, id)).limit(1).keys()[0].1
+}
+
+// Why a run can't be deleted yet, whether by itself or by pruning.
+pub type Need = queued | baseline_in_use
+
+pub fn State.need_for(self, team: Str, id: Str, run: Run) -> Need? {
+  if run.status() is :queued { return :queued }
+  if @is_in_use(team, id) { :baseline_in_use } else { none }
+}
+
+pub fn State.is_needed(self, team: Str, id: Str, run: Run) -> Bool {
+  @need_for(team, id, run) is not none
 }
 
 // Saves a report, and brings its run's counts up to date.
