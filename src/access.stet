@@ -11,12 +11,12 @@ import ./state { Role, State }
 pub const people_and_keys = http.Options { caller_kinds: ["_", "team_key"] }
 pub const keys_only = http.Options { caller_kinds: ["team_key"] }
 
-// What a caller is to a team.
-pub type Standing = person(Role) | ci_key
+// What a caller is to a team, if they aren't an outsider.
+pub type Insider = person(Role) | ci_key
 
 pub type Action = see_runs | upload | review | manage
 
-table may(standing: Standing, action: Action) -> Bool {
+table may(insider: Insider, action: Action) -> Bool {
   _               | :see_runs => true
   :ci_key         | :upload   => true
   :person(_)      | :review   => true
@@ -24,7 +24,7 @@ table may(standing: Standing, action: Action) -> Bool {
   _               | _         => false
 }
 
-fn standing_in(state: State, accounts: Members, caller: SignedIn<Text>, team: Str) -> Standing? {
+fn insider_in(state: State, accounts: Members, caller: SignedIn<Text>, team: Str) -> Insider? {
   if api_keys.team_of(accounts, caller) is some(key_team) {
     return if key_team == team { :ci_key } else { none }
   }
@@ -39,8 +39,13 @@ pub check Pass { pub readonly reader: Reader }
 pub fn Pass.team(self) -> Str { @reader.owner }
 
 // Looks inside a row that was found under the pass's team.
-pub fn Pass.open<T>(self, stored: Private<T>) -> read T {
-  stored.read(@reader) else panic("a row is stored under its own team")
+pub fn Pass.open<T>(self, stored: Private<T>) -> read T { open_as(@reader, stored) }
+
+// The same, for code that `State.rules` calls too, since a rule has no caller and so no pass.
+pub fn open_as<T>(reader: Reader, stored: Private<T>) -> read T {
+  from stored
+
+  stored.read(reader) else panic("a row is stored under its own team")
 }
 
 // Someone who isn't in the team gets 404, as if it didn't exist.
@@ -65,8 +70,8 @@ pub fn admit(
   claim if succeeds and action is :manage { state.seats.row((team, caller.id)) == :owner }
   claim if succeeds and action is :upload { api_keys.team_of(accounts, caller) == some(team) }
 
-  standing = error.found(standing_in(state, accounts, caller, team))
-  if not may(standing, action) { fail error.forbidden(code: "not_allowed") }
+  insider = error.found(insider_in(state, accounts, caller, team))
+  if not may(insider, action) { fail error.forbidden(code: "not_allowed") }
   Pass { reader: private_rows.read_as(team) }
 }
 

@@ -22,6 +22,22 @@ pub fn of_changes(diff: Diff, run: Outputs, baseline: Outputs) -> ChangeIds {
   ids
 }
 
+// The ids of just these names' changes, in a run that isn't approved.
+pub fn only(ids: ChangeIds, names: [Text]) -> ChangeIds {
+  claim every name in names { ids.has(name) }
+  claim every name: Text {
+    result.get(name) == if names.has(name) { ids.get(name) } else { none }
+  }
+
+  var chosen = ChangeIds()
+  for name in names {
+    chosen[name] = ids.get(name)
+      else panic("a run that isn't approved has its baseline, so each change has an id")
+  }
+
+  chosen
+}
+
 // These ids are saved, so changing how they're made would stop older changes from matching.
 fn id_of(name: Str, before: Digest?, after: Digest?) -> ChangeId {
   parts: List<Text> = [name, version_text(before), version_text(after)]

@@ -109,8 +109,8 @@ fn save(edit state: State, edit tx: Tx, job: Comparison, found: Findings) {
   run.compared_at = tx.now
 
   // The worker doesn't look these up, since one may be withdrawn before this change.
-  accepted = standing.carried(state, pass.reader, found.change_ids)
-  if run.approved_by is not none { standing.end_landed(edit state, job.team, found.change_ids) }
+  accepted = standing.carried(state, pass, found.change_ids)
+  if run.approved_by is not none { standing.end(edit state, pass, found.change_ids) }
 
   state.put_report(job.team, job.run_id, run, Report { diff: found.diff, accepted })
   state.change_ids.insert((job.team, job.run_id), Private(job.team, Frozen.of(found.change_ids)))

@@ -6,6 +6,7 @@ import server/private_rows { Private }
 import server/saved_state { Tx }
 import server/verbs { Verbs }
 import ./access
+import ./change_id
 import ./report { Acceptance, Report }
 import ./reports
 import ./runs { RunView }
@@ -50,8 +51,8 @@ pub fn approve(edit state: State, tx: Tx, caller: SignedIn<Text>, team: Str, id:
 
   // A run that's still queued does this as its report is saved.
   if run.status() is :approved {
-    ids = standing.ids_for(edit state, pass.reader, id, run)
-    standing.end_landed(edit state, team, ids)
+    ids = standing.ids_for(edit state, pass, id, run)
+    standing.end(edit state, pass, ids)
   }
 }
 
@@ -145,14 +146,14 @@ pub fn accept(
   if not report.accept(names, reviewer) { fail not_a_change() }
 
   if run.approved_by is none {
-    ids = standing.ids_for(edit state, pass.reader, id, run)
+    ids = standing.ids_for(edit state, pass, id, run)
     acceptance = StandingAcceptance {
       reviewer,
       term: state.current_term(team, tx.user_id),
       run_id: id,
     }
 
-    standing.begin(edit state, team, ids, newly_accepted, acceptance)
+    standing.begin(edit state, pass, change_id.only(ids, newly_accepted), acceptance)
   }
 
   state.put_report(team, id, run, report)
@@ -200,8 +201,8 @@ pub fn withdraw(
   names = selection.names_in(report)
   if not report.withdraw(names) { fail not_a_change() }
 
-  ids = standing.ids_for(edit state, pass.reader, id, run)
-  standing.end(edit state, team, ids, names)
+  ids = standing.ids_for(edit state, pass, id, run)
+  standing.end(edit state, pass, change_id.only(ids, names))
   state.put_report(team, id, run, report)
   runs.view(team, id, runs.find(state, pass, id))
 }

@@ -142,7 +142,7 @@ fn delete(caller: SignedIn<Text>, request: Request, team: TeamName, id: Str) -> 
 pub fn remove(edit state: State, pass: Pass, id: Str, run: Run) {
   team = pass.team()
   state.main_lines.withdraw_baseline(team, run.commit, id)
-  standing.end_those_made_in(edit state, pass.reader, id)
+  standing.end_those_made_in(edit state, pass, id)
   state.runs.remove((team, id))
   state.reports.remove((team, id))
   state.change_ids.remove((team, id))

@@ -1,7 +1,12 @@
 // Carrying an acceptance over to later runs, and what ends that.
 import json
 import tasks
+import server/attachments
 import server/scenarios { Reply, TestClient, kill, set_disk_fault, start, wait }
+import ./diff { Diff, Digest, Outputs }
+import ./main_line { Baseline }
+import ./report { Report }
+import ./state { Snapshot }
 import ./scenes {
   Scene, add_backlog, compared, files_of, headings_in, listed, new_scene, report_of, send_run,
   set_role, sign_up, upload, with_scene,
@@ -381,4 +386,32 @@ test "changing a role ends nothing, and nor does removing someone else, or from 
     scene.expect_change(last, "changed.0", "a", by: none)
     scene.expect_change(last, "changed.1", "b", by: "ann", from: by_ann)
   })
+}
+
+fn only_a(file: attachments.File) -> Outputs {
+  Map.of_pairs([("a", Digest { size: file.blob.size, sha256: file.sha256 })])
+}
+
+test "a report that an older release saved gets its change ids when they're first needed" {
+  var state = State {}
+  (before, after) = (attachments.fake_file("old"), attachments.fake_file("new"))
+  for (id, file) in [("main", before), ("branch", after)] {
+    state.snapshots.put(("web", id, "a"), Private("web", Snapshot { file, format: :text }))
+  }
+
+  baseline = Baseline { commit: "m1", run_id: "main", commits_behind: 0 }
+  run = Run {
+    commit: "b1",
+    merge_base: "m1",
+    baseline,
+    fingerprint: "",
+    uploaded_at: Moment.epoch(),
+  }
+
+  found = Diff { changed: ["a"] }
+  state.put_report("web", "branch", run, Report { diff: found })
+
+  ids = ids_for(edit state, access.admit_job("web"), "branch", run)
+  expect ids.has("a") and ids.value == change_id.of_changes(found, only_a(after), only_a(before))
+  expect state.change_ids.has(("web", "branch"))
 }

@@ -181,7 +181,7 @@ pub fn State.put_report(edit self, team: Str, id: Str, take run: Run, take repor
 
   claim @run_row(team, id)?.counts == @report_row(team, id)?.counts()
   claim if (old self).passes_only_accepted_runs() { @passes_only_accepted_runs() }
-  claim if opened((old @runs).row((team, id)), team) is some(was)
+  claim if value_in((old @runs).row((team, id)), team) is some(was)
       and (was.commit, was.merge_base) == (run.commit, run.merge_base)
       and (was.baseline, was.approved_by) == (run.baseline, run.approved_by) {
     (if (old self).has_approved_baselines() { @has_approved_baselines() })

@@ -1,7 +1,6 @@
 // These tests break each rule in `State.rules` on purpose. The routes never do, so nothing else
 // would notice if a rule were weakened or removed.
 import ./diff { Diff }
-import ./standing
 
 const baseline_at_m1 = Baseline { commit: "m1", run_id: "main", commits_behind: 0 }
 const baseline_for_m2 = Baseline { ..baseline_at_m1, commits_behind: 1 }
@@ -129,7 +128,7 @@ fn put_run(edit state: State, id: Str, run: Run) {
 
 fn stored_run(state: State, id: Str) -> Run {
   row = state.runs.get(("web", id))
-  opened(row, "web") else panic("the test names a run that's there")
+  value_in(row, "web") else panic("the test names a run that's there")
 }
 
 fn edit_run(edit state: State, id: Str, change: fn(edit Run)) {
@@ -531,15 +530,3 @@ test "only a team's keys add to its runs or its history" {
 expect is_within_quota(runs: 1_000_000, snapshots: 100_000_000)
 expect not is_within_quota(runs: 1_000_001, snapshots: 0)
 expect not is_within_quota(runs: 1, snapshots: 100_000_001)
-
-test "a report that an older release saved gets its change ids when they're first needed" {
-  var state = sample_state()
-  state.change_ids.remove(("web", "branch"))
-  ids = standing.ids_for(
-    edit state,
-    private_rows.read_as("web"),
-    "branch",
-    stored_run(state, "branch"),
-  )
-  expect ids.value == true_ids(state, "passed") and state.change_ids.has(("web", "branch"))
-}

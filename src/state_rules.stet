@@ -215,7 +215,7 @@ spec fn State.has_approved_baselines(self) -> Bool {
 spec fn State.has_baselines_in_use(self) -> Bool {
   opaque
   every key: (Text, Text) {
-    if opened(@runs.row(key), key.0) is some(run)
+    if value_in(@runs.row(key), key.0) is some(run)
         and run.status() is not :approved
         and run.baseline is some(baseline) {
       @is_approved(key.0, baseline.run_id, baseline.commit)
@@ -227,14 +227,14 @@ spec fn State.has_baselines_in_use(self) -> Bool {
 // proof doesn't know which rows an index on disk finds, so it's assumed that none is missed.
 spec fn deleted_runs_were_unused(before: State, after: State) -> Bool {
   every key: (Text, Text) {
-    if opened(before.runs.row(key), key.0) is some(run) and run.baseline_in_use() is some(id) {
+    if value_in(before.runs.row(key), key.0) is some(run) and run.baseline_in_use() is some(id) {
       before.runs.row((key.0, id)) is none or after.runs.row((key.0, id)) is not none
     }
   }
 }
 
 spec fn State.is_approved(self, team: Text, id: Text, commit: Text) -> Bool {
-  opened(@runs.row((team, id)), team) is some(run)
+  value_in(@runs.row((team, id)), team) is some(run)
     and run.commit == commit
     and run.merge_base == commit
     and run.approved_by is not none
@@ -244,25 +244,27 @@ spec fn State.is_approved(self, team: Text, id: Text, commit: Text) -> Bool {
 spec fn State.passes_only_accepted_runs(self) -> Bool {
   opaque
   every key: (Text, Text) {
-    if opened(@runs.row(key), key.0) is some(run) and run.status() is :passed {
+    if value_in(@runs.row(key), key.0) is some(run) and run.status() is :passed {
       report_in(@reports.row(key), key.0) is some(report) and report.is_all_accepted()
     }
   }
 }
 
-pub spec fn State.run_row(self, team: Str, id: Str) -> Run? { opened(@runs.row((team, id)), team) }
+pub spec fn State.run_row(self, team: Str, id: Str) -> Run? {
+  value_in(@runs.row((team, id)), team)
+}
 
 pub spec fn State.report_row(self, team: Str, id: Str) -> Report? {
   report_in(@reports.row((team, id)), team)
 }
 
 pub spec fn State.ids_row(self, team: Str, id: Str) -> ChangeIds? {
-  opened(@change_ids.row((team, id)), team)?.value
+  value_in(@change_ids.row((team, id)), team)?.value
 }
 
 // What a report with this change should begin with.
 pub spec fn State.stands_for(self, team: Str, change: Str) -> Acceptance? {
-  found = try opened(@standing.row((team, change)), team)
+  found = try value_in(@standing.row((team, change)), team)
   if found.term.number != (@times_removed.row((team, found.term.account_id)) else 0) { return none }
   Acceptance { reviewer: found.reviewer, carried_from: found.run_id }
 }
@@ -323,15 +325,15 @@ pub spec fn State.has_only_removed(self, before: State, team: Str, ids: [Text]) 
     and (every key: (Text, Text) {
       identical(@standing.row(key), before.standing.row(key))
         or (@standing.row(key) is none
-          and opened(before.standing.row(key), team) is some(stood)
+          and value_in(before.standing.row(key), team) is some(stood)
           and ids.has(stood.run_id))
     })
     and every key: (Text, Text) {
       if key.0 == team
           and ids.has(key.1)
-          and opened(before.change_ids.row(key), team) is some(saved) {
+          and value_in(before.change_ids.row(key), team) is some(saved) {
         every _, change in saved.value {
-          opened(@standing.row((team, change)), team)?.run_id != key.1
+          value_in(@standing.row((team, change)), team)?.run_id != key.1
         }
       }
     }
@@ -341,15 +343,16 @@ fn is_owned_by<T>(row: Private<T>?, team: Str) -> Bool {
   if row is some(stored) { stored.owner == team } else { true }
 }
 
-// main.stet's claim keeps routes from calling this.
-fn opened<T>(row: Private<T>?, team: Str) -> read T? { row?.read(private_rows.read_as(team)) }
+// What a row holds, or none if it's missing or another team's. It needs no pass, so main.stet's
+// claim keeps routes from calling it.
+fn value_in<T>(row: Private<T>?, team: Str) -> read T? { row?.read(private_rows.read_as(team)) }
 
 fn report_in(row: Private<SavedReport>?, team: Str) -> read Report? {
-  opened(row, team)?.report.value
+  value_in(row, team)?.report.value
 }
 
 fn is_approved_at(row: Private<Run>?, team: Str, commit: Str) -> Bool {
-  run = opened(row, team) else return false
+  run = value_in(row, team) else return false
   run.commit == commit and run.merge_base == commit and run.approved_by is not none
 }
 
@@ -364,22 +367,22 @@ fn baselines_go_with_runs(before: State, after: State) -> Bool {
     now is not none or not after.runs.has((team, was else return true))
   })
     and after.runs.all_changes(before.runs, ((team, id), old_row, new_row) => {
-      was = opened(old_row, team) else return true
+      was = value_in(old_row, team) else return true
       new_row is not none or after.main_lines.baselines.get((team, was.commit)) != id
     })
 }
 
 fn approvals_stay(before: State, after: State) -> Bool {
   after.runs.all_changes(before.runs, ((team, _), old_row, new_row) => {
-    run = opened(new_row, team) else return true
-    run.approved_by is not none or opened(old_row, team)?.approved_by is none
+    run = value_in(new_row, team) else return true
+    run.approved_by is not none or value_in(old_row, team)?.approved_by is none
   })
 }
 
 fn new_runs_have_nearest_baseline(before: State, after: State) -> Bool {
   after.runs.all_changes(before.runs, ((team, _), old_row, new_row) => {
     if old_row is not none { return true }
-    run = opened(new_row, team) else return true
+    run = value_in(new_row, team) else return true
     before.main_lines.knows(team, run.merge_base)
       and run.baseline == before.main_lines.baseline_for(team, run.merge_base)
   })
@@ -387,8 +390,8 @@ fn new_runs_have_nearest_baseline(before: State, after: State) -> Bool {
 
 fn runs_are_fixed(before: State, after: State) -> Bool {
   after.runs.all_changes(before.runs, ((team, _), old_row, new_row) => {
-    was = opened(old_row, team) else return true
-    run = opened(new_row, team) else return true
+    was = value_in(old_row, team) else return true
+    run = value_in(new_row, team) else return true
     was == Run {
       ..run,
       compared_at: was.compared_at,
@@ -400,7 +403,7 @@ fn runs_are_fixed(before: State, after: State) -> Bool {
 
 fn needed_runs_stay(before: State, after: State) -> Bool {
   after.runs.all_changes(before.runs, ((team, id), old_row, new_row) => {
-    was = opened(old_row, team) else return true
+    was = value_in(old_row, team) else return true
     new_row is not none or (was.counts is not none and not before.is_in_use(team, id))
   })
 }
@@ -438,7 +441,7 @@ fn new_reports_are_true(before: State, after: State) -> Bool {
     if old_row is not none { return true }
     report = report_in(new_row, team) else return true
     row = after.runs.get((team, id))
-    run = opened(row, team) else return false
+    run = value_in(row, team) else return false
     report.diff == stored_diff.compare(after, private_rows.read_as(team), id, run.baseline)
   })
 }
@@ -454,9 +457,9 @@ fn change_ids_follow_runs(before: State, after: State) -> Bool {
 
 fn new_change_ids_are_true(before: State, after: State) -> Bool {
   after.change_ids.all_changes(before.change_ids, ((team, id), _, new_row) => {
-    ids = opened(new_row, team) else return true
+    ids = value_in(new_row, team) else return true
     (run_row, report_row) = (after.runs.get((team, id)), after.reports.get((team, id)))
-    run = opened(run_row, team) else return false
+    run = value_in(run_row, team) else return false
     report = report_in(report_row, team) else return false
     ids.value
       == stored_diff.change_ids(after, private_rows.read_as(team), id, run.baseline, report.diff)
@@ -467,11 +470,11 @@ fn new_change_ids_are_true(before: State, after: State) -> Bool {
 fn counts_match(before: State, after: State) -> Bool {
   after.reports.all_changes(before.reports, ((team, id), _, report) => {
     run = after.runs.get((team, id))
-    opened(run, team)?.counts == report_in(report, team)?.counts()
+    value_in(run, team)?.counts == report_in(report, team)?.counts()
   })
     and after.runs.all_changes(before.runs, ((team, id), old_row, new_row) => {
-      run = opened(new_row, team) else return true
-      if run.counts == opened(old_row, team)?.counts { return true }
+      run = value_in(new_row, team) else return true
+      if run.counts == value_in(old_row, team)?.counts { return true }
       report = after.reports.get((team, id))
       run.counts == report_in(report, team)?.counts()
     })
@@ -482,7 +485,7 @@ fn acceptances_stay(before: State, after: State) -> Bool {
     was = report_in(old_row, team) else return true
     report = report_in(new_row, team) else return true
     run = after.runs.get((team, id))
-    is_approved = opened(run, team)?.approved_by is not none
+    is_approved = value_in(run, team)?.approved_by is not none
     was.accepted.all((name, acceptance) => match report.accepted.get(name) {
       some(now) => now == acceptance
       none => not is_approved
@@ -502,8 +505,8 @@ fn reviews_are_by_people(before: State, after: State, user_id: Str, user_name: T
   })
 
   approves = after.runs.all_changes(before.runs, ((team, _), old_row, new_row) => {
-    reviewer = opened(new_row, team)?.approved_by else return true
-    opened(old_row, team)?.approved_by == reviewer
+    reviewer = value_in(new_row, team)?.approved_by else return true
+    value_in(old_row, team)?.approved_by == reviewer
       or (before.seats.has((team, user_id)) and user_name == reviewer)
   })
 
@@ -521,8 +524,8 @@ fn new_reports_only_carry(before: State, after: State) -> Bool {
     report = report_in(new_row, team) else return true
     ids = after.change_ids.get((team, id))
     report.accepted.all((name, acceptance) => {
-      row = before.standing.get((team, opened(ids, team)?.get(name) else return false))
-      stood = opened(row, team) else return false
+      row = before.standing.get((team, value_in(ids, team)?.get(name) else return false))
+      stood = value_in(row, team) else return false
       stood.term.number == (before.times_removed.get((team, stood.term.account_id)) else 0)
         and acceptance == Acceptance { reviewer: stood.reviewer, carried_from: stood.run_id }
     })
@@ -536,10 +539,10 @@ fn standing_begins_by_accepting(before: State, after: State, user_id: Str) -> Bo
     was = report_in(old_row, team) else return true
     report = report_in(new_row, team) else return true
     (run, ids) = (after.runs.get((team, id)), after.change_ids.get((team, id)))
-    if opened(run, team)?.approved_by is not none { return true }
+    if value_in(run, team)?.approved_by is not none { return true }
     term = before.current_term(team, user_id)
     for name, acceptance in report.accepted {
-      if not was.accepted.has(name) and opened(ids, team)?.get(name) is some(change) {
+      if not was.accepted.has(name) and value_in(ids, team)?.get(name) is some(change) {
         made[(team, change)] = StandingAcceptance {
           reviewer: acceptance.reviewer,
           term,
@@ -552,7 +555,7 @@ fn standing_begins_by_accepting(before: State, after: State, user_id: Str) -> Bo
   })
 
   after.standing.all_changes(before.standing, (key, _, row) => {
-    row is none or opened(row, key.0) == made.get(key)
+    row is none or value_in(row, key.0) == made.get(key)
   })
 }
 
@@ -563,29 +566,30 @@ fn withdrawals_end_standing(before: State, after: State) -> Bool {
     ids = after.change_ids.get((team, id))
     was.accepted.all((name, _) => {
       report.accepted.has(name)
-        or (opened(ids, team)?.get(name) is some(change) and not after.standing.has((team, change)))
+        or (value_in(ids, team)?.get(name) is some(change)
+          and not after.standing.has((team, change)))
     })
   })
 }
 
 fn landings_end_standing(before: State, after: State) -> Bool {
   after.runs.all_changes(before.runs, ((team, id), old_row, new_row) => {
-    if opened(new_row, team)?.status() != :approved { return true }
-    had_landed = opened(old_row, team)?.approved_by is not none and before.reports.has((team, id))
+    if value_in(new_row, team)?.status() != :approved { return true }
+    had_landed = value_in(old_row, team)?.approved_by is not none and before.reports.has((team, id))
     if had_landed { return true }
 
     row = after.change_ids.get((team, id))
-    ids = opened(row, team) else return false
+    ids = value_in(row, team) else return false
     ids.all((_, change) => not after.standing.has((team, change)))
   })
 }
 
 fn deletions_end_standing(before: State, after: State) -> Bool {
   after.change_ids.all_changes(before.change_ids, ((team, id), old_row, _) => {
-    ids = opened(old_row, team) else return true
+    ids = value_in(old_row, team) else return true
     ids.all((_, change) => {
       row = after.standing.get((team, change))
-      opened(row, team)?.run_id != id
+      value_in(row, team)?.run_id != id
     })
   })
 }

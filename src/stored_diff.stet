@@ -1,5 +1,7 @@
-// Compares the snapshots that are stored for a run with those of its baseline.
+// Compares the snapshots that are stored for a run with those of its baseline. `State.rules`
+// uses these too, so they take a Reader where other modules take a Pass.
 import server/private_rows { Reader }
+import ./access
 import ./change_id { ChangeIds }
 import ./diff { Diff, Digest, Outputs, times_listed }
 import ./main_line { Baseline }
@@ -69,7 +71,7 @@ fn outputs_of(state: State, reader: Reader, run_id: Str) -> Outputs {
         }
     }
 
-    file = (row.value().read(reader) else panic("a row is stored under its own team")).file
+    file = access.open_as(reader, row.value()).file
     outputs[row.key().2] = Digest { size: file.blob.size, sha256: file.sha256 }
   }
 

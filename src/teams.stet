@@ -86,7 +86,7 @@ fn remove_member(caller: SignedIn<Text>, request: Request, team: TeamName, name:
     state.seats.remove((pass.team(), id))
     refuse_if_ownerless(state, team)
     keys.revoke_made_by(edit tx, pass, id)
-    standing.end_those_made_by(edit state, pass.team(), id)
+    standing.end_those_made_by(edit state, pass, id)
     tx.withhold_stored_responses(id)
     tx.allow_when_full()  // It may add a row, but a full store mustn't keep someone in the team.
     http.empty(204)
