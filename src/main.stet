@@ -20,9 +20,9 @@ import ./keys
 import ./privacy
 import ./pruning
 import ./reports
+import ./review_api
 import ./review_forms
 import ./review_page
-import ./reviews
 import ./runs
 import ./state { admin_role, database, store_options }
 import ./teams
@@ -40,7 +40,7 @@ fn add_routes(edit router: http.Router<Text>) {
   uploads.add_routes(edit router)
   runs.add_routes(edit router)
   pruning.add_routes(edit router)
-  reviews.add_routes(edit router)
+  review_api.add_routes(edit router)
   reports.add_routes(edit router)
   totals.add_routes(edit router)
   review_page.add_routes(edit router)

@@ -7,7 +7,8 @@ import server/members
 import server/page
 import server/verbs { Verbs }
 import ./review_page
-import ./reviews
+import ./review_paths
+import ./reviews { Decision }
 import ./state { TeamName, database }
 
 pub fn add_routes(edit router: http.Router<Text>) {
@@ -23,8 +24,7 @@ pub fn add_routes(edit router: http.Router<Text>) {
 
 // Makes the response for every failure, which is a page under /review and JSON elsewhere.
 pub fn errors(request: Request, failure: error.Error) -> Response {
-  ["", "review", team, id, ..] =
-    request.path.split('/').list() else return http.coded_errors(request, failure)
+  (team, id) = review_paths.run_in(request.path) else return http.coded_errors(request, failure)
 
   if failure.status != 401 {
     return page.html(
@@ -33,7 +33,7 @@ pub fn errors(request: Request, failure: error.Error) -> Response {
     )
   }
 
-  warning: Html = if request.path.ends_with("/login") {
+  warning: Html = if review_paths.is_login(request.path) {
     "<p>That name or password is wrong.</p>"
   } else {
     ""
@@ -44,7 +44,7 @@ pub fn errors(request: Request, failure: error.Error) -> Response {
     review_page.layout(
       "Log in to see this report",
       """
-        {warning}<form method="post" action="/review/{team}/{id}/login">
+        {warning}<form method="post" action="{review_paths.action(team, id, :log_in)}">
         <label>Name <input name="name" autocomplete="username" required></label>
         <label>Password <input name="password" type="password" autocomplete="current-password" required></label>
         <button>Log in</button></form>
@@ -63,7 +63,7 @@ fn log_in(
   form: LoginForm,
 ) -> Response {
   members.log_in(request, members.Login(form.name, form.password), database, (_, _) => {
-    http.redirect(review_page.path(team, id))
+    back_to_page(team, id)
   })
 }
 
@@ -77,17 +77,12 @@ fn accept(
   id: Str,
   form: ChangeForm,
 ) -> Response {
-  database.write(request, caller, (state, tx) => {
-    _ = reviews.accept(edit state, tx, caller, team, id, :named([form.name]))
-    http.redirect(review_page.path(team, id, form.from))
-  })
+  decision = Decision.accept(:named([form.name]))
+  reviews.decide(caller, request, team, id, decision, _ => back_to_page(team, id, form.from))
 }
 
 fn accept_all(caller: SignedIn<Text>, request: Request, team: TeamName, id: Str) -> Response {
-  database.write(request, caller, (state, tx) => {
-    _ = reviews.accept(edit state, tx, caller, team, id, :all)
-    http.redirect(review_page.path(team, id))
-  })
+  reviews.decide(caller, request, team, id, :accept(:all), _ => back_to_page(team, id))
 }
 
 fn withdraw(
@@ -97,22 +92,18 @@ fn withdraw(
   id: Str,
   form: ChangeForm,
 ) -> Response {
-  database.write(request, caller, (state, tx) => {
-    _ = reviews.withdraw(edit state, tx, caller, team, id, :named([form.name]))
-    http.redirect(review_page.path(team, id, form.from))
-  })
+  decision = Decision.withdraw(:named([form.name]))
+  reviews.decide(caller, request, team, id, decision, _ => back_to_page(team, id, form.from))
 }
 
 fn withdraw_all(caller: SignedIn<Text>, request: Request, team: TeamName, id: Str) -> Response {
-  database.write(request, caller, (state, tx) => {
-    _ = reviews.withdraw(edit state, tx, caller, team, id, :all)
-    http.redirect(review_page.path(team, id))
-  })
+  reviews.decide(caller, request, team, id, :withdraw(:all), _ => back_to_page(team, id))
 }
 
 fn approve(caller: SignedIn<Text>, request: Request, team: TeamName, id: Str) -> Response {
-  database.write(request, caller, (state, tx) => {
-    reviews.approve(edit state, tx, caller, team, id)
-    http.redirect(review_page.path(team, id))
-  })
+  reviews.decide(caller, request, team, id, :approve, _ => back_to_page(team, id))
+}
+
+fn back_to_page(team: Str, id: Str, from: Size = 0) -> Response {
+  http.redirect(review_paths.page_from(team, id, from))
 }

@@ -8,6 +8,7 @@ import server/verbs { Verbs }
 import ./access { Pass }
 import ./report { Acceptance, Category, Counts, Report }
 import ./reports
+import ./review_paths { action }
 import ./runs
 import ./state { Run, State, TeamName, database }
 
@@ -15,8 +16,6 @@ const changes_per_page = 100
 const style: Html = embed "review_style.html"
 
 pub fn add_routes(edit router: http.Router<Text>) { router.read("GET /review/:team/:id", show) }
-
-pub fn path(team: Str, id: Str, from: Size = 0) -> Href { "/review/{team}/{id}?from={from}" }
 
 pub fn layout(title: Str, body: Html) -> Html {
   """
@@ -76,10 +75,10 @@ fn report_html(state: State, pass: Pass, id: Str, run: Run, report: Report, from
     decision: Html = match report.accepted.get(name) {
       some(acceptance) if run.approved_by is not none => acceptance_html(state, pass, acceptance)
       some(acceptance) => {
-        withdraw = change_button("/review/{pass.team()}/{id}/withdraw", "Withdraw", name, from)
+        withdraw = change_button(action(pass.team(), id, :withdraw), "Withdraw", name, from)
         "{acceptance_html(state, pass, acceptance)}{withdraw}"
       }
-      none => change_button("/review/{pass.team()}/{id}/accept", "Accept", name, from)
+      none => change_button(action(pass.team(), id, :accept), "Accept", name, from)
     }
 
     sections.push(change_html(category, name, before, after, decision))
@@ -88,7 +87,7 @@ fn report_html(state: State, pass: Pass, id: Str, run: Run, report: Report, from
   next = from + shown.size
   more: Html = if next < changes.size {
     """
-      <p><a href="{path(pass.team(), id, next)}">More changes</a></p>
+      <p><a href="{review_paths.page_from(pass.team(), id, next)}">More changes</a></p>
       """
   } else {
     ""
@@ -103,7 +102,7 @@ fn acceptance_html(state: State, pass: Pass, acceptance: Acceptance) -> Html {
   source_id = acceptance.carried_from else return "<p>Accepted by {acceptance.reviewer}</p>"
   source: Html = if state.runs.has((pass.team(), source_id)) {
     """
-      <a href="/review/{pass.team()}/{source_id}">another run</a>
+      <a href="{review_paths.page(pass.team(), source_id)}">another run</a>
       """
   } else {
     "a run that's been deleted"
@@ -125,29 +124,29 @@ fn status_html(team: Str, id: Str, run: Run, counts: Counts) -> Html {
   review: Html = if counts.unaccepted == 0 {
     "<p>Nothing is left to review.</p>"
   } else {
-    button("/review/{team}/{id}/accept-all", "Accept all {counts.unaccepted} that are left")
+    button(action(team, id, :accept_all), "Accept all {counts.unaccepted} that are left")
   }
 
   withdraw: Html = if counts.changed + counts.added + counts.removed == 0 {
     ""
   } else {
-    button("/review/{team}/{id}/withdraw-all", "Withdraw all")
+    button(action(team, id, :withdraw_all), "Withdraw all")
   }
 
   if not run.is_main_line() { return "{review}{withdraw}" }
-  approve = button("/review/{team}/{id}/approve", "Approve as the baseline at this commit")
+  approve = button(action(team, id, :approve), "Approve as the baseline at this commit")
   "{review}{withdraw}{approve}"
 }
 
-fn button(action: Href, label: Str) -> Html {
+fn button(target: Href, label: Str) -> Html {
   """
-    <form method="post" action="{action}"><p><button>{label}</button></p></form>
+    <form method="post" action="{target}"><p><button>{label}</button></p></form>
     """
 }
 
-fn change_button(action: Href, label: Str, name: Str, from: Size) -> Html {
+fn change_button(target: Href, label: Str, name: Str, from: Size) -> Html {
   """
-    <form method="post" action="{action}">
+    <form method="post" action="{target}">
     <input type="hidden" name="name" value="{name}"><input type="hidden" name="from" value="{from}">
     <button>{label}</button></form>
     """

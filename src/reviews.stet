@@ -1,40 +1,42 @@
-// What reviewers decide.
+// What reviewers decide. review_api.stet and review_forms.stet have a route for each decision.
 import error
-import json { Json }
 import server/http { Request, Response, SignedIn }
 import server/private_rows { Private }
 import server/saved_state { Tx }
-import server/verbs { Verbs }
 import ./access
 import ./change_id
 import ./report { Acceptance, Report }
 import ./reports
 import ./runs { RunView }
 import ./standing
-import ./state { StandingAcceptance, State, TeamName, database }
+import ./state { StandingAcceptance, State, database }
 
 // The longest report has 20,000 changes, which come close to the usual limit for one request.
 pub const options = http.Options { cpu: 5s }
 
-pub fn add_routes(edit router: http.Router<Text>) {
-  router.with(options, group => {
-    group.write("POST /teams/:team/runs/:id/approve", approve_route)
-    group.write("POST /teams/:team/runs/:id/accept", accept_some)
-    group.write("POST /teams/:team/runs/:id/accept-all", accept_all)
-    group.write("POST /teams/:team/runs/:id/withdraw", withdraw_some)
-    group.write("POST /teams/:team/runs/:id/withdraw-all", withdraw_all)
-  })
-}
+pub type Decision = accept(Selection) | withdraw(Selection) | approve
+pub type Selection = all | named(List<Text>)
 
-fn approve_route(caller: SignedIn<Text>, request: Request, team: TeamName, id: Str) -> Response {
+// Saves a decision about a run. `respond` is given the run as it then is.
+pub fn decide(
+  caller: SignedIn<Text>,
+  request: Request,
+  team: Str,
+  id: Str,
+  decision: Decision,
+  respond: fn(RunView) -> Response,
+) -> Response {
   database.write(request, caller, (state, tx) => {
-    approve(edit state, tx, caller, team, id)
-    http.empty(204)
+    respond(match decision {
+      :accept(selection) => accept(edit state, tx, caller, team, id, selection)
+      :withdraw(selection) => withdraw(edit state, tx, caller, team, id, selection)
+      :approve => approve(edit state, tx, caller, team, id)
+    })
   })
 }
 
 // Makes a main-line run the baseline at its commit, in place of any that's there.
-pub fn approve(edit state: State, tx: Tx, caller: SignedIn<Text>, team: Str, id: Str) {
+fn approve(edit state: State, tx: Tx, caller: SignedIn<Text>, team: Str, id: Str) -> RunView {
   claim if succeeds and state.run_row(team, id)?.status() == :approved {
     state.has_none_standing_for(team, id)
   }
@@ -54,47 +56,9 @@ pub fn approve(edit state: State, tx: Tx, caller: SignedIn<Text>, team: Str, id:
     ids = standing.ids_for(edit state, pass, id, run)
     standing.end(edit state, pass, ids)
   }
+
+  runs.view(team, id, run)
 }
-
-data Chosen is Json { names: List<Text> }
-
-fn accept_some(
-  caller: SignedIn<Text>,
-  request: Request,
-  team: TeamName,
-  id: Str,
-  chosen: Chosen,
-) -> Response {
-  database.write(request, caller, (state, tx) => {
-    http.json_of(200, accept(edit state, tx, caller, team, id, :named(chosen.names)))
-  })
-}
-
-fn accept_all(caller: SignedIn<Text>, request: Request, team: TeamName, id: Str) -> Response {
-  database.write(request, caller, (state, tx) => {
-    http.json_of(200, accept(edit state, tx, caller, team, id, :all))
-  })
-}
-
-fn withdraw_some(
-  caller: SignedIn<Text>,
-  request: Request,
-  team: TeamName,
-  id: Str,
-  chosen: Chosen,
-) -> Response {
-  database.write(request, caller, (state, tx) => {
-    http.json_of(200, withdraw(edit state, tx, caller, team, id, :named(chosen.names)))
-  })
-}
-
-fn withdraw_all(caller: SignedIn<Text>, request: Request, team: TeamName, id: Str) -> Response {
-  database.write(request, caller, (state, tx) => {
-    http.json_of(200, withdraw(edit state, tx, caller, team, id, :all))
-  })
-}
-
-pub type Selection = all | named(List<Text>)
 
 fn Selection.names_in(self, report: Report) -> List<Text> {
   match self {
@@ -107,8 +71,8 @@ fn not_a_change() -> error.Error {
   error.bad_request("one of the names isn't changed, added or removed", code: "not_a_change")
 }
 
-// Marks changes as accepted in this run's report, and returns the run as it then is.
-pub fn accept(
+// Marks changes as accepted in this run's report.
+fn accept(
   edit state: State,
   tx: Tx,
   caller: SignedIn<Text>,
@@ -160,8 +124,8 @@ pub fn accept(
   runs.view(team, id, runs.find(state, pass, id))
 }
 
-// Makes changes unaccepted in this run's report, and returns the run as it then is.
-pub fn withdraw(
+// Makes changes unaccepted in this run's report.
+fn withdraw(
   edit state: State,
   tx: Tx,
   caller: SignedIn<Text>,

@@ -6,6 +6,7 @@ import server/http { Request, Response, SignedIn }
 import server/verbs { Verbs }
 import ./access { Pass }
 import ./report { Counts }
+import ./review_paths
 import ./standing
 import ./state { Run, Snapshot, State, Status, TeamName, database }
 
@@ -63,7 +64,7 @@ pub fn view(team: Str, id: Str, run: Run) -> RunView {
     compared_at: run.compared_at,
     counts: run.counts,
     approved_by: run.approved_by,
-    review_path: "/review/{team}/{id}",
+    review_path: review_paths.page(team, id).text(),
   }
 }
 
