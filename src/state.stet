@@ -1,5 +1,7 @@
 // The stored data. state_rules.stet has the rules that every change to it has to follow.
-part state_rules
+part state_rules, proofs/state
+part rules/teams, rules/baselines, rules/runs, rules/reports, rules/standing, rules/callers
+part rules/valid_states
 
 import server/api_keys
 import server/attachments
