@@ -41,7 +41,17 @@ pub spec fn State.has_only_reviewed(self, before: State, team: Str, id: Str) -> 
 // These runs are gone, with their reports and snapshots, their places as baselines and the
 // acceptances that were made in them. No other run has lost anything.
 pub spec fn State.has_only_removed(self, before: State, team: Str, ids: [Text]) -> Bool {
-  (every key: (Text, Text) {
+  @has_only_removed_runs(before, team, ids)
+    and @has_only_removed_snapshots(before, team, ids)
+    and identical(@main_lines.links, before.main_lines.links)
+    and @has_only_removed_baselines(before, team, ids)
+    and @has_only_ended_acceptances_in(before, team, ids)
+    and @has_ended_all_acceptances_in(before, team, ids)
+}
+
+// Each of these runs was there, and has gone with its report, its changes' ids and its snapshots.
+spec fn State.has_only_removed_runs(self, before: State, team: Str, ids: [Text]) -> Bool {
+  every key: (Text, Text) {
     if key.0 == team and ids.has(key.1) {
       before.run_row(team, key.1) is not none
         and @runs.row(key) is none
@@ -53,39 +63,52 @@ pub spec fn State.has_only_removed(self, before: State, team: Str, ids: [Text]) 
         and identical(@reports.row(key), before.reports.row(key))
         and identical(@change_ids.row(key), before.change_ids.row(key))
     }
-  })
-    and (every key: (Text, Text, Text) {
-      if key.0 == team and ids.has(key.1) {
-        @snapshots.row(key) is none
-      } else {
-        identical(@snapshots.row(key), before.snapshots.row(key))
-      }
-    })
-    and identical(@main_lines.links, before.main_lines.links)
-    and (every key: (Text, Text) {
-      was = before.main_lines.baselines.row(key)
-      if key.0 == team
-          and was is some(id)
-          and ids.has(id)
-          and before.run_row(team, id)?.commit == key.1 {
-        @main_lines.baselines.row(key) is none
-      } else {
-        @main_lines.baselines.row(key) == was
-      }
-    })
-    and (every key: (Text, Text) {
-      identical(@standing.row(key), before.standing.row(key))
-        or (@standing.row(key) is none
-          and value_in(before.standing.row(key), team) is some(stood)
-          and ids.has(stood.run_id))
-    })
-    and every key: (Text, Text) {
-      if key.0 == team
-          and ids.has(key.1)
-          and value_in(before.change_ids.row(key), team) is some(saved) {
-        every _, change in saved.value {
-          value_in(@standing.row((team, change)), team)?.run_id != key.1
-        }
+  }
+}
+
+spec fn State.has_only_removed_snapshots(self, before: State, team: Str, ids: [Text]) -> Bool {
+  every key: (Text, Text, Text) {
+    if key.0 == team and ids.has(key.1) {
+      @snapshots.row(key) is none
+    } else {
+      identical(@snapshots.row(key), before.snapshots.row(key))
+    }
+  }
+}
+
+spec fn State.has_only_removed_baselines(self, before: State, team: Str, ids: [Text]) -> Bool {
+  every key: (Text, Text) {
+    was = before.main_lines.baselines.row(key)
+    if key.0 == team
+        and was is some(id)
+        and ids.has(id)
+        and before.run_row(team, id)?.commit == key.1 {
+      @main_lines.baselines.row(key) is none
+    } else {
+      @main_lines.baselines.row(key) == was
+    }
+  }
+}
+
+// No acceptance has begun to stand, and any that has ended was made in one of these runs.
+spec fn State.has_only_ended_acceptances_in(self, before: State, team: Str, ids: [Text]) -> Bool {
+  every key: (Text, Text) {
+    identical(@standing.row(key), before.standing.row(key))
+      or (@standing.row(key) is none
+        and value_in(before.standing.row(key), team) is some(stood)
+        and ids.has(stood.run_id))
+  }
+}
+
+// No acceptance that was made in one of these runs still stands for one of its changes.
+spec fn State.has_ended_all_acceptances_in(self, before: State, team: Str, ids: [Text]) -> Bool {
+  every key: (Text, Text) {
+    if key.0 == team
+        and ids.has(key.1)
+        and value_in(before.change_ids.row(key), team) is some(saved) {
+      every _, change in saved.value {
+        value_in(@standing.row((team, change)), team)?.run_id != key.1
       }
     }
+  }
 }
