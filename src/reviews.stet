@@ -26,13 +26,18 @@ pub fn decide(
   decision: Decision,
   respond: fn(RunView) -> Response,
 ) -> Response {
-  database.write(request, caller, (state, tx) => {
-    respond(match decision {
-      :accept(selection) => accept(edit state, tx, caller, team, id, selection)
-      :withdraw(selection) => withdraw(edit state, tx, caller, team, id, selection)
-      :approve => approve(edit state, tx, caller, team, id)
+  // With a change for each kind, the rules are proved for one kind at a time.
+  match decision {
+    :accept(selection) => database.write(request, caller, (state, tx) => {
+      respond(accept(edit state, tx, caller, team, id, selection))
     })
-  })
+    :withdraw(selection) => database.write(request, caller, (state, tx) => {
+      respond(withdraw(edit state, tx, caller, team, id, selection))
+    })
+    :approve => database.write(request, caller, (state, tx) => {
+      respond(approve(edit state, tx, caller, team, id))
+    })
+  }
 }
 
 // Makes a main-line run the baseline at its commit, in place of any that's there.

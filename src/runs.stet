@@ -117,9 +117,11 @@ fn download(
 
 data Refusal is Json { error: Text, message: Text }
 
-// This is shaped like the other refusals. It can't be an `error.Error`, whose message holds no id.
-fn in_use_by(run_id: Str) -> Response {
-  message = "run {run_id} still needs it as its baseline"
+// Says why a run is needed. The second refusal is shaped like all the others, but it can't be an
+// `error.Error`, whose message holds no id.
+fn refuse_deleting(state: State, team: Str, id: Str, run: Run) -> Response {
+  if run.status() is :queued { fail still_queued() }
+  message = "run {state.run_that_uses(team, id)} still needs it as its baseline"
   http.json(409, json.encode(Refusal { error: "in_use", message }))
 }
 
@@ -128,11 +130,7 @@ fn delete(caller: SignedIn<Text>, request: Request, team: TeamName, id: Str) -> 
   database.write(request, caller, (state, tx) => {
     pass = access.admit_writer(state, tx, caller, team, :manage)
     run = find(state, pass, id)
-    match state.need_for(team, id, run) {
-      some(:queued) => fail still_queued()
-      some(:baseline_in_use) => return in_use_by(state.run_that_uses(team, id))
-      none => {}
-    }
+    if state.is_needed(team, id, run) { return refuse_deleting(state, team, id, run) }
 
     remove(edit state, pass, id, run)
     http.empty(204)

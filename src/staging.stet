@@ -81,7 +81,8 @@ fn store_batch(
 }
 
 // Stops keeping the files. The store frees each one that no other row has when the change ends.
-pub fn Staged.release(self, edit state: State) {
+// It's inline so that the proofs of that change see which table it edits.
+pub inline fn Staged.release(self, edit state: State) {
   for id in @batch_ids { state.staged.remove(id) }
 }
 

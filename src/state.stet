@@ -161,16 +161,9 @@ pub fn State.run_that_uses(self, team: Str, id: Str) -> Text {
   @runs.all_with_key(it => it.baseline_in_use, (team, id)).limit(1).keys()[0].1
 }
 
-// Why a run can't be deleted yet, whether by itself or by pruning.
-pub type Need = queued | baseline_in_use
-
-pub fn State.need_for(self, team: Str, id: Str, run: Run) -> Need? {
-  if run.status() is :queued { return :queued }
-  if @is_in_use(team, id) { :baseline_in_use } else { none }
-}
-
+// Whether this run can't be deleted yet, either by itself or by pruning.
 pub fn State.is_needed(self, team: Str, id: Str, run: Run) -> Bool {
-  @need_for(team, id, run) is not none
+  run.status() is :queued or @is_in_use(team, id)
 }
 
 // Saves a report, and brings its run's counts up to date.

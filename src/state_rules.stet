@@ -1,6 +1,6 @@
-// The rules that every change to the data has to follow, which are in rules/ by subject. They look
-// at the rows that changed, and are checked as a change is made. One that has a `proved require` is
-// also proved for every route and job.
+// The rules that every change to the data has to follow, which are in rules/ by subject. All of
+// them are checked as a change is made. One that has a `proved require` is also proved for every
+// route and job.
 part of state
 
 pub State is saved_state.Stored {
@@ -23,7 +23,18 @@ pub State is saved_state.Stored {
     check_standing(before, after, edit tx)
     check_callers(before, after, edit tx)
 
-    if not tx.skips_proof { prove_still_valid(before, after) }
+    // The rules above look at the rows that changed. These are about all of them, and never run.
+    if not tx.skips_proof {
+      proved require if before.main_lines.is_ordered() { after.main_lines.is_ordered() }
+      proved require if before.has_approved_baselines() { after.has_approved_baselines() }
+      proved require if before.has_approved_baselines()
+          and before.has_baselines_in_use()
+          and deleted_runs_were_unused(before, after) {
+        after.has_baselines_in_use()
+      }
+
+      proved require if before.passes_only_accepted_runs() { after.passes_only_accepted_runs() }
+    }
   }
 }
 

@@ -40,6 +40,8 @@ pub spec fn State.has_only_reviewed(self, before: State, team: Str, id: Str) -> 
 
 // These runs are gone, with their reports and snapshots, their places as baselines and the
 // acceptances that were made in them. No other run has lost anything.
+//
+// Its parts are inline, or the prover doesn't find that pruning keeps the rule on needed runs.
 pub spec fn State.has_only_removed(self, before: State, team: Str, ids: [Text]) -> Bool {
   @has_only_removed_runs(before, team, ids)
     and @has_only_removed_snapshots(before, team, ids)
@@ -50,7 +52,7 @@ pub spec fn State.has_only_removed(self, before: State, team: Str, ids: [Text]) 
 }
 
 // Each of these runs was there, and has gone with its report, its changes' ids and its snapshots.
-spec fn State.has_only_removed_runs(self, before: State, team: Str, ids: [Text]) -> Bool {
+inline spec fn State.has_only_removed_runs(self, before: State, team: Str, ids: [Text]) -> Bool {
   every key: (Text, Text) {
     if key.0 == team and ids.has(key.1) {
       before.run_row(team, key.1) is not none
@@ -66,7 +68,12 @@ spec fn State.has_only_removed_runs(self, before: State, team: Str, ids: [Text])
   }
 }
 
-spec fn State.has_only_removed_snapshots(self, before: State, team: Str, ids: [Text]) -> Bool {
+inline spec fn State.has_only_removed_snapshots(
+  self,
+  before: State,
+  team: Str,
+  ids: [Text],
+) -> Bool {
   every key: (Text, Text, Text) {
     if key.0 == team and ids.has(key.1) {
       @snapshots.row(key) is none
@@ -76,7 +83,12 @@ spec fn State.has_only_removed_snapshots(self, before: State, team: Str, ids: [T
   }
 }
 
-spec fn State.has_only_removed_baselines(self, before: State, team: Str, ids: [Text]) -> Bool {
+inline spec fn State.has_only_removed_baselines(
+  self,
+  before: State,
+  team: Str,
+  ids: [Text],
+) -> Bool {
   every key: (Text, Text) {
     was = before.main_lines.baselines.row(key)
     if key.0 == team
@@ -91,7 +103,12 @@ spec fn State.has_only_removed_baselines(self, before: State, team: Str, ids: [T
 }
 
 // No acceptance has begun to stand, and any that has ended was made in one of these runs.
-spec fn State.has_only_ended_acceptances_in(self, before: State, team: Str, ids: [Text]) -> Bool {
+inline spec fn State.has_only_ended_acceptances_in(
+  self,
+  before: State,
+  team: Str,
+  ids: [Text],
+) -> Bool {
   every key: (Text, Text) {
     identical(@standing.row(key), before.standing.row(key))
       or (@standing.row(key) is none
@@ -101,7 +118,12 @@ spec fn State.has_only_ended_acceptances_in(self, before: State, team: Str, ids:
 }
 
 // No acceptance that was made in one of these runs still stands for one of its changes.
-spec fn State.has_ended_all_acceptances_in(self, before: State, team: Str, ids: [Text]) -> Bool {
+inline spec fn State.has_ended_all_acceptances_in(
+  self,
+  before: State,
+  team: Str,
+  ids: [Text],
+) -> Bool {
   every key: (Text, Text) {
     if key.0 == team
         and ids.has(key.1)

@@ -1,17 +1,6 @@
-// What's true of all the rows, in a store that starts empty. These are proved, and never run.
+// What's true of all the rows, in a store that starts empty. `State.rules` ends with the
+// proof that every change keeps each of these true.
 part of state
-
-inline fn prove_still_valid(before: State, after: State) {
-  proved require if before.main_lines.is_ordered() { after.main_lines.is_ordered() }
-  proved require if before.has_approved_baselines() { after.has_approved_baselines() }
-  proved require if before.has_approved_baselines()
-      and before.has_baselines_in_use()
-      and deleted_runs_were_unused(before, after) {
-    after.has_baselines_in_use()
-  }
-
-  proved require if before.passes_only_accepted_runs() { after.passes_only_accepted_runs() }
-}
 
 pub proof fn a_new_store_is_valid() {
   claim State {}.main_lines.is_ordered()
